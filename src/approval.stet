@@ -1,12 +1,20 @@
 // Decides whether a change may be committed. Nothing here touches the disk.
 import ./change { Edits }
+import ./neighbors { Sighting }
 import ./parcel { Name, Parcels }
 
-pub type Refusal = stale(List<Name>)
+pub type Refusal = stale(List<Name>) | disputed_corners(List<Sighting>)
 
 pub fn Refusal.explanation(self) -> Text {
   match self {
     :stale(names) => "changed in the office since being checked out: {names.sorted().join(", ")}"
+    :disputed_corners(sightings) => {
+      lines = sightings.map(seen => {
+        "\n  {seen.parcel} has {seen.corner.name} at {seen.corner.at.east} {seen.corner.at.north}"
+      })
+
+      "neighbors disagree about a shared corner:{lines.join("")}"
+    }
   }
 }
 
@@ -30,12 +38,20 @@ pub fn approve(take office: Parcels, proposed: Edits) -> Approved {
     every name, made in proposed { result.parcels.get(name) == made.after }
   }
 
+  // No two parcels are left disagreeing about a corner.
+  claim if succeeds { neighbors.all_agree(result.parcels) }
+
   stale = stale_names(office, proposed)
   if not stale.is_empty() { fail Refusal.stale(stale) }
 
   var edits = copy proposed
   edits.retain((name, made) => office.get(name) != made.after)
   change.apply(edit office, edits)
+  disputed = neighbors.disputed_corners(office)
+  if not disputed.is_empty() {
+    fail Refusal.disputed_corners(neighbors.sightings(office, disputed))
+  }
+
   Approved { edits, parcels: office }
 }
 

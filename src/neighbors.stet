@@ -1,0 +1,91 @@
+// Finds where neighboring parcels disagree.
+import ./parcel { Corner, Name, Parcels, Point }
+
+// Two corners agree if they have the same name just when they're at the same position.
+pub spec fn agree(first: Corner, second: Corner) -> Bool {
+  (first.name == second.name) == (first.at == second.at)
+}
+
+pub spec fn all_agree(parcels: Parcels) -> Bool {
+  every _, one in parcels {
+    every _, other in parcels {
+      every first in one.corners {
+        every second in other.corners { agree(first, second) }
+      }
+    }
+  }
+}
+
+// Returns the names of the corners that have two positions, or share a position with another name.
+pub fn disputed_corners(parcels: Parcels) -> Set<Name> {
+  claim result.is_empty() == all_agree(parcels)
+
+  disputed_among(all_corners(parcels))
+}
+
+fn all_corners(parcels: Parcels) -> List<Corner> {
+  claim every _, parcel in parcels {
+    every corner in parcel.corners { result.has(corner) }
+  }
+
+  claim every corner in result {
+    any _, parcel in parcels { parcel.corners.has(corner) }
+  }
+
+  var corners = List<Corner>()
+  for _, parcel in parcels { corners.extend(parcel.corners) }
+  corners
+}
+
+fn disputed_among(corners: [Corner]) -> Set<Name> {
+  claim result.is_empty() == every first in corners {
+    every second in corners { agree(first, second) }
+  }
+
+  // Each corner is compared with the last to have its name, and the last to have its position.
+  var by_name = Map<Name, Size>(), by_position = Map<Point, Size>()
+  for index, corner in corners {
+    invariant every i in 0..index {
+      by_name.has(corners[i].name) and by_position.has(corners[i].at)
+    }
+
+    invariant every name, i in by_name { i < index and corners[i].name == name }
+    invariant every at, i in by_position { i < index and corners[i].at == at }
+
+    by_name[corner.name] = index
+    by_position[corner.at] = index
+  }
+
+  var disputed = Set<Name>()
+  for index, corner in corners {
+    invariant disputed.is_empty() == every i in 0..index {
+      agree(corners[i], corners[by_name[corners[i].name]])
+        and agree(corners[i], corners[by_position[corners[i].at]])
+    }
+
+    namesake = corners[by_name[corner.name]]
+    coincident = corners[by_position[corner.at]]
+    if namesake.at != corner.at { disputed.add(corner.name) }
+    if coincident.name != corner.name {
+      disputed.add(corner.name)
+      disputed.add(coincident.name)
+    }
+  }
+
+  disputed
+}
+
+// What one parcel says of a disputed corner.
+pub data Sighting { parcel: Name, corner: Corner }
+
+pub fn sightings(parcels: Parcels, disputed: Set<Name>) -> List<Sighting> {
+  var found = List<Sighting>()
+  for name, parcel in parcels {
+    for corner in parcel.corners {
+      if disputed.has(corner.name) { found.push(Sighting { parcel: name, corner }) }
+    }
+  }
+
+  found.sort_by(sighting => (sighting.corner.name[..], sighting.parcel[..]))
+  found
+}
