@@ -1,9 +1,12 @@
 // Decides whether a change may be committed. Nothing here touches the disk.
 import ./change { Edits }
-import ./neighbors { Sighting }
+import ./neighbors { OneSidedLine, Sighting }
 import ./parcel { Name, Parcels }
 
-pub type Refusal = stale(List<Name>) | disputed_corners(List<Sighting>)
+pub type Refusal =
+  | stale(List<Name>)
+  | disputed_corners(List<Sighting>)
+  | one_sided_lines(List<OneSidedLine>)
 
 pub fn Refusal.explanation(self) -> Text {
   match self {
@@ -14,6 +17,14 @@ pub fn Refusal.explanation(self) -> Text {
       })
 
       "neighbors disagree about a shared corner:{lines.join("")}"
+    }
+    :one_sided_lines(found) => {
+      lines = found.map(each => {
+        ends = "from {each.line.low} to {each.line.high}"
+        "\n  {each.kept_by} has the line {ends}, but {each.dropped_by.join(", ")} no longer does"
+      })
+
+      "neighbors disagree about a shared line:{lines.join("")}"
     }
   }
 }
@@ -46,13 +57,25 @@ pub fn approve(take office: Parcels, proposed: Edits) -> Approved {
 
   var edits = copy proposed
   edits.retain((name, made) => office.get(name) != made.after)
+  sides_before = neighbors.sides_of(office, lines_at_stake(edits))
   change.apply(edit office, edits)
+
   disputed = neighbors.disputed_corners(office)
   if not disputed.is_empty() {
     fail Refusal.disputed_corners(neighbors.sightings(office, disputed))
   }
 
+  one_sided = neighbors.one_sided_lines(sides_before, office)
+  if not one_sided.is_empty() { fail Refusal.one_sided_lines(one_sided) }
+
   Approved { edits, parcels: office }
+}
+
+// Returns the lines that have to stay shared if they stay at all. A change that only retires
+// parcels moves no boundary, so it may leave a hole in the map.
+fn lines_at_stake(edits: Edits) -> List<neighbors.Line> {
+  if edits.all((_, made) => made.after is none) { return [] }
+  edits.filter_map((_, made) => made.before).flat_map(before => neighbors.lines_of(before))
 }
 
 pub fn stale_names(office: Parcels, proposed: Edits) -> List<Name> {

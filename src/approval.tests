@@ -55,3 +55,118 @@ test "a new parcel can't give an existing corner another name" {
 test "a corner that nobody shares moves freely" {
   expect verdict([("west", west, west.replace("a 0 0", "a -1 0"))]) == "approved west"
 }
+
+test "bending, cutting or renaming one side of a shared line is half a move" {
+  edited = each(
+    west.replace("corner e", "corner bend 11 5\ncorner e"),
+    west.replace("corner e 10 10\n", ""),
+    west.replace("e 10 10", "e2 12 10"),
+  )
+  expect verdict([("west", west, edited)]) == """
+    neighbors disagree about a shared line:
+      east has the line from b to e, but west no longer does
+    """
+}
+
+test "a line may be bent on both sides" {
+  bent_west = west.replace("corner e", "corner bend 11 5\ncorner e")
+  expect verdict([("west", west, bent_west), ("east", east, "{east}corner bend 11 5")])
+    == "approved west east"
+}
+
+test "parcels can be split, merged and retired" {
+  upper = "owner Ada\ncorner a 0 0\ncorner e 10 10\ncorner d 0 10"
+  lower = "owner Ada\ncorner a 0 0\ncorner b 10 0\ncorner e 10 10"
+  expect verdict([("west", west, ""), ("w1", "", upper), ("w2", "", lower)])
+    == "approved west w1 w2"
+  expect verdict([("west", west, ""), ("w1", "", upper)]).contains("shared line")
+
+  both = "owner Ada\ncorner a 0 0\ncorner c 20 0\ncorner f 20 10\ncorner d 0 10"
+  expect verdict([("west", west, both), ("east", east, "")]) == "approved west east"
+  expect verdict([("west", west, "")]) == "approved west"
+}
+
+// The model's parcels differ in their owner, and in what they do to the line from b to e.
+type Shape = absent | plain | sold | moved | renamed | bent
+
+fn text_of(shape: Shape, plain: Str) -> Text {
+  match shape {
+    :absent => ""
+    :plain => plain
+    :sold => sold(plain)
+    :moved => moved(plain)
+    :renamed => plain.replace("corner e", "corner e2")
+    :bent if plain == west => west.replace("corner e", "corner bend 11 5\ncorner e")
+    :bent => "{plain}corner bend 11 5"
+  }
+}
+
+// The corner that follows b on the shared side, and the one at the top of that side.
+table side(shape: Shape) -> (Str, Str) {
+  :absent         => ("", "")
+  :plain or :sold => ("e", "e 10")
+  :moved          => ("e", "e 12")
+  :renamed        => ("e2", "e2 10")
+  :bent           => ("bend", "e 10")
+}
+
+fn corners_fit(left: Shape, right: Shape) -> Bool {
+  tops = [side(left).1, side(right).1].sorted()
+  tops != ["e 10", "e 12"] and tops != ["e 10", "e2 10"]
+}
+
+test "a change is refused just when the model says, for every pair of edits" {
+  for had_west in Shape.all {
+    for had_east in Shape.all {
+      if not corners_fit(had_west, had_east) { continue }
+      for base in Shape.all {
+        for new_west in Shape.all {
+          for new_east in Shape.all {
+            compare_with_model(had_west, had_east, base, new_west, new_east)
+          }
+        }
+      }
+    }
+  }
+}
+
+// East is edited from the office's version, and west from `base`.
+fn compare_with_model(
+  had_west: Shape,
+  had_east: Shape,
+  base: Shape,
+  new_west: Shape,
+  new_east: Shape,
+) {
+  was_shared = had_west != :absent and side(had_west).0 == side(had_east).0
+  keepers = [new_west, new_east].count(shape => side(shape).0 == side(had_west).0)
+  only_retires =
+    (new_west == had_west or new_west == :absent) and (new_east == had_east or new_east == :absent)
+  expected = if had_west != base and had_west != new_west {
+    "stale"
+  } else if not corners_fit(new_west, new_east) {
+    "corner"
+  } else if was_shared and keepers == 1 and not only_retires {
+    "line"
+  } else {
+    "approved"
+  }
+
+  had: List<(Name, Text)> = [("west", text_of(had_west, west)), ("east", text_of(had_east, east))]
+  office = parcels_of(had.filter(((_, text)) => text != ""))
+  edits = edits_of([
+    ("west", text_of(base, west), text_of(new_west, west)),
+    ("east", text_of(had_east, east), text_of(new_east, east)),
+  ])
+  _ = approve(office, edits) catch refusal {
+    expect expected == match refusal {
+      :stale(_) => "stale"
+      :disputed_corners(_) => "corner"
+      :one_sided_lines(_) => "line"
+    }
+
+    return
+  }
+
+  expect expected == "approved"
+}

@@ -1,5 +1,5 @@
 // Finds where neighboring parcels disagree.
-import ./parcel { Corner, Name, Parcels, Point }
+import ./parcel { Corner, Name, Parcel, Parcels, Point }
 
 // Two corners agree if they have the same name just when they're at the same position.
 pub spec fn agree(first: Corner, second: Corner) -> Bool {
@@ -87,5 +87,47 @@ pub fn sightings(parcels: Parcels, disputed: Set<Name>) -> List<Sighting> {
   }
 
   found.sort_by(sighting => (sighting.corner.name[..], sighting.parcel[..]))
+  found
+}
+
+// A boundary line, by the corners at its ends. They're in order, since two neighbors usually go
+// along it in opposite directions.
+pub data Line { low: Name, high: Name }
+
+pub fn lines_of(parcel: Parcel) -> List<Line> {
+  List.filled_by(parcel.corners.size, index => {
+    from = parcel.corners[index].name
+    to = parcel.corners[(index + 1) % parcel.corners.size].name
+    if from < to { Line { low: from, high: to } } else { Line { low: to, high: from } }
+  })
+}
+
+// The parcels that have each of some lines.
+pub type Sides = Map<Line, List<Name>>
+
+pub fn sides_of(parcels: Parcels, lines: [Line]) -> Sides {
+  var sides: Sides = Map.of(lines, line => (line, List<Name>()))
+  for name, parcel in parcels {
+    for line in lines_of(parcel) {
+      if edit sides.get(line) is some(holders) { holders.push(name) }
+    }
+  }
+
+  sides
+}
+
+pub data OneSidedLine { line: Line, kept_by: Name, dropped_by: List<Name> }
+
+// Finds the lines that were shared, and that just one parcel still has. That's how half a move
+// looks if it adds, drops or renames a corner, since the corners that remain all agree.
+pub fn one_sided_lines(before: Sides, parcels: Parcels) -> List<OneSidedLine> {
+  var found = List<OneSidedLine>()
+  for line, holders in sides_of(parcels, before.keys()) {
+    if holders is [kept_by] and before[line].size > 1 {
+      dropped_by = before[line].filter(name => name != kept_by).sorted()
+      found.push(OneSidedLine { line, kept_by, dropped_by })
+    }
+  }
+
   found
 }
