@@ -1,4 +1,7 @@
 // A change: edits to several parcels that stand or fall together.
+import codec
+import json { Json }
+import sha256
 import ./parcel { Name, Parcel, Parcels }
 
 // `before` is the version that the surveyor started from, or none for a new parcel. `after` is none
@@ -6,6 +9,15 @@ import ./parcel { Name, Parcel, Parcels }
 pub data Edit { before: Parcel?, after: Parcel? }
 
 pub type Edits = Map<Name, Edit>
+
+// This is both the intent record and the entry in the history. It has the whole text of each edit,
+// so recovery needs nothing else. `digest` is of the whole office once the change is made.
+pub data Change { author: Text, message: Text, time: Moment, edits: Edits, digest: Text }
+
+pub Change is Json { is_saved = true }
+
+// Changes are numbered from 1, and 0 stands for the empty office before the first.
+pub type Number = Int where it >= 0
 
 pub fn apply(edit parcels: Parcels, edits: Edits) {
   claim every name: Name {
@@ -20,4 +32,15 @@ pub fn apply(edit parcels: Parcels, edits: Edits) {
       _ = parcels.swap_remove(name)
     }
   }
+}
+
+pub fn digest(parcels: Parcels) -> Text {
+  var hash = sha256.Sha256.new()
+  for name in parcels.keys().sorted() {
+    text = parcels[name].text
+    hash.add("{name} {text.size}\n")
+    hash.add(text)
+  }
+
+  codec.hex(hash.digest())
 }

@@ -20,6 +20,9 @@ pub fn is_name(text: Str) -> Bool {
 
 pub fn file_name(name: Str) -> Text { "{name}.parcel" }
 
+// Returns none for a file that isn't a parcel's, such as an editor's backup.
+pub fn name_of_file(file: Str) -> Name? { Name.of(try file.strip_suffix(".parcel")) }
+
 // Exact to the millimeter, so that neighbors are compared with no tolerance.
 pub type Meters = Decimal(3)
 

@@ -1,0 +1,41 @@
+// The folder of change records. A record is never rewritten, so reading one needs no lock.
+import io
+import json
+import ./change { Change, Number }
+
+// A change is committed once its record is there as an intent, and the record is renamed as
+// finished once the parcel files match it.
+pub table Status | suffix: Str {
+  intent         | ".intent"
+  finished       | ".json"
+}
+
+pub data DamagedRecord { file: Text, why: Text }
+
+pub DamagedRecord is Shown {
+  fn text(self) -> Text { "{@file} is damaged, and has to come from a backup: {@why}" }
+}
+
+pub fn record_path(number: Number, status: Status) -> Text {
+  "history/{number.zero_pad(6)}{status.suffix}"
+}
+
+// Returns the numbers of the records that have this status, in order.
+pub fn numbers(office: io.Folder, status: Status) -> List<Number> {
+  office.list_names("history")
+    .filter_map(file => Number.of(try (try file.strip_suffix(status.suffix)).parse_digits(10)))
+    .sorted()
+}
+
+pub fn read_record(office: io.Folder, number: Number, status: Status = :finished) -> Change {
+  path = record_path(number, status)
+  saved = office.read(path)
+  json.decode_saved<Change>(saved) catch e {
+    fail DamagedRecord { file: office.name_of(path), why: "{e}" }
+  }
+}
+
+// Returns the digest that the office's parcels had after this change.
+pub fn digest_at(office: io.Folder, number: Number) -> Text {
+  if number == 0 { change.digest(Map()) } else { read_record(office, number).digest }
+}

@@ -1,0 +1,166 @@
+// The office's folder, and the only code that changes its parcels.
+//
+//     office.lock   locked by whichever command is using the office
+//     parcels/      the current versions, which are replaced but never written in place
+//     history/      a record of each change
+//     staging/      files that are being written, and mean nothing after a crash
+import io
+import json
+import ./approval { Approved }
+import ./change { Change, Edits, Number }
+import ./history
+import ./parcel { Parcels }
+
+const lock_file = "office.lock"
+const subfolders: List<Text> = ["parcels", "history", "staging"]
+const draft_intent = "staging/intent"
+const read_only = 0o444
+
+// While this exists, the office is locked. `latest` is the number of its last change.
+pub type Office { pub readonly folder: io.Folder, lock: io.File, pub readonly latest: Number }
+
+pub type Problem =
+  | not_an_office(path: Text)
+  | folder_in_use(path: Text)
+  | altered
+  | interrupted(Number, cause: io.Error)
+
+pub Problem is Shown {
+  fn text(self) -> Text {
+    match self {
+      :not_an_office(path) =>
+        "{path} isn't an office. Name one with --office, or make one with init"
+      :folder_in_use(path) => "{path} has other files in it, so it can't become an office"
+      :altered => "the office's parcel files were altered outside the engine. Run verify"
+      :interrupted(number, cause) =>
+        "change {number} may or may not be saved, so commit again to be sure: {cause}"
+    }
+  }
+}
+
+// It's harmless to call this again, whether or not the first call finished.
+pub fn create(path: Path) {
+  folder = io.Folder.open_or_create(path)
+  _turn = folder.lock()
+  if not folder.exists(lock_file) {
+    for name in folder.list_names() {
+      is_ours =
+        name == "lost+found" or (subfolders.has(name) and folder.list_names(name).is_empty())
+      if not is_ours { fail Problem.folder_in_use(folder.name) }
+    }
+
+    for name in subfolders { folder.make_folders(name) }
+  }
+
+  // The lock file comes last, since it's what marks the folder as an office.
+  _ = folder.open_to_write(lock_file)
+}
+
+// Waits for the office's lock.
+pub fn open(path: Path) -> Office {
+  (folder, lock) = {
+    found = io.Folder.open_to_edit(path)
+    file = found.open_to_write(lock_file, create: false)
+    (found, file)
+  } catch io.Error { reason: :missing, .. } {
+    fail Problem.not_an_office("{path}")
+  }
+
+  lock.lock()
+  latest = history.numbers(folder, :finished).last() else 0
+  Office { folder, lock, latest }
+}
+
+pub fn Office.parcels(self) -> Parcels {
+  read_parcels(@folder.subfolder("parcels"), history.digest_at(@folder, @latest))
+}
+
+// Fails unless the files are exactly those that the digest was made from.
+pub fn read_parcels(folder: io.Folder, digest: Str) -> Parcels {
+  var parcels: Parcels = Map()
+  for file in folder.list_names() {
+    name = parcel.name_of_file(file) else continue
+    text = folder.read(file).into_text() else fail Problem.altered
+    parcels[name] = parcel.parse(text) catch _ { fail Problem.altered }
+  }
+
+  if change.digest(parcels) != digest { fail Problem.altered }
+  parcels
+}
+
+// Who is committing, and why.
+pub data Note { author: Text, message: Text, time: Moment }
+
+// Returns the number of the change once it's durable, or none if the office has all of it already.
+pub fn Office.commit(edit self, proposed: Edits, note: Note) -> Number? {
+  approved = approval.approve(@parcels(), proposed)
+  if approved.edits.is_empty() { return none }
+
+  number = @latest + 1
+  write_change(@folder, number, approved, note)
+  @latest = number
+  number
+}
+
+fn write_change(folder: io.Folder, number: Number, approved: Approved, note: Note) {
+  Note { author, message, time } = note
+  digest = change.digest(approved.parcels)
+  record = Change { author, message, time, edits: approved.edits, digest }
+
+  // Everything is written before the change is committed, so that a full disk refuses it cleanly.
+  stage(folder, record.edits)
+  write_new(folder, draft_intent, json.pretty(json.encode(record)) + "\n")
+  folder.sync(draft_intent)
+
+  {
+    folder.rename(draft_intent, history.record_path(number, :intent), durable: false)
+    flush_intent(folder)
+    install(folder, record.edits)
+    finish(folder, number)
+  } catch cause {
+    fail Problem.interrupted(number, cause)
+  }
+}
+
+fn staged_path(name: Str) -> Text { "staging/{parcel.file_name(name)}" }
+pub fn current_path(name: Str) -> Text { "parcels/{parcel.file_name(name)}" }
+
+// The file is read-only since snapshots will share it.
+pub fn write_new(folder: io.Folder, path: Str, contents: [u8]) {
+  file = folder.create_new(path, replacing: none, mode: read_only)
+  file.add(contents)
+  file.close()
+}
+
+// Writes the new versions, and flushes them so that no rename can outlast its file's contents.
+fn stage(folder: io.Folder, edits: Edits) {
+  var paths = List<Text>()
+  for name, made in edits {
+    version = made.after else continue
+    write_new(folder, staged_path(name), version.text)
+    paths.push(staged_path(name))
+  }
+
+  folder.sync_all(paths)
+}
+
+// This is the point after which the change survives a power cut.
+fn flush_intent(folder: io.Folder) { folder.sync("history") }
+
+fn install(folder: io.Folder, edits: Edits) {
+  for name, made in edits {
+    if made.after is none {
+      folder.remove(current_path(name), durable: false)
+    } else {
+      folder.rename(staged_path(name), current_path(name), durable: false)
+    }
+  }
+
+  folder.sync("parcels")
+}
+
+fn finish(folder: io.Folder, number: Number) {
+  intent = history.record_path(number, :intent)
+  folder.rename(intent, history.record_path(number, :finished), durable: false)
+  folder.sync("history")
+}
