@@ -7,7 +7,7 @@
 import io
 import json
 import ./approval { Approved }
-import ./change { Change, Edits, Number }
+import ./change { Change, Edit, Edits, Number }
 import ./history
 import ./parcel { Parcels }
 
@@ -16,7 +16,8 @@ const subfolders: List<Text> = ["parcels", "history", "staging"]
 const draft_intent = "staging/intent"
 const read_only = 0o444
 
-// While this exists, the office is locked. `latest` is the number of its last change.
+// While this exists, the office is locked and no change is half made. `latest` is the number of its
+// last change.
 pub type Office { pub readonly folder: io.Folder, lock: io.File, pub readonly latest: Number }
 
 pub type Problem =
@@ -56,7 +57,7 @@ pub fn create(path: Path) {
   _ = folder.open_to_write(lock_file)
 }
 
-// Waits for the office's lock.
+// Waits for the office's lock, and finishes any commit that was interrupted.
 pub fn open(path: Path) -> Office {
   (folder, lock) = {
     found = io.Folder.open_to_edit(path)
@@ -67,6 +68,7 @@ pub fn open(path: Path) -> Office {
   }
 
   lock.lock()
+  recover(folder)
   latest = history.numbers(folder, :finished).last() else 0
   Office { folder, lock, latest }
 }
@@ -120,6 +122,36 @@ fn write_change(folder: io.Folder, number: Number, approved: Approved, note: Not
   } catch cause {
     fail Problem.interrupted(number, cause)
   }
+}
+
+// A change that has an intent is finished, and one that hasn't is dropped. The intent stays until
+// the end, so if this is interrupted, the next run does the same again.
+fn recover(folder: io.Folder) {
+  for file in folder.list_names("staging") { folder.remove("staging/{file}", durable: false) }
+  for number in history.numbers(folder, :intent) { redo(folder, number) }
+}
+
+fn redo(folder: io.Folder, number: Number) {
+  edits = history.read_record(folder, number, :intent).edits
+
+  // What's in place isn't written again, so this needs no more room than the staged files had.
+  var remaining: Edits = Map()
+  for name, made in edits {
+    if not is_installed(folder, name, made) { remaining[name] = made }
+  }
+
+  stage(folder, remaining)
+  flush_intent(folder)  // Its writer may have been killed before flushing it.
+  install(folder, remaining)
+  finish(folder, number)
+}
+
+fn is_installed(folder: io.Folder, name: Str, made: Edit) -> Bool {
+  contents = folder.read(current_path(name)) catch io.Error { reason: :missing, .. } {
+    return made.after is none
+  }
+
+  made.after is some(version) and contents == version.text.bytes
 }
 
 fn staged_path(name: Str) -> Text { "staging/{parcel.file_name(name)}" }

@@ -51,3 +51,56 @@ test "a file that was altered by hand stops readers and commits" {
   expect open("office").parcels() fails Problem.altered
   expect commit(edits_of([("far", far, "")])) fails Problem.altered
 }
+
+// Moves a boundary, retires a parcel and adds one.
+fn mixed_change() -> Edits {
+  edits_of([
+    ("east", east, moved(east)),
+    ("far", far, ""),
+    ("new", "", far),
+    ("west", west, moved(west)),
+  ])
+}
+
+fn after_mixed_change() -> Parcels {
+  parcels_of([("east", moved(east)), ("new", far), ("west", moved(west))])
+}
+
+test "power cuts during a commit and its recovery leave all of the change or none" {
+  create_sample()
+  cut = each(0..=30)
+  Disk.power_loss_after = cut
+  is_saved = (commit(mixed_change()) == 2) catch _ { false }
+  if cut == 30 { expect is_saved }  // So no step was left out.
+  Disk.restart(each(0..4))
+
+  second_cut = each(0..=24)
+  Disk.power_loss_after = second_cut
+  first_reading: Parcels? = open("office").parcels() catch _ { none }
+  if second_cut == 24 { expect first_reading is not none }
+  Disk.restart(cut + second_cut)
+
+  office = open("office")
+  parcels = office.parcels()
+  expect parcels
+    == if is_saved or office.latest == 2 { after_mixed_change() } else { samples.office() }
+  if first_reading is some(seen) { expect seen == parcels }
+  expect io.list_names("office/staging").is_empty()
+}
+
+test "a full disk refuses the change, or lets recovery finish with no more room" {
+  create_sample()
+  Fs.free_bytes = 100 * each(0..15)
+  Fs.failing_changes = [each(0..30)]
+  is_saved = (commit(mixed_change()) == 2) catch _ { false }
+  Fs.failing_changes = []
+  office = open("office")
+  expect office.parcels()
+    == if is_saved or office.latest == 2 { after_mixed_change() } else { samples.office() }
+}
+
+test "a damaged intent is reported, and not guessed at" {
+  create_sample()
+  Fs.files["office/history/000002.intent"] = copy "\{\"author\":".bytes
+  expect open("office") fails history.DamagedRecord { file: "office/history/000002.intent", .. }
+}
