@@ -59,6 +59,10 @@ pub fn create(path: Path) {
 
 // Waits for the office's lock, and finishes any commit that was interrupted.
 pub fn open(path: Path) -> Office {
+  // Nobody gets at the parcels, or recovers them, without the lock.
+  claim before recover(_) { io.File.lock returned _ }
+  claim if succeeds { recover returned _ }
+
   (folder, lock) = {
     found = io.Folder.open_to_edit(path)
     file = found.open_to_write(lock_file, create: false)
@@ -95,6 +99,8 @@ pub data Note { author: Text, message: Text, time: Moment }
 
 // Returns the number of the change once it's durable, or none if the office has all of it already.
 pub fn Office.commit(edit self, proposed: Edits, note: Note) -> Number? {
+  claim if succeeds and result is some(saved) { write_change(number: saved) returned _ }
+
   approved = approval.approve(@parcels(), proposed)
   if approved.edits.is_empty() { return none }
 
@@ -105,6 +111,20 @@ pub fn Office.commit(edit self, proposed: Edits, note: Note) -> Number? {
 }
 
 fn write_change(folder: io.Folder, number: Number, approved: Approved, note: Note) {
+  // The intent record is flushed, then given its name, and then that name is flushed.
+  claim before io.Folder.rename(_, _, _, _, _) { io.Folder.sync(path: draft_intent) returned _ }
+  claim before io.Folder.sync(_, path) {
+    if path == "history" { io.Folder.rename(from: draft_intent) returned _ }
+  }
+
+  // Only then is any parcel touched, and success is only reported after all of that.
+  claim before install(_, _) {
+    io.Folder.sync(path: "history") returned _ and stage returned _
+  }
+
+  claim before finish(_, _) { install returned _ }
+  claim if succeeds { install returned _ and finish returned _ }
+
   Note { author, message, time } = note
   digest = change.digest(approved.parcels)
   record = Change { author, message, time, edits: approved.edits, digest }
@@ -132,6 +152,14 @@ fn recover(folder: io.Folder) {
 }
 
 fn redo(folder: io.Folder, number: Number) {
+  // Recovery keeps the same order as a commit.
+  claim before install(_, _) {
+    io.Folder.sync(path: "history") returned _ and stage returned _
+  }
+
+  claim before finish(_, _) { install returned _ }
+  claim if succeeds { finish returned _ }
+
   edits = history.read_record(folder, number, :intent).edits
 
   // What's in place isn't written again, so this needs no more room than the staged files had.
@@ -166,6 +194,8 @@ pub fn write_new(folder: io.Folder, path: Str, contents: [u8]) {
 
 // Writes the new versions, and flushes them so that no rename can outlast its file's contents.
 fn stage(folder: io.Folder, edits: Edits) {
+  claim if succeeds { io.Folder.sync_all returned _ }
+
   var paths = List<Text>()
   for name, made in edits {
     version = made.after else continue
@@ -180,6 +210,11 @@ fn stage(folder: io.Folder, edits: Edits) {
 fn flush_intent(folder: io.Folder) { folder.sync("history") }
 
 fn install(folder: io.Folder, edits: Edits) {
+  // The folder is flushed, and only after the last rename or removal.
+  claim if succeeds { io.Folder.sync(path: "parcels") returned _ }
+  claim before io.Folder.rename(_, _, _, _, _) { not io.Folder.sync called }
+  claim before io.Folder.remove(_, _, _) { not io.Folder.sync called }
+
   for name, made in edits {
     if made.after is none {
       folder.remove(current_path(name), durable: false)
