@@ -1,0 +1,87 @@
+import system { FakeDisk }
+import ./samples { east, edits_of, far, moved, parcels_of, sold, west }
+
+with Fs, Disk, FileInfo, FileControl = FakeDisk.new()
+
+fn check_out(office: Parcels, names: [Name]) -> Outcome {
+  io.make_folders("desk")
+  var desk = open("desk")
+  desk.check_out(office, names)
+}
+
+fn write(file: Str, text: [u8]) { io.save("desk/{file}", text) }
+
+fn copy_of(name: Str) -> Text? {
+  open("desk").read_copy(name).map(bytes => bytes.utf8_lossy())
+}
+
+fn after_move() -> Parcels { parcels_of([("east", moved(east)), ("west", moved(west))]) }
+
+test "edited, new and retired copies are edits, and other files aren't" {
+  expect check_out(samples.office(), ["west", "east", "far"]).written == ["east", "far", "west"]
+  write("west.parcel", sold(west))
+  write("far.parcel", "retired\n")
+  write("new.parcel", far)
+  write(each("west.parcel~", ".#west.parcel", "notes.txt"), "anything")
+  if each(true, false) { io.remove("desk/east.parcel") }
+  expect open("desk").edits()
+    == edits_of([("west", west, sold(west)), ("far", far, ""), ("new", "", far)])
+}
+
+test "every copy that can't be read is named" {
+  _ = check_out(samples.office(), ["west"])
+  write("lot 7.parcel", far)
+  write("west.parcel", "{west}corner q 1\n")
+  write("x.parcel", [0xff])
+  expect open("desk").edits() fails Problem.malformed([
+    "lot 7.parcel: a parcel's name is a letter or digit, and then those or . _ -",
+    "west.parcel: line 6: expected `owner NAME` or `corner NAME EAST NORTH`",
+    "x.parcel: it isn't UTF-8 text",
+  ])
+}
+
+test "an edit that's made while a commit runs is kept for the next" {
+  _ = check_out(samples.office(), ["west", "far"])
+  write("west.parcel", sold(west))
+  write("far.parcel", "retired")
+  var desk = open("desk")
+  edits = desk.edits()
+  write("west.parcel", sold(sold(west)))
+  desk.note_committed(edits)
+  expect desk.edits() == edits_of([("west", sold(west), sold(sold(west)))])
+}
+
+test "a checkout brings unedited copies up to date" {
+  _ = check_out(samples.office(), ["west", "far"])
+  expect check_out(after_move(), ["east"]) == Outcome { written: ["east", "west"] }
+  expect copy_of("west") == moved(west) and copy_of("far") is none
+  expect open("desk").edits().is_empty()
+}
+
+test "a checkout leaves edits alone, and they stay stale" {
+  _ = check_out(samples.office(), ["west"])
+  write("west.parcel", sold(west))
+  write("east.parcel", far)
+  expect check_out(after_move(), ["east", "west"]) == Outcome { stale: ["east", "west"] }
+  expect open("desk").edits() == edits_of([("west", west, sold(west)), ("east", "", far)])
+}
+
+test "a power cut in a checkout leaves no false edit, and no half move" {
+  _ = check_out(samples.office(), ["west", "east"])
+  cut = each(0..=40)
+  Disk.power_loss_after = cut
+  _ = check_out(after_move(), []) catch e {
+    expect cut < 40
+    Outcome {}
+  }
+
+  Disk.restart(each(0..10))
+
+  expect open("desk").edits().is_empty()
+  if copy_of("west") is some(left) and copy_of("east") is some(right) {
+    expect (left == west) == (right == east)
+  }
+
+  _ = check_out(after_move(), [])
+  expect copy_of("west") == moved(west) and copy_of("east") == moved(east)
+}
