@@ -64,7 +64,7 @@ pub fn Desk.edits(self) -> Edits {
     }
 
     contents = @folder.read(file)
-    before = @checkout.bases.get(name)
+    before: read Parcel? = @checkout.bases.get(name)
     if is_copy_of(contents, before) { continue }
     if is_retirement(contents) {
       edits[name] = Edit { before, after: none }
@@ -123,7 +123,8 @@ pub fn Desk.check_out(edit self, office: Parcels, names: [Name]) -> Outcome {
   var wanted = Set.of(names), outcome = Outcome {}, updates: Edits = Map()
   wanted.extend(@checkout.bases.keys())
   for name in wanted.keys().sorted() {
-    (base, current) = (@checkout.bases.get(name), office.get(name))
+    base: read Parcel? = @checkout.bases.get(name)
+    current: read Parcel? = office.get(name)
     contents = @read_copy(name)
     match copy_state(contents, base, current) {
       :edited => {

@@ -131,3 +131,11 @@ pub fn one_sided_lines(before: Sides, parcels: Parcels) -> List<OneSidedLine> {
 
   found
 }
+
+// Returns the named parcels, and those that share a corner with one of them.
+pub fn with_neighbors(parcels: Parcels, names: [Name]) -> List<Name> {
+  corners = Set.of(names.flat_map(name => parcels[name].corners.map(corner => corner.name)))
+  parcels.filter_map((name, parcel) => {
+    if parcel.corners.any(corner => corners.has(corner.name)) { name } else { none }
+  })
+}
