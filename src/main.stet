@@ -11,7 +11,9 @@ import ./change { Edits, Number }
 import ./desk
 import ./neighbors
 import ./office
-import ./parcel { Name }
+import ./parcel { Name, Parcels }
+import ./report
+import ./snapshot
 
 // Commits edits to several parcel files as one change.
 data Options {
@@ -23,6 +25,7 @@ type Command =
   | init                                                     // make an empty office
   | checkout(desk: cli.File, parcels: List<Name>, Checkout)  // copy parcels to a folder, to edit
   | commit(desk: cli.File, Commit)                           // save a folder's edits as one change
+  | report                                                   // list each parcel's owner and area
 
 data Checkout {
   neighbors: Bool,  // also copy the parcels that share a corner with these
@@ -106,16 +109,24 @@ fn commit_edits(office_path: Path, edits: Edits, options: Commit) -> Number? {
   opened.commit(edits, office.Note { author, message: options.message, time: Clock.now() })
 }
 
+fn print_view(office_path: Path, view: fn(Number, Parcels) -> Text) {
+  (number, parcels) = snapshot.with_snapshot(office_path, held => (held.number, held.parcels()))
+  print(view(number, parcels))
+}
+
+fn print(text: Str) { io.with_stdout(add => add(text)) }
+
 fn run(options: Options) {
   office_path = options.office?.path() else settings.path("PARCELS_OFFICE") else "office"
   match options.command {
     :init => office.create(office_path)
     :checkout(folder, names, checkout) => check_out(office_path, folder.path(), names, checkout)
     :commit(folder, details) => commit(office_path, folder.path(), details)
+    :report => print_view(office_path, report.area_table)
   }
 }
 
-fn report(exit_code: u8, message: Str) -> u8 {
+fn give_up(exit_code: u8, message: Str) -> u8 {
   io.print_error("parcels: {message}")
   exit_code
 }
@@ -124,10 +135,10 @@ fn main() -> u8 {
   options = cli.read<Options>("parcels") catch e { return cli.report(e) }
   run(options) catch failure {
     return match failure {
-      approval.Refusal(refusal) => report(1, "refused: {refusal.explanation()}")
-      desk.Problem(:malformed(_)) => report(1, "refused: {failure}")
-      Mistake(mistake) => report(2, "{mistake}")
-      else => report(3, "{failure}")
+      approval.Refusal(refusal) => give_up(1, "refused: {refusal.explanation()}")
+      desk.Problem(:malformed(_)) => give_up(1, "refused: {failure}")
+      Mistake(mistake) => give_up(2, "{mistake}")
+      else => give_up(3, "{failure}")
     }
   }
 

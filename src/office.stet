@@ -4,6 +4,7 @@
 //     parcels/      the current versions, which are replaced but never written in place
 //     history/      a record of each change
 //     staging/      files that are being written, and mean nothing after a crash
+//     snapshots/    a folder for each reader
 import io
 import json
 import ./approval { Approved }
@@ -12,7 +13,7 @@ import ./history
 import ./parcel { Parcels }
 
 const lock_file = "office.lock"
-const subfolders: List<Text> = ["parcels", "history", "staging"]
+const subfolders: List<Text> = ["parcels", "history", "staging", "snapshots"]
 const draft_intent = "staging/intent"
 const read_only = 0o444
 

@@ -1,0 +1,86 @@
+// A snapshot is a folder of hard links to the current parcel files. A commit replaces files and
+// never writes in them, so the links keep their contents, and the office is only locked while
+// they're made.
+//
+// Each reader holds a lock on its snapshot's folder. One that nobody has locked is cleared.
+import codec
+import file_details
+import io
+import ./change { Number }
+import ./history
+import ./office { Office }
+import ./parcel { Parcels }
+
+// `number` is the last change that it shows.
+pub type Snapshot {
+  pub readonly number: Number,
+  pub readonly folder: io.Folder,
+  pub readonly pin: io.Lock,
+  digest: Text,
+}
+
+pub fn Snapshot.parcels(self) -> Parcels { office.read_parcels(@folder, @digest) }
+
+// Calls `reader` with a snapshot of the office as it is now.
+pub fn with_snapshot<T: Owned, E>(office_path: Path, reader: fn(Snapshot) -> T fails E) -> T {
+  opened = office.open(office_path)
+  top = io.Folder.open_to_edit(office_path)
+
+  // Snapshots are only made under the office's lock, so this can't meet one that isn't pinned yet.
+  for name in top.list_names("snapshots") { clear_if_unused(top, "snapshots/{name}") }
+
+  path = "snapshots/{opened.latest}-{codec.hex(Random.bytes(8))}"
+  result = reader(capture(take opened, path)) catch e {
+    clear_if_unused(top, path)
+    fail e
+  }
+
+  clear_if_unused(top, path)
+  result
+}
+
+// Releases the office once the links are made.
+fn capture(take opened: Office, path: Str) -> Snapshot {
+  opened.folder.make_folders(path, durable: false)
+  folder = opened.folder.subfolder(path)
+  pin = folder.lock(shared: true)
+  for file in opened.folder.list_names("parcels") {
+    if parcel.name_of_file(file) is not none {
+      link(opened.folder, "parcels/{file}", "{path}/{file}")
+    }
+  }
+
+  Snapshot {
+    number: opened.latest,
+    folder,
+    pin,
+    digest: history.digest_at(opened.folder, opened.latest),
+  }
+}
+
+// With fs.protected_hardlinks, Linux won't link a colleague's read-only file, so that's copied.
+fn link(top: io.Folder, from: Str, at: Str) {
+  file_details.make_hard_link_in(top, from, at) catch io.Error {
+    reason: :denied | :unsupported,
+    ..,
+  } {
+    office.write_new(top, at, top.read(from))
+  }
+}
+
+// A snapshot that's left only takes up room, so a failure here doesn't stop the command.
+fn clear_if_unused(top: io.Folder, path: Str) {
+  // A snapshot is never removed without the lock that its readers would be holding.
+  claim before io.Folder.remove_tree(_, removed, _) {
+    io.Folder.subfolder(path: removed) returned _ and io.Folder.lock(shared: false) returned _
+  }
+
+  {
+    _only_user = top.subfolder(path).lock(wait: 0s)
+    top.remove_tree(path, durable: false)
+  } catch e {
+    if e.reason is not :busy | :missing {
+      io.print_error("parcels: couldn't clear a snapshot: {e}")
+    }
+  }
+}
