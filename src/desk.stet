@@ -86,14 +86,15 @@ pub fn Desk.edits(self) -> Edits {
 
 // Makes the committed versions the bases for further edits.
 pub fn Desk.note_committed(edit self, edits: Edits) {
+  change.apply(edit @checkout.bases, edits)
+  @save_bases()
+
+  // Markers go last, so that after a crash the next commit sees what's left to do.
   for name, made in edits {
     if made.after is none and @read_copy(name) is some(contents) and is_retirement(contents) {
       @folder.remove(file_name(name))
     }
   }
-
-  change.apply(edit @checkout.bases, edits)
-  @save_bases()
 }
 
 type CopyState = up_to_date | replaceable | edited

@@ -1,5 +1,7 @@
 // These tests run the real main on a simulated machine.
-import server/scenarios { CommandResult, read_file, run_command, write_file }
+import tasks
+import server/scenarios { CommandResult, check_all_or_nothing, check_concurrent, power_loss }
+import server/scenarios { read_file, run_command, write_file }
 import ./samples { east, far, moved, sold, west }
 
 // Returns what a command prints, which has to succeed.
@@ -102,5 +104,80 @@ test "mistakes, and their exit codes" with scenarios {
       1,
       "refused: some copies can't be read:\n  far.parcel: a parcel needs at least three corners",
     )
+  })
+}
+
+// Moves a boundary, retires a parcel and adds one.
+fn make_mixed_edits(desk: Str) {
+  move_boundary(desk)
+  write_file("{desk}/far.parcel", "retired")
+  write_file("{desk}/new.parcel", sold(far))
+}
+
+test "whatever fails in a commit or its recovery, readers see all of it or none" with scenarios {
+  set_time_limit(300s)
+  with_office(() => {
+    make_mixed_edits("ann")
+
+    // The record has the time of whichever run made the commit.
+    check_all_or_nothing("commit ann -m fence", reads: ["report"], ignored_files: [
+      "office/history/000002.json",
+    ])
+  })
+}
+
+test "whatever fails in init, running it again makes an office" with scenarios {
+  scenarios.run(main, autostart: false, () => {
+    _ = simulate(() => run_command("init"))
+    expect output("init") == ""
+    power_loss()
+    expect output("report").contains("total at change 0")
+  })
+}
+
+// Ann's and Bob's commits conflict, and Cy's is unrelated to both.
+table Concurrent | arguments: Str {
+  ann            | "commit ann -m fence"
+  bob            | "commit bob -m hedge"
+  cy             | "commit cy -m sale"
+  checkout       | "checkout ann --all"
+  report         | "report"
+}
+
+fn make_competing_edits() {
+  _ = output("checkout cy far")
+  write_file("cy/far.parcel", sold(far))
+  move_boundary("ann")
+  move_boundary("bob", 14)
+}
+
+test "two commands at once act as if one ran after the other" with scenarios {
+  set_time_limit(300s)
+  (first, second) = (each(Concurrent.all), each(Concurrent.all))
+  with_office(() => {
+    make_competing_edits()
+    check_concurrent(first.arguments, second.arguments, reads: ["report"])
+  })
+}
+
+test "with several at once and anything failing, what was reported as saved is saved"
+    with scenarios {
+  set_time_limit(300s)
+  with_office(() => {
+    make_competing_edits()
+    results = simulate(() => tasks.map(Concurrent.all, command => run_command(command.arguments)))
+    power_loss()
+
+    _ = output("checkout last --all")
+    is_saved = results.map(result => result.stdout.starts_with("saved"))
+    east_of_e = [10, 12, 14].first_where(at => read_file("last/west.parcel") == moved(west, at))
+    expect east_of_e is some(at) and read_file("last/east.parcel") == moved(east, at)
+    if is_saved[Int(Concurrent.ann)] { expect east_of_e == 12 }
+    if is_saved[Int(Concurrent.bob)] { expect east_of_e == 14 }
+    if is_saved[Int(Concurrent.cy)] { expect read_file("last/far.parcel") == sold(far) }
+
+    // A whole move takes from east what it gives to west.
+    report = results[Int(Concurrent.report)]
+    if report.exit_code == 0 { expect report.stdout.ends_with(" 250.00\n") }
   })
 }
