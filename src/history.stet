@@ -2,6 +2,7 @@
 import io
 import json
 import ./change { Change, Number }
+import ./parcel { Parcels }
 
 // A change is committed once its record is there as an intent, and the record is renamed as
 // finished once the parcel files match it.
@@ -38,4 +39,31 @@ pub fn read_record(office: io.Folder, number: Number, status: Status = :finished
 // Returns the digest that the office's parcels had after this change.
 pub fn digest_at(office: io.Folder, number: Number) -> Text {
   if number == 0 { change.digest(Map()) } else { read_record(office, number).digest }
+}
+
+// The changes up to `latest`, which are all finished.
+pub type History { pub office: io.Folder, pub latest: Number }
+
+pub data NoSuchChange { number: Number, latest: Number }
+
+pub NoSuchChange is Shown {
+  fn text(self) -> Text { "there's no change {@number}. The latest is {@latest}" }
+}
+
+pub fn History.record(self, number: Number) -> Change {
+  if not 1 <= number <= @latest { fail NoSuchChange { number, latest: @latest } }
+  read_record(@office, number)
+}
+
+// Rebuilds the office as it was after a change, from the records alone.
+pub fn History.parcels_at(self, number: Number) -> Parcels {
+  if number > @latest { fail NoSuchChange { number, latest: @latest } }
+  var parcels: Parcels = Map()
+  for earlier in 1..=number { change.apply(edit parcels, @record(earlier).edits) }
+  if change.digest(parcels) != digest_at(@office, number) {
+    why = "the records up to change {number} don't add up to its digest"
+    fail DamagedRecord { file: @office.name_of("history"), why }
+  }
+
+  parcels
 }

@@ -9,6 +9,8 @@ import unix { Process }
 import ./approval
 import ./change { Edits, Number }
 import ./desk
+import ./history
+import ./listing
 import ./neighbors
 import ./office
 import ./parcel { Name, Parcels }
@@ -22,10 +24,12 @@ data Options {
 }
 
 type Command =
-  | init                                                     // make an empty office
+  | init  // make an empty office
   | checkout(desk: cli.File, parcels: List<Name>, Checkout)  // copy parcels to a folder, to edit
-  | commit(desk: cli.File, Commit)                           // save a folder's edits as one change
-  | report                                                   // list each parcel's owner and area
+  | commit(desk: cli.File, Commit)  // save a folder's edits as one change
+  | log(parcel: Name?)  // list the changes, or those to one parcel
+  | show(change: Number)  // print what a change did
+  | report(View)  // list each parcel's owner and area
 
 data Checkout {
   neighbors: Bool,  // also copy the parcels that share a corner with these
@@ -37,7 +41,12 @@ data Commit {
   author: Text?,  // who made it, or else $USER
 }
 
+data View {
+  at: Number?,  // read the office as it was after this change
+}
+
 Options is cli.Cli { office as "--office DIR", command as "COMMAND" }
+View is cli.Cli { at as "--at CHANGE" }
 Checkout is cli.Cli { neighbors as "-n --neighbors" }
 Commit is cli.Cli { message as "-m --message TEXT", author as "--author NAME" }
 
@@ -109,9 +118,27 @@ fn commit_edits(office_path: Path, edits: Edits, options: Commit) -> Number? {
   opened.commit(edits, office.Note { author, message: options.message, time: Clock.now() })
 }
 
-fn print_view(office_path: Path, view: fn(Number, Parcels) -> Text) {
-  (number, parcels) = snapshot.with_snapshot(office_path, held => (held.number, held.parcels()))
-  print(view(number, parcels))
+fn print_log(office_path: Path, only: Name?) {
+  past = office.open(office_path).into_history()
+  for newer in 0..past.latest {
+    number = past.latest - newer
+    var record = past.record(number)
+    if only is some(wanted) { record.edits.retain((name, _) => name == wanted) }
+    if not record.edits.is_empty() {
+      print(listing.heading(number, record) + listing.summary(record.edits))
+    }
+  }
+}
+
+fn print_change(office_path: Path, number: Number) {
+  record = office.open(office_path).into_history().record(number)
+  print(listing.heading(number, record) + listing.differences(record.edits))
+}
+
+fn print_view(office_path: Path, view: View, render: fn(Number, Parcels) -> Text) {
+  (number, parcels) =
+    snapshot.with_snapshot(office_path, view.at, held => (held.number, held.parcels()))
+  print(render(number, parcels))
 }
 
 fn print(text: Str) { io.with_stdout(add => add(text)) }
@@ -122,7 +149,9 @@ fn run(options: Options) {
     :init => office.create(office_path)
     :checkout(folder, names, checkout) => check_out(office_path, folder.path(), names, checkout)
     :commit(folder, details) => commit(office_path, folder.path(), details)
-    :report => print_view(office_path, report.area_table)
+    :log(only) => print_log(office_path, only)
+    :show(number) => print_change(office_path, number)
+    :report(view) => print_view(office_path, view, report.area_table)
   }
 }
 
@@ -137,7 +166,7 @@ fn main() -> u8 {
     return match failure {
       approval.Refusal(refusal) => give_up(1, "refused: {refusal.explanation()}")
       desk.Problem(:malformed(_)) => give_up(1, "refused: {failure}")
-      Mistake(mistake) => give_up(2, "{mistake}")
+      Mistake(_) | history.NoSuchChange(_) => give_up(2, "{failure}")
       else => give_up(3, "{failure}")
     }
   }

@@ -181,3 +181,44 @@ test "with several at once and anything failing, what was reported as saved is s
     if report.exit_code == 0 { expect report.stdout.ends_with(" 250.00\n") }
   })
 }
+
+// Leaves out the time of each change.
+fn undated(arguments: Str) -> Text {
+  output(arguments).lines().map(line => line.cut_text(" at 20").0).join("\n")
+}
+
+test "the history can be listed, shown and reported on" with scenarios {
+  with_office(() => {
+    first_report = output("report")
+    make_mixed_edits("ann")
+    _ = output("commit ann -m fence --author Ann")
+    expect undated("log") == """
+      change 2 by Ann
+        fence
+        edits east
+        retires far
+        adds new
+        edits west
+      change 1 by sam
+        import
+        adds east
+        adds far
+        adds west
+      """
+    expect undated("log new") == "change 2 by Ann\n  fence\n  adds new"
+    expect output("show 2").contains(
+      "edits west\n@@ -2,4 +2,4 @@\n corner a 0 0\n corner b 10 0\n-corner e 10 10\n+corner e 12 10\n"
+    )
+    expect output("report --at 1") == first_report and output("report") != first_report
+    expect run_command(each("show 3", "report --at 3"))
+      == failure(2, "there's no change 3. The latest is 2")
+  })
+}
+
+test "a colleague's text can't control the terminal" with scenarios {
+  with_office(() => {
+    write_file("ann/far.parcel", far.replace("Cy", "\u{1b}[2J"))
+    _ = output("commit ann -m \u{1b}[2J --author \u{1b}[2J")
+    expect not output(each("log", "show 2", "report")).contains("\u{1b}")
+  })
+}

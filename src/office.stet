@@ -9,7 +9,7 @@ import io
 import json
 import ./approval { Approved }
 import ./change { Change, Edit, Edits, Number }
-import ./history
+import ./history { History }
 import ./parcel { Parcels }
 
 const lock_file = "office.lock"
@@ -76,6 +76,11 @@ pub fn open(path: Path) -> Office {
   recover(folder)
   latest = history.numbers(folder, :finished).last() else 0
   Office { folder, lock, latest }
+}
+
+// Releases the lock, which reading the history doesn't need.
+pub fn Office.into_history(take self) -> History {
+  History { office: take @folder, latest: @latest }
 }
 
 pub fn Office.parcels(self) -> Parcels {

@@ -21,16 +21,20 @@ pub type Snapshot {
 
 pub fn Snapshot.parcels(self) -> Parcels { office.read_parcels(@folder, @digest) }
 
-// Calls `reader` with a snapshot of the office as it is now.
-pub fn with_snapshot<T: Owned, E>(office_path: Path, reader: fn(Snapshot) -> T fails E) -> T {
+// Calls `reader` with a snapshot of the office as it is now, or as it was after the change `at`.
+pub fn with_snapshot<T: Owned, E>(
+  office_path: Path,
+  at: Number?,
+  reader: fn(Snapshot) -> T fails E,
+) -> T {
   opened = office.open(office_path)
   top = io.Folder.open_to_edit(office_path)
 
   // Snapshots are only made under the office's lock, so this can't meet one that isn't pinned yet.
   for name in top.list_names("snapshots") { clear_if_unused(top, "snapshots/{name}") }
 
-  path = "snapshots/{opened.latest}-{codec.hex(Random.bytes(8))}"
-  result = reader(capture(take opened, path)) catch e {
+  path = "snapshots/{codec.hex(Random.bytes(8))}"
+  result = reader(capture(take opened, path, at)) catch e {
     clear_if_unused(top, path)
     fail e
   }
@@ -39,22 +43,28 @@ pub fn with_snapshot<T: Owned, E>(office_path: Path, reader: fn(Snapshot) -> T f
   result
 }
 
-// Releases the office once the links are made.
-fn capture(take opened: Office, path: Str) -> Snapshot {
+// Releases the office once the links are made. An earlier state has no files to link, so they're
+// written from the history.
+fn capture(take opened: Office, path: Str, at: Number?) -> Snapshot {
   opened.folder.make_folders(path, durable: false)
   folder = opened.folder.subfolder(path)
   pin = folder.lock(shared: true)
-  for file in opened.folder.list_names("parcels") {
-    if parcel.name_of_file(file) is not none {
-      link(opened.folder, "parcels/{file}", "{path}/{file}")
+  if at is none { link_parcels(opened.folder, path) }
+
+  past = opened.into_history()
+  if at is some(earlier) {
+    for name, version in past.parcels_at(earlier) {
+      office.write_new(folder, parcel.file_name(name), version.text)
     }
   }
 
-  Snapshot {
-    number: opened.latest,
-    folder,
-    pin,
-    digest: history.digest_at(opened.folder, opened.latest),
+  number = at else past.latest
+  Snapshot { number, folder, pin, digest: history.digest_at(past.office, number) }
+}
+
+fn link_parcels(top: io.Folder, path: Str) {
+  for file in top.list_names("parcels") {
+    if parcel.name_of_file(file) is not none { link(top, "parcels/{file}", "{path}/{file}") }
   }
 }
 

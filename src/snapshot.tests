@@ -19,10 +19,10 @@ fn snapshot_count() -> Int { io.list_names("office/snapshots").size }
 test "a snapshot holds still while others commit and read" {
   Fs.supports_links = each(true, false)
   create_sample()
-  with_snapshot("office", held => {
+  with_snapshot("office", none, held => {
     commit(boundary_move())
     commit(edits_of([("far", far, "")]))
-    expect with_snapshot("office", later => (later.number, later.parcels().size)) == (3, 2)
+    expect with_snapshot("office", none, later => (later.number, later.parcels().size)) == (3, 2)
     expect held.number == 1 and held.parcels() == samples.office()
   })
 
@@ -32,12 +32,29 @@ test "a snapshot holds still while others commit and read" {
 test "a snapshot shares the office's files" {
   create_sample()
   current = io.stat("office/parcels/west.parcel") else panic("it was committed")
-  expect with_snapshot("office", held => held.folder.stat("west.parcel")?.inode) == current.inode
+  expect with_snapshot("office", none, held => held.folder.stat("west.parcel")?.inode)
+    == current.inode
 }
 
 test "snapshots are cleared after a reader fails or is killed" {
   create_sample()
   Fs.files["office/snapshots/1-killed/west.parcel"] = copy west.bytes
-  expect with_snapshot("office", held => held.folder.read("nothing")) fails io.Error { .. }
+  expect with_snapshot("office", none, held => held.folder.read("nothing")) fails io.Error { .. }
   expect snapshot_count() == 0
+}
+
+test "a snapshot can be of an earlier change" {
+  create_sample()
+  commit(boundary_move())
+  expect with_snapshot("office", 1, held => held.parcels()) == samples.office()
+  expect with_snapshot("office", 0, held => held.parcels().is_empty())
+  expect with_snapshot("office", 3, held => held.number) fails history.NoSuchChange { .. }
+  expect snapshot_count() == 0
+}
+
+test "a record that was tampered with isn't believed" {
+  create_sample()
+  path = "office/history/000001.json"
+  Fs.files[path] = Fs.files[path].replace("Ada", "Eve")
+  expect with_snapshot("office", 1, held => held.parcels()) fails history.DamagedRecord { .. }
 }

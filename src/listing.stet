@@ -1,0 +1,38 @@
+// Shows changes to a person. Whatever others wrote is made safe for a terminal.
+import diff
+import printf
+import time
+import ./change { Change, Edit, Edits, Number }
+import ./parcel { Parcel }
+
+fn printable(line: Str) -> Text { printf.replace_control_chars(line.replace("\t", " ")) }
+
+fn verb(made: Edit) -> Str {
+  if made.after is none { "retires" } else if made.before is none { "adds" } else { "edits" }
+}
+
+pub fn heading(number: Number, record: Change) -> Text {
+  when = time.format(Moment.from_seconds(record.time.seconds()))
+  lines = record.message.lines().map(line => "  {printable(line)}\n")
+  "change {number} by {printable(record.author)} at {when}\n{lines.join("")}"
+}
+
+pub fn summary(edits: Edits) -> Text {
+  edits.keys().sorted().map(name => "  {verb(edits[name])} {name}\n").join("")
+}
+
+fn text_of(version: read Parcel?) -> Str {
+  if version is some(known) { known.text } else { "" }
+}
+
+pub fn differences(edits: Edits) -> Text {
+  var out = ""
+  for name in edits.keys().sorted() {
+    made = edits[name]
+    out.add("{verb(made)} {name}\n")
+    hunks = diff.unified(text_of(made.before), text_of(made.after), 2).utf8_lossy()
+    for line in hunks.lines() { out.add("{printable(line)}\n") }
+  }
+
+  out
+}
