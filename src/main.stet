@@ -14,6 +14,7 @@ import ./listing
 import ./neighbors
 import ./office
 import ./parcel { Name, Parcels }
+import ./reader
 import ./report
 import ./snapshot
 
@@ -30,6 +31,7 @@ type Command =
   | log(parcel: Name?)  // list the changes, or those to one parcel
   | show(change: Number)  // print what a change did
   | report(View)  // list each parcel's owner and area
+  | run(program: cli.Setting, arguments: cli.Rest, View)  // run a program on $PARCELS_SNAPSHOT
 
 data Checkout {
   neighbors: Bool,  // also copy the parcels that share a corner with these
@@ -143,7 +145,7 @@ fn print_view(office_path: Path, view: View, render: fn(Number, Parcels) -> Text
 
 fn print(text: Str) { io.with_stdout(add => add(text)) }
 
-fn run(options: Options) {
+fn run(options: Options) -> u8 {
   office_path = options.office?.path() else settings.path("PARCELS_OFFICE") else "office"
   match options.command {
     :init => office.create(office_path)
@@ -152,7 +154,12 @@ fn run(options: Options) {
     :log(only) => print_log(office_path, only)
     :show(number) => print_change(office_path, number)
     :report(view) => print_view(office_path, view, report.area_table)
+    :run(program, arguments, view) => return snapshot.with_snapshot(office_path, view.at, held => {
+      reader.run(held, program.setting(), arguments.texts())
+    })
   }
+
+  0
 }
 
 fn give_up(exit_code: u8, message: Str) -> u8 {
@@ -163,13 +170,11 @@ fn give_up(exit_code: u8, message: Str) -> u8 {
 fn main() -> u8 {
   options = cli.read<Options>("parcels") catch e { return cli.report(e) }
   run(options) catch failure {
-    return match failure {
+    match failure {
       approval.Refusal(refusal) => give_up(1, "refused: {refusal.explanation()}")
       desk.Problem(:malformed(_)) => give_up(1, "refused: {failure}")
       Mistake(_) | history.NoSuchChange(_) => give_up(2, "{failure}")
       else => give_up(3, "{failure}")
     }
   }
-
-  0
 }

@@ -11,10 +11,11 @@ import ./history
 import ./office { Office }
 import ./parcel { Parcels }
 
-// `number` is the last change that it shows.
+// `number` is the last change that it shows, and `location` is the folder's absolute path.
 pub type Snapshot {
   pub readonly number: Number,
   pub readonly folder: io.Folder,
+  pub readonly location: Text,
   pub readonly pin: io.Lock,
   digest: Text,
 }
@@ -34,7 +35,7 @@ pub fn with_snapshot<T: Owned, E>(
   for name in top.list_names("snapshots") { clear_if_unused(top, "snapshots/{name}") }
 
   path = "snapshots/{codec.hex(Random.bytes(8))}"
-  result = reader(capture(take opened, path, at)) catch e {
+  result = reader(capture(take opened, io.real_path(office_path), path, at)) catch e {
     clear_if_unused(top, path)
     fail e
   }
@@ -45,7 +46,7 @@ pub fn with_snapshot<T: Owned, E>(
 
 // Releases the office once the links are made. An earlier state has no files to link, so they're
 // written from the history.
-fn capture(take opened: Office, path: Str, at: Number?) -> Snapshot {
+fn capture(take opened: Office, root: Str, path: Str, at: Number?) -> Snapshot {
   opened.folder.make_folders(path, durable: false)
   folder = opened.folder.subfolder(path)
   pin = folder.lock(shared: true)
@@ -59,7 +60,8 @@ fn capture(take opened: Office, path: Str, at: Number?) -> Snapshot {
   }
 
   number = at else past.latest
-  Snapshot { number, folder, pin, digest: history.digest_at(past.office, number) }
+  digest = history.digest_at(past.office, number)
+  Snapshot { number, folder, location: "{root}/{path}", pin, digest }
 }
 
 fn link_parcels(top: io.Folder, path: Str) {

@@ -19,3 +19,38 @@ sed -i 's/c 0 10/c 0 12/' bob/east.parcel
 test "$("$PROGRAM" commit bob -m fence)" = "saved change 2"
 cmp bob/east.parcel office/parcels/east.parcel
 cmp bob/west.parcel office/parcels/west.parcel
+
+# A program's snapshot holds still across a commit that's made while it runs.
+sed -i 's/c 0 12/c 0 14/' bob/*.parcel
+"$PROGRAM" run sh -ec '
+  "$PROGRAM" commit bob -m again
+  test "$PARCELS_CHANGE" = 2
+  cd "$PARCELS_SNAPSHOT"
+  test "$(cat *.parcel | grep -c "c 0 12")" = 2'
+test -z "$(ls office/snapshots)"
+"$PROGRAM" run --at 1 sh -c 'cmp "$PARCELS_SNAPSHOT/west.parcel" ann/west.parcel'
+"$PROGRAM" run sh -c 'test "$PARCELS_SNAPSHOT/west.parcel" -ef office/parcels/west.parcel'
+
+# Its input and its exit code are passed through.
+code=0
+echo 7 | "$PROGRAM" run sh -c 'read code; exit "$code"' || code=$?
+test "$code" = 7
+
+# A process that it leaves behind keeps the snapshot, even if the engine is killed.
+mkfifo go done
+"$PROGRAM" run sh -c '
+  (read line < go; ls "$PARCELS_SNAPSHOT" > done) &
+  kill -9 $PPID' || true
+"$PROGRAM" report > /dev/null
+echo > go
+test "$(wc -l < done)" = 2
+flock office/snapshots/* true
+"$PROGRAM" report > /dev/null
+test -z "$(ls office/snapshots)"
+
+# A program that writes through the links is caught, and nobody is shown its work.
+code=0
+"$PROGRAM" run sh -c 'cd "$PARCELS_SNAPSHOT"; chmod u+w *; echo "# x" >> west.parcel' 2> err || code=$?
+test "$code" = 3
+grep -q 'snapshot was altered' err
+if "$PROGRAM" report; then exit 1; fi
