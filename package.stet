@@ -5,3 +5,4 @@ limits src/main.stet
   may edit args, $PARCELS_OFFICE, office
   may run anything  // `run` starts whichever program the user names.
   only src/reader may use exec.any_program
+  only src/audit may use src/office.Office.restore

@@ -55,14 +55,21 @@ pub fn History.record(self, number: Number) -> Change {
   read_record(@office, number)
 }
 
-// Rebuilds the office as it was after a change, from the records alone.
 pub fn History.parcels_at(self, number: Number) -> Parcels {
   if number > @latest { fail NoSuchChange { number, latest: @latest } }
+  replay(@office, number)
+}
+
+// Rebuilds the office as it was after a change, from the records alone.
+pub fn replay(office: io.Folder, number: Number) -> Parcels {
   var parcels: Parcels = Map()
-  for earlier in 1..=number { change.apply(edit parcels, @record(earlier).edits) }
-  if change.digest(parcels) != digest_at(@office, number) {
+  for earlier in 1..=number {
+    change.apply(edit parcels, read_record(office, earlier).edits)
+  }
+
+  if change.digest(parcels) != digest_at(office, number) {
     why = "the records up to change {number} don't add up to its digest"
-    fail DamagedRecord { file: @office.name_of("history"), why }
+    fail DamagedRecord { file: office.name_of("history"), why }
   }
 
   parcels

@@ -7,6 +7,7 @@ import settings
 import system
 import unix { Process }
 import ./approval
+import ./audit
 import ./change { Edits, Number }
 import ./desk
 import ./history
@@ -32,6 +33,7 @@ type Command =
   | show(change: Number)  // print what a change did
   | report(View)  // list each parcel's owner and area
   | run(program: cli.Setting, arguments: cli.Rest, View)  // run a program on $PARCELS_SNAPSHOT
+  | verify(Verify)  // compare the parcel files with the history
 
 data Checkout {
   neighbors: Bool,  // also copy the parcels that share a corner with these
@@ -47,7 +49,12 @@ data View {
   at: Number?,  // read the office as it was after this change
 }
 
+data Verify {
+  repair: Bool,  // set altered files aside, and put back the committed versions
+}
+
 Options is cli.Cli { office as "--office DIR", command as "COMMAND" }
+Verify is cli.Cli
 View is cli.Cli { at as "--at CHANGE" }
 Checkout is cli.Cli { neighbors as "-n --neighbors" }
 Commit is cli.Cli { message as "-m --message TEXT", author as "--author NAME" }
@@ -62,6 +69,12 @@ Mistake is Shown {
       :desk_in_office => "a desk has to be outside the office's folder"
     }
   }
+}
+
+data NeedsRepair { names: Text }
+
+NeedsRepair is Shown {
+  fn text(self) -> Text { "altered outside the engine: {@names}. Run verify --repair" }
 }
 
 fn require_separate(office_path: Path, desk_path: Path) {
@@ -143,6 +156,22 @@ fn print_view(office_path: Path, view: View, render: fn(Number, Parcels) -> Text
   print(render(number, parcels))
 }
 
+fn verify(office_path: Path, options: Verify) {
+  opened = office.open(office_path)
+  corrections = audit.corrections(opened)
+  aside: Text? = if options.repair { audit.repair(opened, corrections) } else { none }
+
+  latest = opened.into_history().latest
+
+  if not corrections.is_empty() {
+    names = corrections.keys().join(", ")
+    folder = aside else fail NeedsRepair { names }
+    Console.print("repaired {names}. The altered files are in {folder}")
+  }
+
+  Console.print("the parcel files match the history, up to change {latest}")
+}
+
 fn print(text: Str) { io.with_stdout(add => add(text)) }
 
 fn run(options: Options) -> u8 {
@@ -154,6 +183,7 @@ fn run(options: Options) -> u8 {
     :log(only) => print_log(office_path, only)
     :show(number) => print_change(office_path, number)
     :report(view) => print_view(office_path, view, report.area_table)
+    :verify(details) => verify(office_path, details)
     :run(program, arguments, view) => return snapshot.with_snapshot(office_path, view.at, held => {
       reader.run(held, program.setting(), arguments.texts())
     })

@@ -222,3 +222,37 @@ test "a colleague's text can't control the terminal" with scenarios {
     expect not output(each("log", "show 2", "report")).contains("\u{1b}")
   })
 }
+
+fn alter_office() {
+  write_file("office/parcels/west.parcel", moved(west))
+  write_file("office/parcels/extra.parcel", "nonsense")
+  scenarios.main_host()
+    .edit_disk(disk => { _ = disk.files.swap_remove("office/parcels/far.parcel") })
+}
+
+test "files that were altered by hand are named, and kept when they're repaired" with scenarios {
+  with_office(() => {
+    expect output("verify") == "the parcel files match the history, up to change 1\n"
+    alter_office()
+    expect run_command(each("report", "checkout cy east", "run true"))
+      == failure(3, "the office's parcel files were altered outside the engine. Run verify")
+    expect run_command("verify")
+      == failure(3, "altered outside the engine: extra, far, west. Run verify --repair")
+
+    aside = output("verify --repair").lines()[0].words().last() else panic("it names the folder")
+    expect read_file("{aside}/west.parcel") == moved(west)
+    expect output("report") == output("report --at 1")
+  })
+}
+
+test "an interrupted repair shows readers nothing wrong, and can be run again" with scenarios {
+  with_office(() => {
+    committed = output("report")
+    alter_office()
+    _ = simulate(() => run_command("verify --repair"))
+    meanwhile = run_command("report")
+    expect meanwhile.stdout == if meanwhile.exit_code == 0 { committed } else { "" }
+    _ = output("verify --repair")
+    expect output("report") == committed
+  })
+}

@@ -5,6 +5,7 @@
 //     history/      a record of each change
 //     staging/      files that are being written, and mean nothing after a crash
 //     snapshots/    a folder for each reader
+//     set-aside/    files that a repair found altered
 import io
 import json
 import ./approval { Approved }
@@ -180,12 +181,18 @@ fn redo(folder: io.Folder, number: Number) {
   finish(folder, number)
 }
 
-fn is_installed(folder: io.Folder, name: Str, made: Edit) -> Bool {
+pub fn is_installed(folder: io.Folder, name: Str, made: Edit) -> Bool {
   contents = folder.read(current_path(name)) catch io.Error { reason: :missing, .. } {
     return made.after is none
   }
 
   made.after is some(version) and contents == version.text.bytes
+}
+
+// Puts back versions that the history already has.
+pub fn Office.restore(self, edits: Edits) {
+  stage(@folder, edits)
+  install(@folder, edits)
 }
 
 fn staged_path(name: Str) -> Text { "staging/{parcel.file_name(name)}" }

@@ -54,3 +54,6 @@ code=0
 test "$code" = 3
 grep -q 'snapshot was altered' err
 if "$PROGRAM" report; then exit 1; fi
+"$PROGRAM" verify --repair
+cmp bob/west.parcel office/parcels/west.parcel
+grep -q '# x' office/set-aside/*/west.parcel
