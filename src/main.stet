@@ -28,6 +28,7 @@ data Options {
 type Command =
   | init  // make an empty office
   | checkout(desk: cli.File, parcels: List<Name>, Checkout)  // copy parcels to a folder, to edit
+  | status(desk: cli.File)  // show a folder's edits, and whether they'd be refused
   | commit(desk: cli.File, Commit)  // save a folder's edits as one change
   | log(parcel: Name?)  // list the changes, or those to one parcel
   | show(change: Number)  // print what a change did
@@ -111,6 +112,15 @@ fn check_out(office_path: Path, desk_path: Path, named: [Name], options: Checkou
   }
 }
 
+fn print_status(office_path: Path, desk_path: Path) {
+  require_separate(office_path, desk_path)
+  edits = desk.open(desk_path).edits()
+  parcels = office.open(office_path).parcels()
+  print(listing.differences(edits))
+  approved = approval.approve(parcels, edits)
+  Console.print(if approved.edits.is_empty() { "nothing to commit" } else { "ready to commit" })
+}
+
 fn commit(office_path: Path, desk_path: Path, options: Commit) {
   require_separate(office_path, desk_path)
   var copies = desk.open(desk_path)
@@ -179,6 +189,7 @@ fn run(options: Options) -> u8 {
   match options.command {
     :init => office.create(office_path)
     :checkout(folder, names, checkout) => check_out(office_path, folder.path(), names, checkout)
+    :status(folder) => print_status(office_path, folder.path())
     :commit(folder, details) => commit(office_path, folder.path(), details)
     :log(only) => print_log(office_path, only)
     :show(number) => print_change(office_path, number)

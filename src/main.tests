@@ -256,3 +256,17 @@ test "an interrupted repair shows readers nothing wrong, and can be run again" w
     expect output("report") == committed
   })
 }
+
+test "status shows the edits and the verdict, and commits nothing" with scenarios {
+  with_office(() => {
+    expect output("status ann") == "nothing to commit\n"
+    write_file("ann/west.parcel", moved(west))
+    half = run_command("status ann")
+    expect half.exit_code == 1 and half.stdout.contains("+corner e 12 10\n")
+    expect half.stderr == run_command("commit ann -m half").stderr
+
+    move_boundary("ann")
+    expect output("status ann").ends_with("ready to commit\n")
+    expect output("report").contains("total at change 1")
+  })
+}
