@@ -15,6 +15,7 @@ import ./listing
 import ./neighbors
 import ./office
 import ./parcel { Name, Parcels }
+import ./plot
 import ./reader
 import ./report
 import ./snapshot
@@ -33,6 +34,7 @@ type Command =
   | log(parcel: Name?)  // list the changes, or those to one parcel
   | show(change: Number)  // print what a change did
   | report(View)  // list each parcel's owner and area
+  | plot(View)  // print a map of the parcels, as SVG
   | run(program: cli.Setting, arguments: cli.Rest, View)  // run a program on $PARCELS_SNAPSHOT
   | verify(Verify)  // compare the parcel files with the history
 
@@ -194,6 +196,7 @@ fn run(options: Options) -> u8 {
     :log(only) => print_log(office_path, only)
     :show(number) => print_change(office_path, number)
     :report(view) => print_view(office_path, view, report.area_table)
+    :plot(view) => print_view(office_path, view, plot.map)
     :verify(details) => verify(office_path, details)
     :run(program, arguments, view) => return snapshot.with_snapshot(office_path, view.at, held => {
       reader.run(held, program.setting(), arguments.texts())
