@@ -8,7 +8,7 @@ import ./parcel { Name, Parcel, Parcels, file_name }
 
 // A copy with just this word in it asks for its parcel to be retired. Deleting a copy only discards
 // it.
-const retired_marker = "retired"
+pub const retired_marker = "retired"
 const checkout_file = ".checkout.json"
 
 data Checkout { bases: Parcels = Map() }

@@ -10,6 +10,7 @@ import ./approval
 import ./audit
 import ./change { Edits, Number }
 import ./desk
+import ./drill
 import ./history
 import ./listing
 import ./neighbors
@@ -19,10 +20,12 @@ import ./plot
 import ./reader
 import ./report
 import ./snapshot
+import ./steps { Pause, Steps }
 
 // Commits edits to several parcel files as one change.
 data Options {
-  office: cli.File?,  // the office's folder, or else $PARCELS_OFFICE, or else ./office
+  office: cli.File?,   // the office's folder, or else $PARCELS_OFFICE, or else ./office
+  pause_after: Size?,  // for the drill: stop this process after N steps
   command: Command,
 }
 
@@ -37,6 +40,7 @@ type Command =
   | plot(View)  // print a map of the parcels, as SVG
   | run(program: cli.Setting, arguments: cli.Rest, View)  // run a program on $PARCELS_SNAPSHOT
   | verify(Verify)  // compare the parcel files with the history
+  | drill(folder: cli.File)  // kill commits at each step, in a scratch office in this folder
 
 data Checkout {
   neighbors: Bool,  // also copy the parcels that share a corner with these
@@ -56,7 +60,10 @@ data Verify {
   repair: Bool,  // set altered files aside, and put back the committed versions
 }
 
-Options is cli.Cli { office as "--office DIR", command as "COMMAND" }
+Options is cli.Cli {
+  office as "--office DIR", pause_after as "--pause-after N", command as "COMMAND"
+}
+
 Verify is cli.Cli
 View is cli.Cli { at as "--at CHANGE" }
 Checkout is cli.Cli { neighbors as "-n --neighbors" }
@@ -133,6 +140,7 @@ fn commit(office_path: Path, desk_path: Path, options: Commit) {
     Console.print("nothing to commit: the office has all of the desk's edits")
   }
 
+  Steps.reach("updating the desk")
   copies.note_committed(edits) catch e {
     fail error.other("the edits are saved, but commit again before you edit more: {e}")
   }
@@ -198,6 +206,7 @@ fn run(options: Options) -> u8 {
     :report(view) => print_view(office_path, view, report.area_table)
     :plot(view) => print_view(office_path, view, plot.map)
     :verify(details) => verify(office_path, details)
+    :drill(folder) => drill.run(folder.path())
     :run(program, arguments, view) => return snapshot.with_snapshot(office_path, view.at, held => {
       reader.run(held, program.setting(), arguments.texts())
     })
@@ -213,7 +222,7 @@ fn give_up(exit_code: u8, message: Str) -> u8 {
 
 fn main() -> u8 {
   options = cli.read<Options>("parcels") catch e { return cli.report(e) }
-  run(options) catch failure {
+  with Steps = Pause { steps_to_pass: options.pause_after } { run(options) } catch failure {
     match failure {
       approval.Refusal(refusal) => give_up(1, "refused: {refusal.explanation()}")
       desk.Problem(:malformed(_)) => give_up(1, "refused: {failure}")

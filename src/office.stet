@@ -12,6 +12,7 @@ import ./approval { Approved }
 import ./change { Change, Edit, Edits, Number }
 import ./history { History }
 import ./parcel { Parcels }
+import ./steps { Steps }
 
 const lock_file = "office.lock"
 const subfolders: List<Text> = ["parcels", "history", "staging", "snapshots"]
@@ -138,10 +139,13 @@ fn write_change(folder: io.Folder, number: Number, approved: Approved, note: Not
 
   // Everything is written before the change is committed, so that a full disk refuses it cleanly.
   stage(folder, record.edits)
+  Steps.reach("writing the intent")
   write_new(folder, draft_intent, json.pretty(json.encode(record)) + "\n")
+  Steps.reach("flushing the intent")
   folder.sync(draft_intent)
 
   {
+    Steps.reach("naming the intent")
     folder.rename(draft_intent, history.record_path(number, :intent), durable: false)
     flush_intent(folder)
     install(folder, record.edits)
@@ -154,7 +158,11 @@ fn write_change(folder: io.Folder, number: Number, approved: Approved, note: Not
 // A change that has an intent is finished, and one that hasn't is dropped. The intent stays until
 // the end, so if this is interrupted, the next run does the same again.
 fn recover(folder: io.Folder) {
-  for file in folder.list_names("staging") { folder.remove("staging/{file}", durable: false) }
+  for file in folder.list_names("staging") {
+    Steps.reach("clearing staging/{file}")
+    folder.remove("staging/{file}", durable: false)
+  }
+
   for number in history.numbers(folder, :intent) { redo(folder, number) }
 }
 
@@ -212,15 +220,20 @@ fn stage(folder: io.Folder, edits: Edits) {
   var paths = List<Text>()
   for name, made in edits {
     version = made.after else continue
+    Steps.reach("staging {name}")
     write_new(folder, staged_path(name), version.text)
     paths.push(staged_path(name))
   }
 
+  Steps.reach("flushing the staged files")
   folder.sync_all(paths)
 }
 
 // This is the point after which the change survives a power cut.
-fn flush_intent(folder: io.Folder) { folder.sync("history") }
+fn flush_intent(folder: io.Folder) {
+  Steps.reach("flushing the intent's name")
+  folder.sync("history")
+}
 
 fn install(folder: io.Folder, edits: Edits) {
   // The folder is flushed, and only after the last rename or removal.
@@ -230,17 +243,22 @@ fn install(folder: io.Folder, edits: Edits) {
 
   for name, made in edits {
     if made.after is none {
+      Steps.reach("removing {name}")
       folder.remove(current_path(name), durable: false)
     } else {
+      Steps.reach("installing {name}")
       folder.rename(staged_path(name), current_path(name), durable: false)
     }
   }
 
+  Steps.reach("flushing parcels/")
   folder.sync("parcels")
 }
 
 fn finish(folder: io.Folder, number: Number) {
   intent = history.record_path(number, :intent)
+  Steps.reach("marking the intent finished")
   folder.rename(intent, history.record_path(number, :finished), durable: false)
+  Steps.reach("flushing the finished record's name")
   folder.sync("history")
 }
