@@ -33,10 +33,20 @@ fn sample(text_of: fn(Lot) -> Text) -> Parcels {
   parcels
 }
 
-pub data Failed { why: Text }
+pub data Failed { commit_steps: Size, recovery_steps: Size, why: Text }
 
 pub Failed is Shown {
-  fn text(self) -> Text { "the drill failed: {@why}" }
+  fn text(self) -> Text {
+    steps = "{@commit_steps} steps of a commit and {@recovery_steps} of its recovery"
+    "the drill failed in its scratch office, after {steps}: {@why}"
+  }
+}
+
+// What a trial found to be wrong.
+data Finding { what: Text }
+
+Finding is Shown {
+  fn text(self) -> Text { @what }
 }
 
 // Runs in a temporary folder inside `place`, so that it tries that disk.
@@ -66,10 +76,8 @@ fn print_row(step: Str, seen: Str, recoveries: Str) {
 fn try_each_recovery(scratch: Path, commit_steps: Size) -> (Outcome, Size) {
   var recovery_steps: Size = 0
   loop {
-    outcome = trial(scratch, commit_steps, recovery_steps) catch Failed { why } {
-      fail Failed {
-        why: "after {commit_steps} steps of a commit and {recovery_steps} of its recovery, {why}",
-      }
+    outcome = trial(scratch, commit_steps, recovery_steps) catch cause {
+      fail Failed { commit_steps, recovery_steps, why: "{cause}" }
     }
 
     if not outcome.was_recovery_killed { return (outcome, recovery_steps) }
@@ -106,7 +114,7 @@ fn trial(scratch: Path, commit_steps: Size, recovery_steps: Size) -> Outcome {
 }
 
 fn confirm(holds: Bool, otherwise: Str) {
-  if not holds { fail Failed { why: otherwise } }
+  if not holds { fail Finding { what: otherwise } }
 }
 
 // Looks without recovering.
@@ -162,17 +170,17 @@ fn run_and_kill(scratch: Path, steps: Size?, job: Job) -> Ending {
   :started(child) = exec.start(command, exec.Start {
     output: :file(output, :truncate),
     error: :inherit,
-  }) else fail Failed { why: "the child couldn't be started" }
+  }) else fail Finding { what: "the child couldn't be started" }
 
   match Exec.wait(child) {
     :exited(0) => return Ending { output: io.read_text(output), killed_at: none }
     :stopped(_) => {}
-    else => fail Failed { why: "the child's {job.name} failed" }
+    else => fail Finding { what: "the child's {job.name} failed" }
   }
 
   _ = Exec.signal(child, :kill, false)
   confirm(exec.wait_for_end(child) == :killed(9), "the child wasn't killed")
   printed = io.read_text(output)
-  step = printed.lines().last() else fail Failed { why: "the child was stopped by someone else" }
+  step = printed.lines().last() else fail Finding { what: "the child was stopped by someone else" }
   Ending { output: printed, killed_at: step }
 }
