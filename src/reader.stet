@@ -4,9 +4,6 @@ import sockets
 import ./office
 import ./snapshot { Snapshot }
 
-// High enough to stay clear of the descriptors that shell scripts use.
-const pin_descriptor = 100
-
 pub data Disturbed {}
 
 pub Disturbed is Shown {
@@ -23,7 +20,8 @@ pub fn run(held: Snapshot, program: Setting, arguments: [Text]) -> u8 {
 
   _ = held.parcels()
 
-  // The command inherits the pin, so the snapshot stays for any process that it leaves running.
+  // The command inherits the pin as descriptor 3, so the snapshot stays for any process that it
+  // leaves running.
   pin = match Exec.from_file(held.pin.file, 0) {
     :ok(descriptor) => descriptor
     :failed(reason) => fail held.folder.error("", reason)
@@ -35,7 +33,6 @@ pub fn run(held: Snapshot, program: Setting, arguments: [Text]) -> u8 {
     error: :inherit,
     group: :inherit,
     extra_fds: [pin.id()],
-    first_extra_fd: pin_descriptor,
     passes_inherited_fds: true,
     env: [
       exec.Variable { name: "PARCELS_SNAPSHOT", value: held.location },

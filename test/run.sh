@@ -31,10 +31,12 @@ test -z "$(ls office/snapshots)"
 "$PROGRAM" run --at 1 sh -c 'cmp "$PARCELS_SNAPSHOT/west.parcel" ann/west.parcel'
 "$PROGRAM" run sh -c 'test "$PARCELS_SNAPSHOT/west.parcel" -ef office/parcels/west.parcel'
 
-# Its input and its exit code are passed through.
+# Its input, other descriptors and exit code are passed through.
 code=0
 echo 7 | "$PROGRAM" run sh -c 'read code; exit "$code"' || code=$?
 test "$code" = 7
+"$PROGRAM" run sh -c 'echo passed >&5' 5> other
+test "$(cat other)" = passed
 
 # A process that it leaves behind keeps the snapshot, even if the engine is killed.
 mkfifo go done
