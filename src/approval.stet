@@ -49,6 +49,17 @@ pub fn approve(take office: Parcels, proposed: Edits) -> Approved {
     every name, made in proposed { result.parcels.get(name) == made.after }
   }
 
+  // The edits that the office will write lead to just the parcels that were checked.
+  claim if succeeds {
+    every name: Name {
+      result.parcels.get(name)
+        == if result.edits.get(name) is some(made) { made.after } else { (old office).get(name) }
+    }
+  }
+
+  // A refusal for stale copies names all of them and no others.
+  claim if fails Refusal.stale(names) { names == stale_names(old office, proposed) }
+
   // No two parcels are left disagreeing about a corner.
   claim if succeeds { neighbors.all_agree(result.parcels) }
 
