@@ -3,6 +3,7 @@
 ## Open questions
 - **Does a change rest on a copy that was checked out but not edited?** We say no, so that unrelated edits go through. Only edited and retired copies can be stale. The change is still checked against the neighbors as the office has them at that moment.
 - **Is a bend added to one side of a shared line a disagreement?** The spec only names corners, but that's half a boundary move, so it's refused. Parcels that overlap without sharing a corner, and outlines that cross themselves, aren't looked for.
+- **Is a copy stale if the office's version changed and then changed back?** We say no, since copies are compared by their text. And if a colleague has already committed the very same text, that edit is left out and not refused.
 
 ## Rules that must always hold
 1. Nobody reading through the engine sees half a change, even after a crash during a commit or during its recovery.
@@ -12,3 +13,16 @@
 5. Any other well-formed change goes through, whatever others have committed meanwhile.
 6. A snapshot holds still for as long as its reader runs, and doesn't hold up commits.
 7. The engine never overwrites or removes a surveyor's uncommitted edits.
+
+## Other rules
+- A line that two parcels share has to stay shared or go from both. Only a change that does nothing but retire parcels may leave a hole.
+- Two corners with different names can't be at the same position.
+- A name is ASCII letters, digits, `.`, `_` and `-`, and begins with a letter or a digit. Coordinates are within 100,000 km of the origin, and are refused rather than rounded.
+- A commit takes all of a desk's edits. It ignores hidden files, files that don't end in .parcel, and deleted copies.
+- A checkout also updates the desk's unedited copies, restores deleted ones and removes those of retired parcels. If it's cut off, copies may be missing until the next one.
+- A checkout doesn't reserve anything. The first to commit wins.
+- Commands take turns at the office, and wait for as long as it takes.
+- `run` starts its program in the user's own folder, with `$PARCELS_SNAPSHOT` and `$PARCELS_CHANGE` set. The snapshot stays while any process keeps descriptor 3 open. One that's left over is cleared by the next `report`, `plot` or `run`.
+- If the snapshot's files were altered while the program ran, `run` says so and exits with 3.
+- A snapshot has copies in place of links if it's of an earlier change, or where the system refuses a link. Readers need to be able to write in the office.
+- The history is kept forever. So are the files that a repair copies to set-aside/.
