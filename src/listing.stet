@@ -12,7 +12,7 @@ fn verb(made: Edit) -> Str {
 }
 
 pub fn heading(number: Number, record: Change) -> Text {
-  when = time.format(Moment.from_seconds(record.time.seconds()))
+  when = time.format(Moment.from_seconds(record.time.seconds())).replace(".000Z", "Z")
   lines = record.message.lines().map(line => "  {printable(line)}\n")
   "change {number} by {printable(record.author)} at {when}\n{lines.join("")}"
 }
