@@ -63,6 +63,14 @@ pub fn approve(take office: Parcels, proposed: Edits) -> Approved {
   // No two parcels are left disagreeing about a corner.
   claim if succeeds { neighbors.all_agree(result.parcels) }
 
+  // A change is only refused over corners if it would leave some disputed. The refusal names every
+  // parcel that has one of those, and no other.
+  claim if fails Refusal.disputed_corners(found) {
+    not found.is_empty() and any after: Parcels {
+      change.leads_to(old office, proposed, after) and neighbors.are_the_disputes(after, found)
+    }
+  }
+
   stale = stale_names(office, proposed)
   if not stale.is_empty() { fail Refusal.stale(stale) }
 
@@ -71,6 +79,7 @@ pub fn approve(take office: Parcels, proposed: Edits) -> Approved {
   sides_before = neighbors.sides_of(office, lines_at_stake(edits))
   change.apply(edit office, edits)
 
+  prove change.leads_to(old office, proposed, office)
   disputed = neighbors.disputed_corners(office)
   if not disputed.is_empty() {
     fail Refusal.disputed_corners(neighbors.sightings(office, disputed))

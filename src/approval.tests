@@ -52,6 +52,18 @@ test "a new parcel can't give an existing corner another name" {
     """
 }
 
+test "every disputed corner is named at once, in every parcel that has it" {
+  north = "owner Di\ncorner d 0 10\ncorner q 10 10\ncorner g 5 20"
+  expect verdict([("north", "", north), ("west", west, west.replace("b 10 0", "b 9 0"))]) == """
+    neighbors disagree about a shared corner:
+      east has b at 10.000 0.000
+      west has b at 9.000 0.000
+      east has e at 10.000 10.000
+      west has e at 10.000 10.000
+      north has q at 10.000 10.000
+    """
+}
+
 test "a corner that nobody shares moves freely" {
   expect verdict([("west", west, west.replace("a 0 0", "a -1 0"))]) == "approved west"
 }

@@ -19,6 +19,13 @@ pub Change is Json { is_saved = true }
 // Changes are numbered from 1, and 0 stands for the empty office before the first.
 pub type Number = Int where it >= 0
 
+// Whether `after` is `before` with all of these edits made, and nothing else changed.
+pub spec fn leads_to(before: Parcels, edits: Edits, after: Parcels) -> Bool {
+  every name: Name {
+    after.get(name) == if edits.get(name) is some(made) { made.after } else { before.get(name) }
+  }
+}
+
 pub fn apply(edit parcels: Parcels, edits: Edits) {
   claim every name: Name {
     parcels.get(name)

@@ -16,9 +16,19 @@ pub spec fn all_agree(parcels: Parcels) -> Bool {
   }
 }
 
+// Whether some parcel disagrees with this corner.
+pub spec fn is_disputed(parcels: Parcels, corner: Corner) -> Bool {
+  any _, parcel in parcels {
+    any other in parcel.corners { not agree(corner, other) }
+  }
+}
+
 // Returns the names of the corners that have two positions, or share a position with another name.
 pub fn disputed_corners(parcels: Parcels) -> Set<Name> {
   claim result.is_empty() == all_agree(parcels)
+  claim every _, parcel in parcels {
+    every corner in parcel.corners { result.has(corner.name) == is_disputed(parcels, corner) }
+  }
 
   disputed_among(all_corners(parcels))
 }
@@ -42,6 +52,10 @@ fn disputed_among(corners: [Corner]) -> Set<Name> {
     every second in corners { agree(first, second) }
   }
 
+  claim every corner in corners {
+    result.has(corner.name) == any other in corners { not agree(corner, other) }
+  }
+
   // Each corner is compared with the last to have its name, and the last to have its position.
   var by_name = Map<Name, Size>(), by_position = Map<Point, Size>()
   for index, corner in corners {
@@ -63,6 +77,22 @@ fn disputed_among(corners: [Corner]) -> Set<Name> {
         and agree(corners[i], corners[by_position[corners[i].at]])
     }
 
+    invariant every i in 0..index {
+      if corners[by_name[corners[i].name]].at != corners[i].at { disputed.has(corners[i].name) }
+    }
+
+    invariant every i in 0..index {
+      if corners[by_position[corners[i].at]].name != corners[i].name {
+        disputed.has(corners[i].name) and disputed.has(corners[by_position[corners[i].at]].name)
+      }
+    }
+
+    invariant every one in corners {
+      if disputed.has(one.name) {
+        any other in corners { not agree(one, other) }
+      }
+    }
+
     namesake = corners[by_name[corner.name]]
     coincident = corners[by_position[corner.at]]
     if namesake.at != corner.at { disputed.add(corner.name) }
@@ -78,7 +108,30 @@ fn disputed_among(corners: [Corner]) -> Set<Name> {
 // What one parcel says of a disputed corner.
 pub data Sighting { parcel: Name, corner: Corner }
 
+pub spec fn is_true_of(parcels: Parcels, seen: Sighting) -> Bool {
+  parcels.get(seen.parcel) is some(parcel) and parcel.corners.has(seen.corner)
+}
+
+// Whether the sightings are of all the disputed corners, in every parcel that has one, and no more.
+pub spec fn are_the_disputes(parcels: Parcels, found: [Sighting]) -> Bool {
+  every seen in found {
+    is_true_of(parcels, seen) and is_disputed(parcels, seen.corner)
+  }
+    and every name, parcel in parcels {
+      every corner in parcel.corners {
+        if is_disputed(parcels, corner) { found.has(Sighting { parcel: name, corner }) }
+      }
+    }
+}
+
 pub fn sightings(parcels: Parcels, disputed: Set<Name>) -> List<Sighting> {
+  claim every seen in result { is_true_of(parcels, seen) and disputed.has(seen.corner.name) }
+  claim every name, parcel in parcels {
+    every corner in parcel.corners {
+      if disputed.has(corner.name) { result.has(Sighting { parcel: name, corner }) }
+    }
+  }
+
   var found = List<Sighting>()
   for name, parcel in parcels {
     for corner in parcel.corners {
