@@ -1,6 +1,6 @@
 // Decides whether a change may be committed. Nothing here touches the disk.
 import ./change { Edits }
-import ./neighbors { OneSidedLine, Sighting }
+import ./neighbors { Line, OneSidedLine, Sighting }
 import ./parcel { Name, Parcels }
 
 pub type Refusal =
@@ -32,6 +32,15 @@ pub fn Refusal.explanation(self) -> Text {
 // Only `approve` makes one, and the office commits nothing else. `parcels` is the whole office as
 // the edits leave it.
 pub check Approved { pub edits: Edits, pub parcels: Parcels }
+
+spec fn only_retires(before: Parcels, after: Parcels) -> Bool {
+  every name, version in after { before.get(name) == version }
+}
+
+spec fn keeps_lines_shared(before: Parcels, after: Parcels) -> Bool {
+  only_retires(before, after)
+    or every line: Line { not neighbors.is_left_one_sided(before, after, line) }
+}
 
 // An edit that the office already has is left out of the result, so that a commit that was cut off
 // before it could report can simply be run again.
@@ -71,6 +80,19 @@ pub fn approve(take office: Parcels, proposed: Edits) -> Approved {
     }
   }
 
+  // No shared line is left with one side, unless the change does nothing but retire parcels.
+  claim if succeeds { keeps_lines_shared(old office, result.parcels) }
+
+  // A change is only refused over lines if it would break that rule. The refusal has all the lines
+  // that it would leave with one side, and names the parcels on both.
+  claim if fails Refusal.one_sided_lines(found) {
+    any after: Parcels {
+      change.leads_to(old office, proposed, after)
+        and not keeps_lines_shared(old office, after)
+        and neighbors.are_the_one_sided(old office, after, found)
+    }
+  }
+
   stale = stale_names(office, proposed)
   if not stale.is_empty() { fail Refusal.stale(stale) }
 
@@ -85,15 +107,33 @@ pub fn approve(take office: Parcels, proposed: Edits) -> Approved {
     fail Refusal.disputed_corners(neighbors.sightings(office, disputed))
   }
 
+  prove only_retires(old office, office) == every _, made in edits { made.after is none }
+  prove only_retires(old office, office) or every line: Line {
+    sides_before.has(line) or not neighbors.is_left_one_sided(old office, office, line)
+  }
+
+  prove neighbors.are_sides_in(old office, sides_before)
   one_sided = neighbors.one_sided_lines(sides_before, office)
-  if not one_sided.is_empty() { fail Refusal.one_sided_lines(one_sided) }
+  if not one_sided.is_empty() {
+    // A line is only at stake if the change does more than retire parcels.
+    prove not only_retires(old office, office)
+    prove neighbors.are_the_one_sided(old office, office, one_sided)
+    prove neighbors.is_left_one_sided(old office, office, one_sided[0].line)
+    fail Refusal.one_sided_lines(one_sided)
+  }
 
   Approved { edits, parcels: office }
 }
 
 // Returns the lines that have to stay shared if they stay at all. A change that only retires
 // parcels moves no boundary, so it may leave a hole in the map.
-fn lines_at_stake(edits: Edits) -> List<neighbors.Line> {
+fn lines_at_stake(edits: Edits) -> List<Line> {
+  claim every line: Line {
+    result.has(line)
+      == (any _, made in edits { made.after is not none }
+        and any _, made in edits { made.before is some(was) and neighbors.has_line(was, line) })
+  }
+
   if edits.all((_, made) => made.after is none) { return [] }
   edits.filter_map((_, made) => made.before).flat_map(before => neighbors.lines_of(before))
 }

@@ -86,6 +86,27 @@ test "a line may be bent on both sides" {
     == "approved west east"
 }
 
+test "a line that three parcels have can't be left with one" {
+  inset = "owner Di\ncorner b 10 0\ncorner i 12 5\ncorner e 10 10\n"
+  office = parcels_of([("west", west), ("inset", inset), ("east", east)])
+  bent_west = west.replace("corner e", "corner bend 11 5\ncorner e")
+  edits = edits_of([("west", west, bent_west), ("east", east, "{east}corner bend 11 5")])
+  expect approve(office, edits) fails Refusal.one_sided_lines([
+    OneSidedLine {
+      line: Line { low: "b", high: "e" },
+      kept_by: "inset",
+      dropped_by: ["east", "west"],
+    },
+  ])
+}
+
+test "retiring a parcel can't leave a hole if the change does more" {
+  expect verdict([("west", west, ""), ("far", far, sold(far))]).contains("shared line")
+
+  // An edit that the office already has isn't part of the change.
+  expect verdict([("west", west, ""), ("far", sold(far), far)]) == "approved west"
+}
+
 test "parcels can be split, merged and retired" {
   upper = "owner Ada\ncorner a 0 0\ncorner e 10 10\ncorner d 0 10"
   lower = "owner Ada\ncorner a 0 0\ncorner b 10 0\ncorner e 10 10"

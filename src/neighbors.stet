@@ -147,7 +147,40 @@ pub fn sightings(parcels: Parcels, disputed: Set<Name>) -> List<Sighting> {
 // along it in opposite directions.
 pub data Line { low: Name, high: Name }
 
+spec fn joins(line: Line, one: Corner, other: Corner) -> Bool {
+  line.low <= line.high
+    and ((line.low == one.name and line.high == other.name)
+      or (line.low == other.name and line.high == one.name))
+}
+
+// An outline goes from each corner to the next, and from the last back to the first.
+pub spec fn has_line(parcel: Parcel, line: Line) -> Bool {
+  corners = parcel.corners
+  any i in 0..corners.size {
+    joins(line, corners[i], corners[if i + 1 == corners.size { 0 } else { i + 1 }])
+  }
+}
+
+pub spec fn is_side(parcels: Parcels, name: Name, line: Line) -> Bool {
+  parcels.get(name) is some(parcel) and has_line(parcel, line)
+}
+
+pub spec fn is_shared(parcels: Parcels, line: Line) -> Bool {
+  any one: Name {
+    any other: Name {
+      one != other and is_side(parcels, one, line) and is_side(parcels, other, line)
+    }
+  }
+}
+
+pub spec fn is_only_side(parcels: Parcels, name: Name, line: Line) -> Bool {
+  is_side(parcels, name, line)
+    and every other: Name { other == name or not is_side(parcels, other, line) }
+}
+
 pub fn lines_of(parcel: Parcel) -> List<Line> {
+  claim every line: Line { result.has(line) == has_line(parcel, line) }
+
   List.filled_by(parcel.corners.size, index => {
     from = parcel.corners[index].name
     to = parcel.corners[(index + 1) % parcel.corners.size].name
@@ -158,11 +191,51 @@ pub fn lines_of(parcel: Parcel) -> List<Line> {
 // The parcels that have each of some lines.
 pub type Sides = Map<Line, List<Name>>
 
+// Whether `holders` has every parcel with this line, once, and no other.
+spec fn are_holders(parcels: Parcels, line: Line, holders: [Name]) -> Bool {
+  holders.all_distinct(name => name)
+    and every name: Name { holders.has(name) == is_side(parcels, name, line) }
+}
+
+pub spec fn are_sides_in(parcels: Parcels, sides: Sides) -> Bool {
+  every line, holders in sides { are_holders(parcels, line, holders) }
+}
+
+proof fn count_sides(parcels: Parcels, line: Line, holders: [Name]) {
+  require are_holders(parcels, line, holders)
+  claim is_shared(parcels, line) == (holders.size > 1)
+  claim every name: Name { is_only_side(parcels, name, line) == (holders == [name]) }
+
+  if holders.size > 0 { prove is_side(parcels, holders[0], line) }
+  if holders.size > 1 {
+    prove holders[0] != holders[1] and is_side(parcels, holders[1], line)
+  }
+}
+
 pub fn sides_of(parcels: Parcels, lines: [Line]) -> Sides {
+  claim every line: Line { result.has(line) == lines.has(line) }
+  claim are_sides_in(parcels, result)
+
   var sides: Sides = Map.of(lines, line => (line, List<Name>()))
   for name, parcel in parcels {
-    for line in lines_of(parcel) {
-      if edit sides.get(line) is some(holders) { holders.push(name) }
+    invariant every line: Line { sides.has(line) == lines.has(line) }
+    invariant every _, holders in sides { holders.all_distinct(each => each) }
+    invariant every line, holders in sides {
+      every each: Name {
+        holders.has(each) == (not _rest.has(each) and is_side(parcels, each, line))
+      }
+    }
+
+    spec earlier = sides
+    outline = lines_of(parcel)
+    for index, line in outline {
+      invariant every each: Line { sides.has(each) == earlier.has(each) }
+      invariant every each, holders in sides {
+        holders == if outline[..index].has(each) { earlier[each] + [name] } else { earlier[each] }
+      }
+
+      // Being shared takes two parcels, so none is listed twice.
+      if edit sides.get(line) is some(holders) and holders.last() != name { holders.push(name) }
     }
   }
 
@@ -171,11 +244,76 @@ pub fn sides_of(parcels: Parcels, lines: [Line]) -> Sides {
 
 pub data OneSidedLine { line: Line, kept_by: Name, dropped_by: List<Name> }
 
+// Whether a line was shared before a change, and just one parcel has it afterward.
+pub spec fn is_left_one_sided(before: Parcels, after: Parcels, line: Line) -> Bool {
+  is_shared(before, line) and any name: Name { is_only_side(after, name, line) }
+}
+
+// Whether `found` has all such lines and no others, each with the parcel that's left with it and
+// those that gave it up.
+pub spec fn are_the_one_sided(before: Parcels, after: Parcels, found: [OneSidedLine]) -> Bool {
+  every each in found {
+    is_shared(before, each.line)
+      and is_only_side(after, each.kept_by, each.line)
+      and every name: Name {
+        each.dropped_by.has(name) == (name != each.kept_by and is_side(before, name, each.line))
+      }
+  }
+    and every line: Line {
+      if is_left_one_sided(before, after, line) {
+        any each in found { each.line == line }
+      }
+    }
+}
+
 // Finds the lines that were shared, and that just one parcel still has. That's how half a move
 // looks if it adds, drops or renames a corner, since the corners that remain all agree.
 pub fn one_sided_lines(before: Sides, parcels: Parcels) -> List<OneSidedLine> {
+  claim every each in result { before.has(each.line) }
+
+  // `before` only needs the lines that the change could have left one-sided.
+  claim every earlier: Parcels {
+    if are_sides_in(earlier, before) and every line: Line {
+      before.has(line) or not is_left_one_sided(earlier, parcels, line)
+    } {
+      are_the_one_sided(earlier, parcels, result)
+    }
+  }
+
   var found = List<OneSidedLine>()
-  for line, holders in sides_of(parcels, before.keys()) {
+  after = sides_of(parcels, before.keys())
+  prove every line, holders in after {
+    every name: Name { is_only_side(parcels, name, line) == (holders == [name]) }
+  } by {
+    count_sides(parcels, line, holders)
+  }
+
+  prove every earlier: Parcels {
+    if are_sides_in(earlier, before) {
+      every line, holders in before { is_shared(earlier, line) == (holders.size > 1) }
+    }
+  } by {
+    prove every line, holders in before { is_shared(earlier, line) == (holders.size > 1) } by {
+      count_sides(earlier, line, holders)
+    }
+  }
+
+  for line, holders in after {
+    invariant every each in found {
+      before.has(each.line)
+        and before[each.line].size > 1
+        and is_only_side(parcels, each.kept_by, each.line)
+        and every name: Name {
+          each.dropped_by.has(name) == (name != each.kept_by and before[each.line].has(name))
+        }
+    }
+
+    invariant every done, left in after {
+      if not _rest.has(done) and left.size == 1 and before[done].size > 1 {
+        any each in found { each.line == done }
+      }
+    }
+
     if holders is [kept_by] and before[line].size > 1 {
       dropped_by = before[line].filter(name => name != kept_by).sorted()
       found.push(OneSidedLine { line, kept_by, dropped_by })
