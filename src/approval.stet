@@ -1,5 +1,5 @@
 // Decides whether a change may be committed. Nothing here touches the disk.
-import ./change { Edits }
+import ./change { Edit, Edits }
 import ./neighbors { Line, OneSidedLine, Sighting }
 import ./parcel { Name, Parcels }
 
@@ -32,6 +32,10 @@ pub fn Refusal.explanation(self) -> Text {
 // Only `approve` makes one, and the office commits nothing else. `parcels` is the whole office as
 // the edits leave it.
 pub check Approved { pub edits: Edits, pub parcels: Parcels }
+
+spec fn is_stale(office: Parcels, name: Name, made: Edit) -> Bool {
+  office.get(name) != made.before and office.get(name) != made.after
+}
 
 spec fn only_retires(before: Parcels, after: Parcels) -> Bool {
   every name, version in after { before.get(name) == version }
@@ -66,8 +70,19 @@ pub fn approve(take office: Parcels, proposed: Edits) -> Approved {
     }
   }
 
+  // They're the surveyor's own edits, less those that the office has, and each replaces the version
+  // that it says it does.
+  claim if succeeds {
+    every name, made in result.edits {
+      proposed.get(name) == made
+        and made.before == (old office).get(name)
+        and made.before != made.after
+    }
+  }
+
   // A refusal for stale copies names all of them and no others.
   claim if fails Refusal.stale(names) { names == stale_names(old office, proposed) }
+  claim (fails Refusal.stale(_)) == any name, made in proposed { is_stale(old office, name, made) }
 
   // No two parcels are left disagreeing about a corner.
   claim if succeeds { neighbors.all_agree(result.parcels) }
@@ -76,7 +91,9 @@ pub fn approve(take office: Parcels, proposed: Edits) -> Approved {
   // parcel that has one of those, and no other.
   claim if fails Refusal.disputed_corners(found) {
     not found.is_empty() and any after: Parcels {
-      change.leads_to(old office, proposed, after) and neighbors.are_the_disputes(after, found)
+      change.leads_to(old office, proposed, after)
+        and not neighbors.all_agree(after)
+        and neighbors.are_the_disputes(after, found)
     }
   }
 
@@ -153,4 +170,44 @@ pub fn stale_names(office: Parcels, proposed: Edits) -> List<Name> {
   }
 
   stale
+}
+
+// A change goes through unless it has a stale copy, or would leave neighbors disagreeing.
+pub proof fn any_other_change_goes_through(office: Parcels, proposed: Edits, after: Parcels) {
+  require change.leads_to(office, proposed, after)
+  require every name, made in proposed { not is_stale(office, name, made) }
+  require neighbors.all_agree(after), keeps_lines_shared(office, after)
+  claim approve(office, proposed) succeeds
+
+  prove every same: Parcels {
+    if change.leads_to(office, proposed, same) {
+      neighbors.all_agree(same) and keeps_lines_shared(office, same)
+    }
+  } by {
+    neighbors.only_outlines_matter(after, same)
+  }
+}
+
+// Whether each edit is to the office's own version of a parcel, and keeps its corners.
+spec fn moves_nothing(office: Parcels, edits: Edits) -> Bool {
+  every name, made in edits {
+    made.before is some(was)
+      and made.after is some(now)
+      and office.get(name) == was
+      and now.corners == was.corners
+  }
+}
+
+// Nobody is kept from recording a sale, whatever has become of the neighbors.
+pub proof fn a_sale_goes_through(office: Parcels, proposed: Edits) {
+  require neighbors.all_agree(office), moves_nothing(office, proposed)
+  claim approve(office, proposed) succeeds
+
+  prove every after: Parcels {
+    if change.leads_to(office, proposed, after) {
+      neighbors.all_agree(after) and keeps_lines_shared(office, after)
+    }
+  } by {
+    neighbors.only_outlines_matter(office, after)
+  }
 }

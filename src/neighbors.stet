@@ -323,6 +323,22 @@ pub fn one_sided_lines(before: Sides, parcels: Parcels) -> List<OneSidedLine> {
   found
 }
 
+pub proof fn only_outlines_matter(one: Parcels, other: Parcels) {
+  require every name: Name { one.get(name)?.corners == other.get(name)?.corners }
+  claim if all_agree(one) { all_agree(other) }
+  claim every line: Line { is_shared(one, line) == is_shared(other, line) }
+  claim every line: Line {
+    every name: Name {
+      is_only_side(one, name, line) == is_only_side(other, name, line)
+    }
+  }
+
+  prove every name, parcel in other { one.has(name) and one[name].corners == parcel.corners }
+  prove every line: Line {
+    every name: Name { is_side(one, name, line) == is_side(other, name, line) }
+  }
+}
+
 // Returns the named parcels, and those that share a corner with one of them.
 pub fn with_neighbors(parcels: Parcels, names: [Name]) -> List<Name> {
   corners = Set.of(names.flat_map(name => parcels[name].corners.map(corner => corner.name)))
