@@ -203,11 +203,26 @@ pub fn Office.restore(self, edits: Edits) {
   install(@folder, edits)
 }
 
-fn staged_path(name: Str) -> Text { "staging/{parcel.file_name(name)}" }
-pub fn current_path(name: Str) -> Text { "parcels/{parcel.file_name(name)}" }
+fn staged_path(name: Str) -> Text {
+  claim result == "staging/{name}.parcel"
+
+  "staging/{parcel.file_name(name)}"
+}
+
+pub fn current_path(name: Str) -> Text {
+  claim result == "parcels/{name}.parcel"
+
+  "parcels/{parcel.file_name(name)}"
+}
 
 // The file is read-only since snapshots will share it.
 pub fn write_new(folder: io.Folder, path: Str, contents: [u8]) {
+  // It writes just these contents, once, to a file that wasn't there.
+  claim never uses files except [io.Folder.create_new, io.File.add, io.File.close]
+  claim before io.Folder.create_new(_, created, _, _, _) { created == path }
+  claim before io.File.add(_, data) { data == contents and not io.File.add called }
+  claim if succeeds { io.File.add returned _ and io.File.close returned _ }
+
   file = folder.create_new(path, replacing: none, mode: read_only)
   file.add(contents)
   file.close()
@@ -215,7 +230,24 @@ pub fn write_new(folder: io.Folder, path: Str, contents: [u8]) {
 
 // Writes the new versions, and flushes them so that no rename can outlast its file's contents.
 fn stage(folder: io.Folder, edits: Edits) {
+  // It writes nothing but the new versions, each under its own parcel's name.
+  claim never uses files except [write_new, io.Folder.sync_all]
+  claim before write_new(_, path, contents) {
+    any name, made in edits {
+      made.after is some(version) and path == staged_path(name) and contents == version.text.bytes
+    }
+  }
+
+  // Every one of them is written, and then flushed.
   claim if succeeds { io.Folder.sync_all returned _ }
+  claim before io.Folder.sync_all(_, flushed) {
+    every name, made in edits {
+      if made.after is some(version) {
+        write_new(path: staged_path(name), contents: version.text.bytes) returned _
+          and flushed.has(staged_path(name))
+      }
+    }
+  }
 
   var paths = List<Text>()
   for name, made in edits {
@@ -240,6 +272,29 @@ fn install(folder: io.Folder, edits: Edits) {
   claim if succeeds { io.Folder.sync(path: "parcels") returned _ }
   claim before io.Folder.rename(_, _, _, _, _) { not io.Folder.sync called }
   claim before io.Folder.remove(_, _, _) { not io.Folder.sync called }
+
+  // A parcel is only replaced by its own staged file, and only removed if it's being retired.
+  claim never uses files except [io.Folder.rename, io.Folder.remove, io.Folder.sync]
+  claim before io.Folder.rename(_, from, to, _, into) {
+    into is none and any name, made in edits {
+      made.after is not none and from == staged_path(name) and to == current_path(name)
+    }
+  }
+
+  claim before io.Folder.remove(_, path, _) {
+    any name, made in edits { made.after is none and path == current_path(name) }
+  }
+
+  // No edit is left out.
+  claim before io.Folder.sync(_, _) {
+    every name, made in edits {
+      if made.after is none {
+        io.Folder.remove(path: current_path(name)) returned _
+      } else {
+        io.Folder.rename(from: staged_path(name), to: current_path(name)) returned _
+      }
+    }
+  }
 
   for name, made in edits {
     if made.after is none {
