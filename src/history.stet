@@ -28,6 +28,8 @@ pub fn numbers(office: io.Folder, status: Status) -> List<Number> {
     .sorted()
 }
 
+pub fn record_text(record: Change) -> Text { json.pretty(json.encode(record)) + "\n" }
+
 pub fn read_record(office: io.Folder, number: Number, status: Status = :finished) -> Change {
   path = record_path(number, status)
   saved = office.read(path)

@@ -131,14 +131,17 @@ fn print_status(office_path: Path, desk_path: Path) {
 }
 
 fn commit(office_path: Path, desk_path: Path, options: Commit) {
+  // The office gets the desk's edits, and nothing is reported until it has them.
+  claim before office.Office.commit(_, proposed, _) {
+    last desk.Desk.edits returned edits and identical(edits, proposed)
+  }
+
+  claim before print_saved(number) { last office.Office.commit returned saved and saved == number }
+
   require_separate(office_path, desk_path)
   var copies = desk.open(desk_path)
   edits = copies.edits()
-  if commit_edits(office_path, edits, options) is some(number) {
-    Console.print("saved change {number}")
-  } else {
-    Console.print("nothing to commit: the office has all of the desk's edits")
-  }
+  print_saved(commit_edits(office_path, edits, options))
 
   Steps.reach("updating the desk")
   copies.note_committed(edits) catch e {
@@ -151,6 +154,14 @@ fn commit_edits(office_path: Path, edits: Edits, options: Commit) -> Number? {
     options.author else Env.get("USER").map(user => "{user}") else "user {Process.user()}"
   var opened = office.open(office_path)
   opened.commit(edits, office.Note { author, message: options.message, time: Clock.now() })
+}
+
+fn print_saved(saved: Number?) {
+  if saved is some(number) {
+    Console.print("saved change {number}")
+  } else {
+    Console.print("nothing to commit: the office has all of the desk's edits")
+  }
 }
 
 fn print_log(office_path: Path, only: Name?) {

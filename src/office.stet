@@ -7,7 +7,6 @@
 //     snapshots/    a folder for each reader
 //     set-aside/    files that a repair found altered
 import io
-import json
 import ./approval { Approved }
 import ./change { Change, Edit, Edits, Number }
 import ./history { History }
@@ -63,8 +62,14 @@ pub fn create(path: Path) {
 // Waits for the office's lock, and finishes any commit that was interrupted.
 pub fn open(path: Path) -> Office {
   // Nobody gets at the parcels, or recovers them, without the lock.
-  claim before recover(_) { io.File.lock returned _ }
+  claim before recover(_) { io.File.lock(shared: false) returned _ }
   claim if succeeds { recover returned _ }
+  claim io.File.unlock never called
+
+  // The latest change is looked for after recovery, which may have finished it.
+  claim before history.numbers(_, status) {
+    if status == :finished { recover returned _ }
+  }
 
   (folder, lock) = {
     found = io.Folder.open_to_edit(path)
@@ -91,6 +96,10 @@ pub fn Office.parcels(self) -> Parcels {
 
 // Fails unless the files are exactly those that the digest was made from.
 pub fn read_parcels(folder: io.Folder, digest: Str) -> Parcels {
+  claim if succeeds {
+    last change.digest(found) returned actual and identical(found, result) and actual == digest
+  }
+
   var parcels: Parcels = Map()
   for file in folder.list_names() {
     name = parcel.name_of_file(file) else continue
@@ -108,6 +117,26 @@ pub data Note { author: Text, message: Text, time: Moment }
 // Returns the number of the change once it's durable, or none if the office has all of it already.
 pub fn Office.commit(edit self, proposed: Edits, note: Note) -> Number? {
   claim if succeeds and result is some(saved) { write_change(number: saved) returned _ }
+  claim if succeeds and result is none {
+    any approval.approve(_, _) returned approved { approved.edits.is_empty() }
+  }
+
+  // What's written is the approval of these edits, against the files that the office has now.
+  claim never uses files except [files.read, write_change]
+  claim write_change.calls.size <= 1
+  claim before approval.approve(current, edits) {
+    identical(edits, proposed) and last Office.parcels returned found and identical(found, current)
+  }
+
+  claim before write_change(_, number, written, _) {
+    number == old @latest + 1
+      and last approval.approve returned approved
+      and identical(approved, written)
+  }
+
+  // Nothing else refuses a change, and one that's refused writes nothing.
+  claim (fails approval.Refusal(_)) == approval.approve failed _
+  claim if fails approval.Refusal(_) { write_change never called }
 
   approved = approval.approve(@parcels(), proposed)
   if approved.edits.is_empty() { return none }
@@ -133,20 +162,38 @@ fn write_change(folder: io.Folder, number: Number, approved: Approved, note: Not
   claim before finish(_, _) { install returned _ }
   claim if succeeds { install returned _ and finish returned _ }
 
+  // The record holds the approved edits and the digest of their outcome, and is named for `number`.
+  claim before io.Folder.sync(_, path) {
+    if path == draft_intent { write_intent returned _ }
+  }
+
+  claim before write_intent(_, record) {
+    identical(record.edits, approved.edits)
+      and last change.digest(parcels) returned digest
+      and identical(parcels, approved.parcels)
+      and record.digest == digest
+  }
+
+  claim before name_intent(_, named) { named == number and stage returned _ }
+
+  // Those same edits are staged and installed, and that same record is marked finished.
+  claim before stage(_, edits) { identical(edits, approved.edits) }
+  claim before install(_, edits) { identical(edits, approved.edits) }
+  claim before finish(_, finished) { finished == number }
+  claim never uses files except [stage, write_intent, name_intent, io.Folder.sync, install, finish]
+
   Note { author, message, time } = note
   digest = change.digest(approved.parcels)
   record = Change { author, message, time, edits: approved.edits, digest }
 
   // Everything is written before the change is committed, so that a full disk refuses it cleanly.
   stage(folder, record.edits)
-  Steps.reach("writing the intent")
-  write_new(folder, draft_intent, json.pretty(json.encode(record)) + "\n")
+  write_intent(folder, record)
   Steps.reach("flushing the intent")
   folder.sync(draft_intent)
 
   {
-    Steps.reach("naming the intent")
-    folder.rename(draft_intent, history.record_path(number, :intent), durable: false)
+    name_intent(folder, number)
     flush_intent(folder)
     install(folder, record.edits)
     finish(folder, number)
@@ -155,15 +202,55 @@ fn write_change(folder: io.Folder, number: Number, approved: Approved, note: Not
   }
 }
 
+fn write_intent(folder: io.Folder, record: Change) {
+  claim never uses files except [write_new]
+  claim before write_new(_, path, contents) {
+    path == draft_intent
+      and last history.record_text(given) returned text
+      and identical(given, record)
+      and contents == text.bytes
+  }
+
+  claim if succeeds { write_new returned _ }
+
+  Steps.reach("writing the intent")
+  write_new(folder, draft_intent, history.record_text(record))
+}
+
+fn name_intent(folder: io.Folder, number: Number) {
+  claim never uses files except [io.Folder.rename]
+  claim before io.Folder.rename(_, from, to, _, into) {
+    from == draft_intent and to == history.record_path(number, :intent) and into is none
+  }
+
+  Steps.reach("naming the intent")
+  folder.rename(draft_intent, history.record_path(number, :intent), durable: false)
+}
+
 // A change that has an intent is finished, and one that hasn't is dropped. The intent stays until
 // the end, so if this is interrupted, the next run does the same again.
 fn recover(folder: io.Folder) {
+  claim never uses files except [files.read, clear_staging, redo]
+
+  // No intent is passed over.
+  claim if succeeds {
+    last history.numbers(_, status) returned pending
+      and status == :intent
+      and every number in pending { redo(number: number) returned _ }
+  }
+
+  clear_staging(folder)
+  for number in history.numbers(folder, :intent) { redo(folder, number) }
+}
+
+fn clear_staging(folder: io.Folder) {
+  claim never uses files except [files.read, io.Folder.remove]
+  claim before io.Folder.remove(_, path, _) { path.starts_with("staging/") }
+
   for file in folder.list_names("staging") {
     Steps.reach("clearing staging/{file}")
     folder.remove("staging/{file}", durable: false)
   }
-
-  for number in history.numbers(folder, :intent) { redo(folder, number) }
 }
 
 fn redo(folder: io.Folder, number: Number) {
@@ -174,6 +261,16 @@ fn redo(folder: io.Folder, number: Number) {
 
   claim before finish(_, _) { install returned _ }
   claim if succeeds { finish returned _ }
+
+  // It makes only the edits in this change's intent, and all of those that aren't in place already.
+  claim never uses files except [files.read, stage, flush_intent, install, finish]
+  claim before history.read_record(_, wanted, status) { wanted == number and status == :intent }
+  claim before stage(_, staged) { is_rest_of_record(staged) }
+  claim before install(_, installed) {
+    last stage(_, staged) returned _ and identical(staged, installed)
+  }
+
+  claim before finish(_, finished) { finished == number }
 
   edits = history.read_record(folder, number, :intent).edits
 
@@ -189,7 +286,25 @@ fn redo(folder: io.Folder, number: Number) {
   finish(folder, number)
 }
 
+spec fn is_rest_of_record(remaining: Edits) -> Bool {
+  last history.read_record returned record
+    and every name, made in remaining { record.edits.get(name) == made }
+    and every name, made in record.edits {
+      remaining.has(name) or is_installed(name: name, made: made) returned true
+    }
+}
+
 pub fn is_installed(folder: io.Folder, name: Str, made: Edit) -> Bool {
+  // It's only true if the parcel's file was found to have the new text, or to be gone if retired.
+  claim before io.Folder.read(_, path, _) { path == current_path(name) }
+  claim if succeeds and result {
+    if made.after is some(version) {
+      last io.Folder.read returned contents and contents == version.text.bytes
+    } else {
+      any io.Folder.read failed e { e.reason is :missing }
+    }
+  }
+
   contents = folder.read(current_path(name)) catch io.Error { reason: :missing, .. } {
     return made.after is none
   }
@@ -311,6 +426,16 @@ fn install(folder: io.Folder, edits: Edits) {
 }
 
 fn finish(folder: io.Folder, number: Number) {
+  claim never uses files except [io.Folder.rename, io.Folder.sync]
+  claim before io.Folder.rename(_, from, to, _, into) {
+    from == history.record_path(number, :intent)
+      and to == history.record_path(number, :finished)
+      and into is none
+  }
+
+  claim before io.Folder.sync(_, _) { io.Folder.rename returned _ }
+  claim if succeeds { io.Folder.sync(path: "history") returned _ }
+
   intent = history.record_path(number, :intent)
   Steps.reach("marking the intent finished")
   folder.rename(intent, history.record_path(number, :finished), durable: false)

@@ -104,3 +104,19 @@ test "a damaged intent is reported, and not guessed at" {
   Fs.files["office/history/000002.intent"] = copy "\{\"author\":".bytes
   expect open("office") fails history.DamagedRecord { file: "office/history/000002.intent", .. }
 }
+
+// The claims follow a record as far as its text, and this is what recovery makes of that.
+test "recovery reads an intent as it was written" (comment: Text, author: Text, message: Text) {
+  create_sample()
+  oddity = each("", "\0\r\t\\\"\u{7f}\u{2028}\u{feff}\u{10ffff}")
+  text = "{far}# {oddity}{comment.replace("\n", "\n# ")}"
+  edits = edits_of([("east", east, ""), ("far", far, text), ("West", "", west)])
+  record = Change { author, message, time: Clock.now(), edits, digest: "0" }
+
+  folder = io.Folder.open_to_edit("office")
+  number = each(2, 1_000_000)
+  write_intent(folder, record)
+  name_intent(folder, number)
+  expect history.numbers(folder, :intent) == [number]
+  expect history.read_record(folder, number, :intent) == record
+}
