@@ -1,5 +1,7 @@
 // A desk is a surveyor's own folder of copies. A hidden file there has the version that each copy
 // started from, which is its base. A copy is never on the disk with another version's base.
+//
+// An editor ignores the desk's lock, so a copy may be saved between any two file operations here.
 import file_changes
 import io
 import json { Json }
@@ -11,6 +13,10 @@ import ./parcel { Name, Parcel, Parcels, file_name }
 pub const retired_marker = "retired"
 const checkout_file = ".checkout.json"
 
+// A copy has this before its parcel's name while it's being discarded. It's no longer than
+// ".parcel", so that the longest names still fit.
+const held_prefix = ".held~"
+
 data Checkout { bases: Parcels = Map() }
 
 Checkout is Json { is_saved = true }
@@ -18,13 +24,14 @@ Checkout is Json { is_saved = true }
 // While this exists, other commands that use the desk wait.
 pub type Desk { folder: io.Folder, lock: io.Lock, checkout: Checkout }
 
-pub type Problem = malformed(List<Text>) | damaged(why: Text)
+pub type Problem = malformed(List<Text>) | damaged(why: Text) | saved_meanwhile
 
 pub Problem is Shown {
   fn text(self) -> Text {
     match self {
       :malformed(mistakes) => "some copies can't be read:\n  {mistakes.join("\n  ")}"
       :damaged(why) => "the desk's {checkout_file} is damaged, so check out to a new folder: {why}"
+      :saved_meanwhile => "a copy was saved during the checkout, so check out again"
     }
   }
 }
@@ -33,6 +40,12 @@ pub Problem is Shown {
 pub fn open(path: Path) -> Desk {
   folder = io.Folder.open_to_edit(path)
   lock = folder.lock()
+
+  // A command that was cut off may have been holding a copy.
+  for file in folder.list_names() {
+    if file.strip_prefix(held_prefix) is some(name) { put_back(folder, name) }
+  }
+
   saved = folder.read(checkout_file) catch io.Error { reason: :missing, .. } {
     return Desk { folder, lock, checkout: Checkout {} }
   }
@@ -46,6 +59,33 @@ fn Desk.read_copy(self, name: Str) -> List<u8>? {
 }
 
 fn Desk.save_bases(self) { @folder.save(checkout_file, json.encode(@checkout)) }
+
+fn held_name(name: Str) -> Text { "{held_prefix}{name}" }
+
+// Removes a copy if it has just these contents, and returns whether it's gone. The copy is moved
+// out of an editor's reach before it's compared, so that a later save can't be removed in its
+// place.
+fn discard(folder: io.Folder, name: Str, expected: [u8]) -> Bool {
+  held = held_name(name)
+  folder.rename_new(file_name(name), held, durable: false) catch io.Error { reason: :missing, .. } {
+    return true
+  }
+
+  if folder.read(held) != expected {
+    put_back(folder, name)
+    return false
+  }
+
+  folder.remove(held, durable: false)
+  true
+}
+
+// If the surveyor has saved the copy again since, that save replaces the one that was held.
+fn put_back(folder: io.Folder, name: Str) {
+  folder.rename_new(held_name(name), file_name(name)) catch io.Error { reason: :exists, .. } {
+    folder.remove(held_name(name))
+  }
+}
 
 fn is_retirement(contents: [u8]) -> Bool { contents.trim() == retired_marker.bytes }
 
@@ -92,9 +132,11 @@ pub fn Desk.note_committed(edit self, edits: Edits) {
   // Markers go last, so that after a crash the next commit sees what's left to do.
   for name, made in edits {
     if made.after is none and @read_copy(name) is some(contents) and is_retirement(contents) {
-      @folder.remove(file_name(name))
+      _ = discard(@folder, name, contents)
     }
   }
+
+  if edits.any((_, made) => made.after is none) { @folder.sync() }
 }
 
 type CopyState = up_to_date | replaceable | edited
@@ -127,18 +169,15 @@ pub fn Desk.check_out(edit self, office: Parcels, names: [Name]) -> Outcome {
     base: read Parcel? = @checkout.bases.get(name)
     current: read Parcel? = office.get(name)
     contents = @read_copy(name)
-    match copy_state(contents, base, current) {
-      :edited => {
-        if base != current { outcome.stale.push(name) }
-        continue
-      }
-      :replaceable => {
-        if contents is not none { @folder.remove(file_name(name), durable: false) }
-        if current is not none { outcome.written.push(name) }
-      }
-      :up_to_date => {}
+    state = copy_state(contents, base, current)
+    is_edited = state == :edited
+      or (state == :replaceable and contents is some(found) and not discard(@folder, name, found))
+    if is_edited {
+      if base != current { outcome.stale.push(name) }
+      continue
     }
 
+    if state == :replaceable and current is not none { outcome.written.push(name) }
     updates[name] = Edit { before: base, after: current }
   }
 
@@ -147,16 +186,34 @@ pub fn Desk.check_out(edit self, office: Parcels, names: [Name]) -> Outcome {
   @folder.sync()
   change.apply(edit @checkout.bases, updates)
   @save_bases()
-  file_changes.save_many(
-    (edit batch) => for name in outcome.written {
-      batch.stage(
-        @folder,
-        file_name(name),
-        file_changes.SaveOptions {},
-        add => add(office[name].text),
-      )
-    }
-  )
+  add_copies(@folder, office, outcome.written) catch io.Error { reason: :exists, .. } {
+    @restore_bases(updates)
+    fail Problem.saved_meanwhile
+  }
 
   outcome
+}
+
+// Fails with :exists if the surveyor has saved one of these meanwhile.
+fn add_copies(folder: io.Folder, office: Parcels, names: [Name]) {
+  options = file_changes.SaveOptions { overwrite: :nothing }
+  file_changes.save_many(
+    (edit batch) => for name in names {
+      batch.stage(folder, file_name(name), options, add => add(office[name].text))
+    }
+  )
+}
+
+// A copy that was saved during a checkout may have started from the old version, so it gets its old
+// base back. Otherwise committing it could undo a colleague's work.
+fn Desk.restore_bases(edit self, updates: Edits) {
+  var reverts: Edits = Map()
+  for name, update in updates {
+    if @read_copy(name) is some(contents) and not is_copy_of(contents, update.after) {
+      reverts[name] = Edit { before: update.after, after: update.before }
+    }
+  }
+
+  change.apply(edit @checkout.bases, reverts)
+  @save_bases()
 }

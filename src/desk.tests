@@ -51,6 +51,27 @@ test "an edit that's made while a commit runs is kept for the next" {
   expect desk.edits() == edits_of([("west", sold(west), sold(sold(west)))])
 }
 
+test "a copy that's rewritten after its retirement was read is kept" {
+  _ = check_out(samples.office(), ["west", "far"])
+  write("west.parcel", "retired")
+  write("far.parcel", "retired")
+  var desk = open("desk")
+  edits = desk.edits()
+  write("far.parcel", sold(far))
+  desk.note_committed(edits)
+  expect desk.edits() == edits_of([("far", "", sold(far))])
+}
+
+test "an edit that a killed command was holding comes back, unless it has been saved again" {
+  _ = check_out(samples.office(), ["west"])
+  write("west.parcel", sold(west))
+  io.rename("desk/west.parcel", "desk/.held~west")
+  latest = each(sold(west), moved(west))
+  if latest != sold(west) { write("west.parcel", latest) }
+  expect open("desk").edits() == edits_of([("west", west, latest)])
+  expect io.list_names("desk") == [".checkout.json", "west.parcel"]
+}
+
 test "a checkout brings unedited copies up to date" {
   _ = check_out(samples.office(), ["west", "far"])
   expect check_out(after_move(), ["east"]) == Outcome { written: ["east", "west"] }
@@ -84,4 +105,23 @@ test "a power cut in a checkout leaves no false edit, and no half move" {
 
   _ = check_out(after_move(), [])
   expect copy_of("west") == moved(west) and copy_of("east") == moved(east)
+}
+
+test "a power cut or a failing disk in a checkout loses no edit, and leaves it stale" {
+  _ = check_out(samples.office(), ["west", "east", "far"])
+  write("west.parcel", sold(west))
+  write("far.parcel", "retired")
+  step = each(0..=40)
+  if each(true, false) { Disk.power_loss_after = step } else { Fs.failing_changes = [step] }
+  _ = check_out(after_move(), []) catch _ {
+    expect step < 40
+    Outcome {}
+  }
+
+  Fs.failing_changes = []
+  Disk.restart(each(0..4))
+
+  expect check_out(after_move(), []).stale == ["far", "west"]
+  expect open("desk").edits() == edits_of([("west", west, sold(west)), ("far", far, "")])
+  expect copy_of("east") == moved(east)
 }

@@ -1,4 +1,5 @@
 // These tests run the real main on a simulated machine.
+import sim
 import tasks
 import server/scenarios { CommandResult, check_all_or_nothing, check_concurrent, power_loss }
 import server/scenarios { read_file, run_command, write_file }
@@ -179,6 +180,60 @@ test "with several at once and anything failing, what was reported as saved is s
     // A whole move takes from east what it gives to west.
     report = results[Int(Concurrent.report)]
     if report.exit_code == 0 { expect report.stdout.ends_with(" 250.00\n") }
+  })
+}
+
+// Runs a command, and calls `save` just before one of its file operations, as an editor might. It
+// tries each in turn, and returns none when the command ended first.
+fn run_while_saving(arguments: Str, last_operation: Int, save: concurrent fn()) -> CommandResult? {
+  operation = each(1..=last_operation)
+  (result, saved) =
+    sim.pause_at_file_operation(operation, 1m, () => run_command(arguments), _ => save())
+  if operation == last_operation { expect saved is none }  // So no operation was left out.
+  if saved is none { none } else { result }
+}
+
+test "a copy that's saved during a checkout is kept, and can't undo a colleague's work"
+    with scenarios {
+  set_time_limit(120s)
+  with_office(() => {
+    move_boundary("ann")
+    _ = output("commit ann -m fence")
+
+    // Bob sells the parcel that he finds on his desk, or else the one that he had open.
+    checkout = run_while_saving("checkout bob", 200, () => {
+      write_file("bob/west.parcel", sold(read_file("bob/west.parcel") else west))
+    }) else return
+
+    edited = read_file("bob/west.parcel")
+    expect edited == sold(west) or edited == sold(moved(west))
+    if checkout.exit_code != 0 {
+      expect checkout == failure(3, "a copy was saved during the checkout, so check out again")
+    }
+
+    _ = output("checkout bob")
+    expect read_file("bob/west.parcel") == edited and read_file("bob/east.parcel") == moved(east)
+    expect run_command("commit bob -m sale")
+      == if edited == sold(west) {
+        failure(1, "refused: changed in the office since being checked out: west")
+      } else {
+        CommandResult { exit_code: 0, stdout: "saved change 3\n" }
+      }
+  })
+}
+
+test "a copy that's rewritten while its retirement is committed is kept" with scenarios {
+  set_time_limit(120s)
+  with_office(() => {
+    write_file("ann/far.parcel", "retired")
+    commit = run_while_saving("commit ann -m gone", 300, () => {
+      write_file("ann/far.parcel", sold(far))
+    }) else return
+
+    expect commit == CommandResult { exit_code: 0, stdout: "saved change 2\n" }
+    expect read_file("ann/far.parcel") == sold(far)
+    _ = output("commit ann -m back")
+    expect read_file("office/parcels/far.parcel") == sold(far)
   })
 }
 

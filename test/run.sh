@@ -59,3 +59,16 @@ if "$PROGRAM" report; then exit 1; fi
 "$PROGRAM" verify --repair
 cmp bob/west.parcel office/parcels/west.parcel
 grep -q '# x' office/set-aside/*/west.parcel
+
+# The longest name that a file can have is checked out, brought up to date and retired.
+long=$(printf '%0248d' 7).parcel
+printf 'owner Cy\ncorner x 50 0\ncorner y 60 0\ncorner z 50 10\n' > "bob/$long"
+"$PROGRAM" commit bob -m long
+"$PROGRAM" checkout cy --all
+echo '# sold' >> "bob/$long"
+"$PROGRAM" commit bob -m sale
+"$PROGRAM" checkout cy
+cmp "bob/$long" "cy/$long"
+echo retired > "cy/$long"
+"$PROGRAM" commit cy -m gone
+test "$(ls -A cy | wc -l)" = 3
