@@ -38,6 +38,8 @@ pub Problem is Shown {
 
 // Any folder is a desk. In one that had no checkout, every parcel is new.
 pub fn open(path: Path) -> Desk {
+  claim never uses files except [files.read, io.Folder.open_to_edit, io.Folder.lock, put_back]
+
   folder = io.Folder.open_to_edit(path)
   lock = folder.lock()
 
@@ -55,17 +57,56 @@ pub fn open(path: Path) -> Desk {
 }
 
 fn Desk.read_copy(self, name: Str) -> List<u8>? {
+  claim before io.Folder.read(_, path, _) { path == file_name(name) }
+  claim if succeeds {
+    if result is some(contents) {
+      was_read_as(file_name(name), contents)
+    } else {
+      any io.Folder.read failed e { e.reason is :missing }
+    }
+  }
+
   @folder.read(file_name(name)) catch io.Error { reason: :missing, .. } { none }
 }
 
-fn Desk.save_bases(self) { @folder.save(checkout_file, json.encode(@checkout)) }
+fn Desk.save_bases(self) {
+  claim never uses files except [io.Folder.save]
+  claim before io.Folder.save(_, path, _, _, _) { path == checkout_file }
+
+  @folder.save(checkout_file, json.encode(@checkout))
+}
 
 fn held_name(name: Str) -> Text { "{held_prefix}{name}" }
+
+spec fn was_read_as(file: Str, contents: [u8]) -> Bool {
+  last io.Folder.read(_, path) returned found and path == file and found == contents
+}
+
+spec fn was_name_taken() -> Bool {
+  any io.Folder.rename_new failed e { e.reason is :exists }
+}
 
 // Removes a copy if it has just these contents, and returns whether it's gone. The copy is moved
 // out of an editor's reach before it's compared, so that a later save can't be removed in its
 // place.
 fn discard(folder: io.Folder, name: Str, expected: [u8]) -> Bool {
+  claim never uses files except [files.read, io.Folder.rename_new, io.Folder.remove, put_back]
+  claim before io.Folder.rename_new(_, from, to, _, _) {
+    (from == file_name(name) and to == held_name(name))
+      or (from == held_name(name) and to == file_name(name))
+  }
+
+  // What it holds is only removed if it has those contents, or the surveyor has replaced it.
+  claim before io.Folder.remove(_, removed, _) {
+    removed == held_name(name) and (was_read_as(removed, expected) or was_name_taken())
+  }
+
+  // It doesn't say that a copy with other contents is gone.
+  claim if succeeds and result {
+    was_read_as(held_name(name), expected)
+      or any io.Folder.rename_new failed e { e.reason is :missing }
+  }
+
   held = held_name(name)
   folder.rename_new(file_name(name), held, durable: false) catch io.Error { reason: :missing, .. } {
     return true
@@ -82,6 +123,13 @@ fn discard(folder: io.Folder, name: Str, expected: [u8]) -> Bool {
 
 // If the surveyor has saved the copy again since, that save replaces the one that was held.
 fn put_back(folder: io.Folder, name: Str) {
+  claim never uses files except [io.Folder.rename_new, io.Folder.remove]
+  claim before io.Folder.rename_new(_, from, to, _, into) {
+    from == held_name(name) and to == file_name(name) and into is none
+  }
+
+  claim before io.Folder.remove(_, removed, _) { removed == held_name(name) and was_name_taken() }
+
   folder.rename_new(held_name(name), file_name(name)) catch io.Error { reason: :exists, .. } {
     folder.remove(held_name(name))
   }
@@ -93,10 +141,48 @@ fn is_copy_of(contents: [u8], version: read Parcel?) -> Bool {
   version is some(known) and contents == known.text.bytes
 }
 
+spec fn was_unedited(file: Str, base: Parcel?) -> Bool {
+  base is some(version) and io.Folder.read(path: file) returned version.text.bytes
+}
+
 // Returns the copies that differ from their bases.
 pub fn Desk.edits(self) -> Edits {
+  // Each edit says which version its copy started from, and has that copy's text.
+  claim never uses files except [files.read]
+  claim if succeeds {
+    every name, made in result {
+      made.before == @checkout.bases.get(name)
+        and any io.Folder.read(_, file, _) returned contents {
+          parcel.name_of_file(file) == name
+            and if made.after is some(version) {
+              contents == version.text.bytes
+            } else {
+              contents.trim() == "retired".bytes
+            }
+        }
+    }
+  }
+
+  // No copy that was listed is left out, unless it has its base's text.
+  claim if succeeds {
+    last io.Folder.list_names returned listed and every file in listed {
+      if parcel.name_of_file(file) is some(name) {
+        result.has(name) or was_unedited(file, @checkout.bases.get(name))
+      }
+    }
+  }
+
   var edits: Edits = Map(), mistakes = List<Text>()
-  for file in @folder.list_names() {
+  files = @folder.list_names()
+  for index, file in files {
+    invariant if mistakes.is_empty() {
+      every done in files[..index] {
+        if parcel.name_of_file(done) is some(name) {
+          edits.has(name) or was_unedited(done, @checkout.bases.get(name))
+        }
+      }
+    }
+
     if file.starts_with(".") or not file.ends_with(".parcel") { continue }
     name = parcel.name_of_file(file) else {
       mistakes.push("{file}: a parcel's name is a letter or digit, and then those or . _ -")
@@ -126,6 +212,15 @@ pub fn Desk.edits(self) -> Edits {
 
 // Makes the committed versions the bases for further edits.
 pub fn Desk.note_committed(edit self, edits: Edits) {
+  // The only copies that it removes are markers, of the retirements that were committed.
+  claim never uses files except [files.read, Desk.save_bases, discard, io.Folder.sync]
+  claim before discard(_, name, expected) {
+    expected.trim() == "retired".bytes
+      and any retired, made in edits { retired == name and made.after is none }
+  }
+
+  claim change.leads_to(old @checkout.bases, edits, @checkout.bases)
+
   change.apply(edit @checkout.bases, edits)
   @save_bases()
 
@@ -160,12 +255,44 @@ fn copy_state(contents: [u8]?, base: read Parcel?, current: read Parcel?) -> Cop
 // The names of the copies that a checkout wrote, and of the edited ones that it had to leave stale.
 pub data Outcome { written: List<Name> = [], stale: List<Name> = [] }
 
+// Whether the desk was found to have no copy of a parcel but this version, or its copy was
+// discarded.
+spec fn was_clear(name: Name, version: Parcel?) -> Bool {
+  discard(name: name) returned true
+    or any Desk.read_copy(_, wanted) returned found {
+      wanted == name and (found is none or (version is some(known) and found == known.text.bytes))
+    }
+}
+
 // Adds copies of the named parcels. It also brings the desk's unedited copies up to date, since
 // otherwise old and new ones could show half of a boundary move.
 pub fn Desk.check_out(edit self, office: Parcels, names: [Name]) -> Outcome {
+  // The only copies that it removes are just as they were checked out.
+  claim never uses files except [files.read, Desk.save_bases, discard, add_copies, io.Folder.sync]
+  claim before discard(_, name, expected) {
+    (old @checkout.bases).get(name) is some(base) and expected == base.text.bytes
+  }
+
+  // Its removals are flushed before the bases change, and the new copies come after that.
+  claim before Desk.save_bases(_) { io.Folder.sync returned _ }
+  claim before discard(_, _, _) { not io.Folder.sync called }
+  claim before add_copies(_, _, _) { Desk.save_bases returned _ }
+
+  // An edited copy keeps its base, so that it's still found to be stale.
+  claim every name: Name {
+    @checkout.bases.get(name) == (old @checkout.bases).get(name)
+      or (@checkout.bases.get(name) == office.get(name) and was_clear(name, office.get(name)))
+  }
+
   var wanted = Set.of(names), outcome = Outcome {}, updates: Edits = Map()
   wanted.extend(@checkout.bases.keys())
   for name in wanted.keys().sorted() {
+    invariant every each, update in updates {
+      update.before == @checkout.bases.get(each)
+        and update.after == office.get(each)
+        and was_clear(each, office.get(each))
+    }
+
     base: read Parcel? = @checkout.bases.get(name)
     current: read Parcel? = office.get(name)
     contents = @read_copy(name)
@@ -196,6 +323,9 @@ pub fn Desk.check_out(edit self, office: Parcels, names: [Name]) -> Outcome {
 
 // Fails with :exists if the surveyor has saved one of these meanwhile.
 fn add_copies(folder: io.Folder, office: Parcels, names: [Name]) {
+  claim before file_changes.SaveBatch.stage(_, _, _, options, _) { options.overwrite is :nothing }
+  claim never uses files except [file_changes.save_many, file_changes.SaveBatch.stage]
+
   options = file_changes.SaveOptions { overwrite: :nothing }
   file_changes.save_many(
     (edit batch) => for name in names {
@@ -207,6 +337,11 @@ fn add_copies(folder: io.Folder, office: Parcels, names: [Name]) {
 // A copy that was saved during a checkout may have started from the old version, so it gets its old
 // base back. Otherwise committing it could undo a colleague's work.
 fn Desk.restore_bases(edit self, updates: Edits) {
+  claim every name: Name {
+    @checkout.bases.get(name) == (old @checkout.bases).get(name)
+      or (updates.get(name) is some(update) and @checkout.bases.get(name) == update.before)
+  }
+
   var reverts: Edits = Map()
   for name, update in updates {
     if @read_copy(name) is some(contents) and not is_copy_of(contents, update.after) {

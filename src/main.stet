@@ -138,6 +138,11 @@ fn commit(office_path: Path, desk_path: Path, options: Commit) {
 
   claim before print_saved(number) { last office.Office.commit returned saved and saved == number }
 
+  // The desk only takes as committed the very edits that were.
+  claim before desk.Desk.note_committed(_, edits) {
+    last office.Office.commit(_, proposed) returned _ and identical(edits, proposed)
+  }
+
   require_separate(office_path, desk_path)
   var copies = desk.open(desk_path)
   edits = copies.edits()

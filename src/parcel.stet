@@ -21,7 +21,11 @@ pub fn is_name(text: Str) -> Bool {
 pub fn file_name(name: Str) -> Text { "{name}.parcel" }
 
 // Returns none for a file that isn't a parcel's, such as an editor's backup.
-pub fn name_of_file(file: Str) -> Name? { Name.of(try file.strip_suffix(".parcel")) }
+pub fn name_of_file(file: Str) -> Name? {
+  claim if result is some(name) { file == "{name}.parcel" and not file.starts_with(".") }
+
+  Name.of(try file.strip_suffix(".parcel"))
+}
 
 // Exact to the millimeter, so that neighbors are compared with no tolerance.
 pub type Meters = Decimal(3)
@@ -60,6 +64,8 @@ pub fn Malformed.explanation(self) -> Text {
 }
 
 pub fn parse(text: Str) -> Parcel {
+  claim if succeeds { result.text == text }
+
   var owner: Text? = none, corners = List<Corner>(), names = Set<Text>(), points = Set<Point>()
   for index, line in text.lines() {
     words = line.words().list()
