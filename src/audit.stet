@@ -1,5 +1,6 @@
 // Compares the parcel files with the history, to find what was changed outside the engine.
 import codec
+import io
 import ./change { Edit, Edits }
 import ./history
 import ./office { Office }
@@ -21,6 +22,21 @@ pub fn corrections(opened: Office) -> Edits {
 // The wrong files may be somebody's work, so they're copied to a folder, whose path this returns.
 // It needs no intent record, because readers refuse the office until every file is right.
 pub fn repair(opened: Office, edits: Edits) -> Text {
+  // No file is replaced or removed until it has been copied.
+  claim never uses files except [
+    files.read,
+    io.Folder.make_folders,
+    io.Folder.copy_file,
+    Office.restore,
+  ]
+  claim before io.Folder.copy_file(_, _, to, durable) { to.starts_with("set-aside/") and durable }
+  claim before Office.restore(_, restored) {
+    every name, _ in restored {
+      io.Folder.exists(path: office.current_path(name)) returned false
+        or io.Folder.copy_file(from: office.current_path(name)) returned _
+    }
+  }
+
   aside = "set-aside/{opened.latest}-{codec.hex(Random.bytes(4))}"
   if not edits.is_empty() { opened.folder.make_folders(aside) }
   for name, _ in edits {

@@ -22,6 +22,25 @@ import ./report
 import ./snapshot
 import ./steps { Pause, Steps }
 
+// A command can only change files by way of these, so a new one can't get around their claims.
+// The drill has an office and a desk of its own, and `run` starts a program that may do anything.
+claim never uses files except [
+  files.read,
+  io.make_folders,
+  office.create,
+  office.open,
+  office.Office.commit,
+  audit.repair,
+  desk.open,
+  desk.Desk.check_out,
+  desk.Desk.note_committed,
+  snapshot.capture,
+  snapshot.clear_if_unused,
+  io.Folder.open_to_edit,
+  drill.run,
+  reader.run,
+]
+
 // Commits edits to several parcel files as one change.
 data Options {
   office: cli.File?,   // the office's folder, or else $PARCELS_OFFICE, or else ./office

@@ -65,6 +65,13 @@ pub fn open(path: Path) -> Office {
   claim before recover(_) { io.File.lock(shared: false) returned _ }
   claim if succeeds { recover returned _ }
   claim io.File.unlock never called
+  claim never uses files except [
+    files.read,
+    io.Folder.open_to_edit,
+    io.Folder.open_to_write,
+    io.File.lock,
+    recover,
+  ]
 
   // The latest change is looked for after recovery, which may have finished it.
   claim before history.numbers(_, status) {
@@ -314,6 +321,11 @@ pub fn is_installed(folder: io.Folder, name: Str, made: Edit) -> Bool {
 
 // Puts back versions that the history already has.
 pub fn Office.restore(self, edits: Edits) {
+  claim never uses files except [stage, install]
+  claim before install(_, installed) {
+    identical(installed, edits) and last stage(_, staged) returned _ and identical(staged, edits)
+  }
+
   stage(@folder, edits)
   install(@folder, edits)
 }

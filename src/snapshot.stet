@@ -47,6 +47,23 @@ pub fn with_snapshot<T: Owned, E>(
 // Releases the office once the links are made. An earlier state has no files to link, so they're
 // written from the history.
 fn capture(take opened: Office, root: Str, path: Str, at: Number?) -> Snapshot {
+  // It only adds files, so it can't alter one that the office or another snapshot has.
+  claim never uses files except [
+    files.read,
+    io.Folder.make_folders,
+    io.Folder.subfolder,
+    io.Folder.lock,
+    file_details.make_hard_link_in,
+    office.write_new,
+  ]
+
+  // The snapshot is pinned and linked before the office is released, and that's before it's read.
+  claim before Office.into_history(_) {
+    io.Folder.lock(shared: true) returned _ and (at is not none or link_parcels returned _)
+  }
+
+  claim if succeeds { Office.into_history returned _ }
+
   opened.folder.make_folders(path, durable: false)
   folder = opened.folder.subfolder(path)
   pin = folder.lock(shared: true)
@@ -82,6 +99,9 @@ fn link(top: io.Folder, from: Str, at: Str) {
 
 // A snapshot that's left only takes up room, so a failure here doesn't stop the command.
 fn clear_if_unused(top: io.Folder, path: Str) {
+  proved require path.starts_with("snapshots/")
+  claim before io.Folder.remove_tree(_, removed, _) { removed == path }
+
   // A snapshot is never removed without the lock that its readers would be holding.
   claim before io.Folder.remove_tree(_, removed, _) {
     io.Folder.subfolder(path: removed) returned _ and io.Folder.lock(shared: false) returned _
