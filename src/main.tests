@@ -325,3 +325,134 @@ test "status shows the edits and the verdict, and commits nothing" with scenario
     expect output("report").contains("total at change 1")
   })
 }
+
+// A plain model of an office and two desks, in which a version is an owner and the easting of
+// corner e. Only far is ever retired, so a change is refused if it's stale or moves half of e.
+type Surveyor = ann | bob
+type Lot = west | east | far
+type Act = sell(Lot) | move(Lot) | move_both | retire_far | delete(Lot) | checkout | commit
+type Acts = List<(Surveyor, Act)> where it.size <= 24
+type ModelCopy = marker | version(Version)
+data Version { is_sold: Bool = false, east_of_e: Int = 10 }
+type Versions = Map<Lot, Version>
+data ModelDesk { bases: Versions, copies: Map<Lot, ModelCopy> }
+
+fn text_of(lot: Lot, version: Version) -> Text {
+  text = moved(
+    match lot {
+      :west => west
+      :east => east
+      :far => far
+    },
+    version.east_of_e,
+  )
+  if version.is_sold { sold(text) } else { text }
+}
+
+fn ModelCopy.wish(self) -> Version? {
+  if self is :version(version) { version } else { none }
+}
+
+fn ModelDesk.is_edited(self, lot: Lot) -> Bool {
+  @copies.get(lot) is some(found) and (found == :marker or found.wish() != @bases.get(lot))
+}
+
+fn ModelDesk.copy_text(self, lot: Lot) -> Text? {
+  if (try @copies.get(lot)) is :version(version) { text_of(lot, version) } else { "retired" }
+}
+
+fn set(edit versions: Versions, lot: Lot, version: Version?) {
+  if version is some(known) { versions[lot] = known } else { _ = versions.swap_remove(lot) }
+}
+
+// An edit flips something, so that two surveyors often make the same one, and one often undoes it.
+fn ModelDesk.flip(edit self, lot: Lot, is_sale: Bool) {
+  var version = @copies.get(lot)?.wish() else Version {}
+  if not @copies.has(lot) and lot != :far { return }
+  if is_sale {
+    version.is_sold = not version.is_sold
+  } else if lot != :far {
+    version.east_of_e = 22 - version.east_of_e
+  }
+
+  @copies[lot] = :version(version)
+}
+
+fn ModelDesk.check_out(edit self, current: Versions) {
+  for lot in Lot.all {
+    if not current.has(lot) and not @bases.has(lot) { continue }
+    is_current = current.has(lot) and @copies.get(lot)?.wish() == current.get(lot)
+    if @is_edited(lot) and not is_current { continue }
+    set(edit @bases, lot, current.get(lot))
+    _ = @copies.swap_remove(lot)
+    if current.get(lot) is some(version) { @copies[lot] = :version(version) }
+  }
+}
+
+// Returns how what the command prints should begin.
+fn ModelDesk.commit(edit self, edit current: Versions) -> Text {
+  edited = Lot.all.filter(lot => @is_edited(lot))
+  stale = edited.filter(
+    lot => current.get(lot) != @bases.get(lot) and current.get(lot) != @copies[lot].wish()
+  )
+  if not stale.is_empty() {
+    names = stale.map(lot => "{lot.name}").sorted().join(", ")
+    return "parcels: refused: changed in the office since being checked out: {names}\n"
+  }
+
+  var after = copy current
+  for lot in edited { set(edit after, lot, @copies[lot].wish()) }
+  if after[:west].east_of_e != after[:east].east_of_e { return "parcels: refused: neighbors" }
+
+  for lot in edited { set(edit @bases, lot, after.get(lot)) }
+  @copies.retain((_, found) => found != :marker)
+  if replace(edit current, copy after) == after { "nothing to commit" } else { "saved change" }
+}
+
+fn compare_with_model(acts: [(Surveyor, Act)]) {
+  with_office(() => {
+    var current: Versions = Map.of(Lot.all, lot => (lot, Version {}))
+    var desks = List.filled(2, ModelDesk { bases: Map(), copies: Map() })
+    for edit model in desks { model.check_out(current) }
+    for (who, act) in acts {
+      edit model = desks[Int(who)]
+      match act {
+        :sell(lot) => model.flip(lot, is_sale: true)
+        :move(lot) => model.flip(lot, is_sale: false)
+        :move_both => for lot in [Lot.west, :east] { model.flip(lot, is_sale: false) }
+        :retire_far => model.copies[:far] = :marker
+        :delete(lot) => { _ = model.copies.swap_remove(lot) }
+        :checkout => {
+          model.check_out(current)
+          _ = output("checkout {who.name} --all")
+        }
+        :commit => {
+          result = run_command("commit {who.name} -m work")
+          expect (result.stdout + result.stderr).starts_with(model.commit(edit current))
+        }
+      }
+
+      for lot in Lot.all {
+        file = "{who.name}/{lot.name}.parcel"
+        if act is :checkout | :commit {
+          expect read_file(file) == model.copy_text(lot)
+          expect read_file("office/parcels/{lot.name}.parcel")
+            == current.get(lot).map(version => text_of(lot, version))
+        } else if model.copy_text(lot) is some(text) {
+          write_file(file, text)
+        } else {
+          scenarios.main_host().edit_disk(disk => { _ = disk.files.swap_remove(file) })
+        }
+      }
+    }
+
+    _ = output("verify")
+  })
+}
+
+test "two surveyors' work goes as a plain model says" (acts: Acts) with scenarios {
+  set_time_limit(120s)
+  compare_with_model(
+    acts + [(:ann, :commit), (:bob, :commit), (:ann, :checkout), (:bob, :checkout)]
+  )
+}
