@@ -120,3 +120,21 @@ test "recovery reads an intent as it was written" (comment: Text, author: Text, 
   expect history.numbers(folder, :intent) == [number]
   expect history.read_record(folder, number, :intent) == record
 }
+
+// Offices outlast the program, so the record's name, its layout and the digest can't drift.
+test "an intent that an earlier release wrote is recovered" {
+  create("office")
+  Fs.files["office/history/000001.intent"] = concat([
+    `{"author": "ann", "message": "import", "time": "2027-01-06T07:00:00.000Z", "edits": `,
+    `{"far": {"after": "owner Cy\ncorner x 50 0\ncorner y 60 0\ncorner z 50 10\n"}}, `,
+    `"digest": "8c00fed3a2b8622bc801481862f8adefe718dc9a2f86e1351e3c21c157349458"}`,
+  ])
+  expect open("office").parcels() == parcels_of([("far", far)])
+  expect io.list_names("office/history") == ["000001.json"]
+}
+
+test "a file that was renamed by hand stops readers" {
+  create_sample()
+  io.rename("office/parcels/far.parcel", "office/parcels/farm.parcel")
+  expect open("office").parcels() fails Problem.altered
+}
