@@ -129,12 +129,10 @@ pub fn approve(take office: Parcels, proposed: Edits) -> Approved {
     sides_before.has(line) or not neighbors.is_left_one_sided(old office, office, line)
   }
 
-  prove neighbors.are_sides_in(old office, sides_before)
   one_sided = neighbors.one_sided_lines(sides_before, office)
   if not one_sided.is_empty() {
     // A line is only at stake if the change does more than retire parcels.
     prove not only_retires(old office, office)
-    prove neighbors.are_the_one_sided(old office, office, one_sided)
     prove neighbors.is_left_one_sided(old office, office, one_sided[0].line)
     fail Refusal.one_sided_lines(one_sided)
   }

@@ -205,11 +205,6 @@ proof fn count_sides(parcels: Parcels, line: Line, holders: [Name]) {
   require are_holders(parcels, line, holders)
   claim is_shared(parcels, line) == (holders.size > 1)
   claim every name: Name { is_only_side(parcels, name, line) == (holders == [name]) }
-
-  if holders.size > 0 { prove is_side(parcels, holders[0], line) }
-  if holders.size > 1 {
-    prove holders[0] != holders[1] and is_side(parcels, holders[1], line)
-  }
 }
 
 pub fn sides_of(parcels: Parcels, lines: [Line]) -> Sides {
@@ -331,11 +326,6 @@ pub proof fn only_outlines_matter(one: Parcels, other: Parcels) {
     every name: Name {
       is_only_side(one, name, line) == is_only_side(other, name, line)
     }
-  }
-
-  prove every name, parcel in other { one.has(name) and one[name].corners == parcel.corners }
-  prove every line: Line {
-    every name: Name { is_side(one, name, line) == is_side(other, name, line) }
   }
 }
 
