@@ -4,6 +4,7 @@
 - **Does a change rest on a copy that was checked out but not edited?** We say no, so that unrelated edits go through. Only edited and retired copies can be stale. The change is still checked against the neighbors as the office has them at that moment.
 - **Is a bend added to one side of a shared line a disagreement?** The spec only names corners, but that's half a boundary move, so it's refused. Parcels that overlap without sharing a corner, and outlines that cross themselves, aren't looked for.
 - **Is a copy stale if the office's version changed and then changed back?** We say no, since copies are compared by their text. And if a colleague has already committed the very same text, that edit is left out and not refused.
+- **Does the engine have to allow for an editor that keeps a copy open across a checkout?** We say no, since it can't see that. If the editor saves its old text after the checkout has brought that copy up to date, or in a checkout that's then cut off, it counts as an edit of the new version and isn't stale. And what's written through a descriptor to a copy that has already been removed is lost. So save your copies before a checkout, and reload them after it.
 
 ## Rules that must always hold
 1. Nobody reading through the engine sees half a change, even after a crash during a commit or during its recovery.
@@ -20,6 +21,8 @@
 - A name is ASCII letters, digits, `.`, `_` and `-`, and begins with a letter or a digit. Coordinates are within 100,000 km of the origin, and are refused rather than rounded.
 - A commit takes all of a desk's edits. It ignores hidden files, files that don't end in .parcel, and deleted copies.
 - A checkout also updates the desk's unedited copies, restores deleted ones and removes those of retired parcels. If it's cut off, copies may be missing until the next one.
+- A copy that's saved while a checkout or a commit runs is kept. If it takes a name that the checkout was about to write, the checkout exits with 3 and asks to be run again, and the copy counts as an edit of the older version.
+- Files on a desk whose names begin with `.held~` are the engine's. Each is a copy that it was about to remove when it was cut off, and the next command on that desk puts it back.
 - A checkout doesn't reserve anything. The first to commit wins.
 - Commands take turns at the office, and wait for as long as it takes.
 - `run` starts its program in the user's own folder, with `$PARCELS_SNAPSHOT` and `$PARCELS_CHANGE` set. The snapshot stays while any process keeps descriptor 3 open. One that's left over is cleared by the next `report`, `plot` or `run`.

@@ -54,17 +54,42 @@ Each commit reads the whole office. With 100,000 parcels that took 0.7 s, and a 
 
 ## What's proved, and what's tested
 
-**Proved:**
-- An approved change only replaces versions that its surveyor started from. It makes every edit, and leaves other parcels alone. A refusal for stale copies names exactly those.
-- After an approved change, no corner has two positions and no position has two names. The search for such corners finds some only if there are some.
-- A commit begins step 3 only after its intent record has been flushed and named, and that name has been flushed. It marks the record finished, and succeeds, only after parcels/ has been flushed. Recovery, too, flushes the intent's name before step 3 and does step 4 last, and it starts only once the lock has been taken.
-- A checkout classes a copy as replaceable only if it's missing or unedited.
+### Which changes go through
 
-**Only tested:**
-- That those steps write the right files, and that their order survives crashes, so that readers see all of a change or none and a saved one stays saved. A simulated disk tries kills, power cuts and errors at each file operation, during recovery too, and with several commands at once. The drill and the scripts in test/ use real processes.
-- The rule about shared lines, which parcels a disagreement names, and that other changes go through.
-- That snapshots hold still and are cleared, and that a checkout keeps your edits.
-- Reading parcel files and desks, the history, repairs, areas and maps.
+**Proved,** for every office and every set of edits:
+- A change is approved just when it has no stale copy, leaves no corner with two positions or position with two names, and leaves no shared line with one side. A change that only retires parcels is let off that last rule. So a change of owner from a current copy is always approved, in an office whose corners agree.
+- An approved change only replaces versions that its surveyor started from. It makes every edit, and leaves other parcels alone.
+- A refusal gives exactly the stale copies, or else every disputed corner in every parcel that has it, or else every one-sided line with the parcel that keeps it and those that dropped it.
+
+These proofs start from parcels that have been read, and end at the verdict. Reading the corners from a file's text, and wording the refusal, are only tested. Nor is it proved that the check ends without a panic.
+
+### Commits and recovery
+
+**Proved:**
+- The edits that are found on the desk are the ones that are checked. The approved edits are the ones that are put in the record, staged and installed. A refused change isn't written, and `saved` is only reported once the commit has succeeded.
+- Each new version is written under its own name in staging/ and flushed before the intent is named. The intent is flushed, named, and that name flushed, before any parcel is touched.
+- Step 3 renames each staged file over its own parcel and removes each retired parcel. It leaves out none, touches no other, and then flushes parcels/. Only then is the record marked finished.
+- Recovery starts only once the exclusive lock has been taken. It redoes every intent that it finds, in the same order of steps. It installs only that record's edits, and all of them except those that it finds in place.
+
+These proofs are about which file operations are asked for, and in what order. **It's only tested** that this order survives crashes, so that readers see all of a change or none and a saved one stays saved. A simulated disk tries kills, power cuts and errors at each file operation, during recovery too, and with several commands at once. The drill and the scripts in test/ use real processes. It's also only tested that the lock keeps others out, that intents are found, and that a record reads back as it was written.
+
+### Desks
+
+**Proved:**
+- Each edit has the text that was read from its copy, and the desk's record of the version that it started from. No copy that differs from that version is left out.
+- A checkout only discards a copy that's just as it was checked out, and a commit only discards the `retired` marker of a retirement that it committed. The file is moved to a hidden name and compared there before it's removed. One that differs is only removed if the surveyor has saved over its name since.
+- A checkout writes a copy only if its name is free. It takes a copy to have started from a newer version only if it found the copy missing or equal to that version, or discarded it.
+
+**Only tested:** that a checkout writes the right copies, that the desk's record reads back, that a hidden copy is put back, and that one that's saved during a checkout is still found to be stale. The tests save a copy before each file operation, and compare two surveyors' work with a plain model. NOTES.md has the two things an editor can do that the engine can't see.
+
+### Snapshots and the rest
+
+**Proved:**
+- Making a snapshot only adds files. It's pinned, and any links are made, before the office is released. One is only cleared after its lock has been taken.
+- A repair copies each file that it will replace or remove to set-aside/ first.
+- No command writes files except by way of the code above, apart from making an office, a desk's folder and the drill's scratch office, and whatever a `run` program does.
+
+**Only tested:** that snapshots hold still, don't hold up commits and are cleared. Also the history, what a repair finds, the digest, areas and maps.
 
 **Checked on every read:** the parcel files match the digest of the change that they're said to show.
 
