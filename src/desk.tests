@@ -125,3 +125,22 @@ test "a power cut or a failing disk in a checkout loses no edit, and leaves it s
   expect open("desk").edits() == edits_of([("west", west, sold(west)), ("far", far, "")])
   expect copy_of("east") == moved(east)
 }
+
+// Saves a copy in place, and leaves it to the system to write that to the disk some time later.
+fn overwrite(file: Str, text: [u8]) {
+  opened = io.open_to_write("desk/{file}")
+  opened.resize(0)
+  opened.write_at(0, text)
+}
+
+test "a power cut after a commit doesn't leave the old text to be committed again" {
+  _ = check_out(samples.office(), ["west"])
+  overwrite("west.parcel", sold(west))
+  {
+    var desk = open("desk")
+    desk.note_committed(desk.edits())
+  }
+
+  Disk.restart(each(0..10))
+  expect open("desk").edits() == Map()
+}
