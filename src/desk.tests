@@ -144,3 +144,39 @@ test "a power cut after a commit doesn't leave the old text to be committed agai
   Disk.restart(each(0..10))
   expect open("desk").edits() == Map()
 }
+
+type Editor = writes_in_place | renames
+
+fn Editor.save(self, file: Str, text: [u8]) {
+  match self {
+    :writes_in_place => overwrite(file, text)
+    :renames => io.save("desk/{file}", text, durable: false)
+  }
+}
+
+// The office has come to have the surveyor's edit, by this desk's commit or by a colleague's.
+test "wherever the power is cut, a base doesn't change unless its copy has" {
+  _ = check_out(samples.office(), ["west", "far"])
+  edits = edits_of([each(("west", west, sold(west)), ("far", far, ""), ("new", "", far))])
+  (name, made) = (edits.keys()[0], edits.values()[0])
+  text: Text = made.after?.text else retired_marker
+  each(Editor.all).save(file_name(name), text)
+  var office = samples.office()
+  change.apply(edit office, edits)
+
+  cut = each(0..=30)
+  Disk.power_loss_after = cut
+  {
+    var desk = open("desk")
+    if each(true, false) { desk.note_committed(edits) } else { _ = desk.check_out(office, [name]) }
+  } catch _ {
+    expect cut < 30
+  }
+
+  Disk.restart(each(0..6))
+
+  left = copy_of(name) else retired_marker
+  restarted = open("desk")
+  base = restarted.checkout.bases.get(name)
+  if base != made.before { expect base == made.after and left == text }
+}
