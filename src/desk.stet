@@ -69,10 +69,32 @@ fn Desk.read_copy(self, name: Str) -> List<u8>? {
   @folder.read(file_name(name)) catch io.Error { reason: :missing, .. } { none }
 }
 
-fn Desk.save_bases(self) {
-  claim never uses files except [io.Folder.save]
-  claim before io.Folder.save(_, path, _, _, _) { path == checkout_file }
+// Gives these copies new bases. Editors seldom flush what they save, and a copy that lost its last
+// save to a power cut would look like an edit that undoes its new base. So the copies go first.
+fn Desk.rebase(edit self, updates: Edits) {
+  claim change.leads_to(old @checkout.bases, updates, @checkout.bases)
+  claim never uses files except [io.Folder.sync_all, io.Folder.sync, io.Folder.save]
+  claim before io.Folder.save(_, path, _, _, _) {
+    path == checkout_file
+      and io.Folder.sync(path: "") returned _
+      and last io.Folder.sync_all(_, flushed) returned _
+      and every name, update in updates {
+        (old @checkout.bases).get(name) == update.after or flushed.has(file_name(name))
+      }
+  }
 
+  var files = List<Text>()
+  for name, update in updates {
+    invariant every done, made in updates {
+      _rest.has(done) or @checkout.bases.get(done) == made.after or files.has(file_name(done))
+    }
+
+    if @checkout.bases.get(name) != update.after { files.push(file_name(name)) }
+  }
+
+  change.apply(edit @checkout.bases, updates)
+  @folder.sync_all(files)
+  @folder.sync()
   @folder.save(checkout_file, json.encode(@checkout))
 }
 
@@ -213,7 +235,7 @@ pub fn Desk.edits(self) -> Edits {
 // Makes the committed versions the bases for further edits.
 pub fn Desk.note_committed(edit self, edits: Edits) {
   // The only copies that it removes are markers, of the retirements that were committed.
-  claim never uses files except [files.read, Desk.save_bases, discard, io.Folder.sync]
+  claim never uses files except [files.read, Desk.rebase, discard, io.Folder.sync]
   claim before discard(_, name, expected) {
     expected.trim() == "retired".bytes
       and any retired, made in edits { retired == name and made.after is none }
@@ -221,8 +243,7 @@ pub fn Desk.note_committed(edit self, edits: Edits) {
 
   claim change.leads_to(old @checkout.bases, edits, @checkout.bases)
 
-  change.apply(edit @checkout.bases, edits)
-  @save_bases()
+  @rebase(edits)
 
   // Markers go last, so that after a crash the next commit sees what's left to do.
   for name, made in edits {
@@ -268,15 +289,15 @@ spec fn was_clear(name: Name, version: Parcel?) -> Bool {
 // otherwise old and new ones could show half of a boundary move.
 pub fn Desk.check_out(edit self, office: Parcels, names: [Name]) -> Outcome {
   // The only copies that it removes are just as they were checked out.
-  claim never uses files except [files.read, Desk.save_bases, discard, add_copies, io.Folder.sync]
+  claim never uses files except [files.read, Desk.rebase, discard, add_copies]
   claim before discard(_, name, expected) {
     (old @checkout.bases).get(name) is some(base) and expected == base.text.bytes
   }
 
   // Its removals are flushed before the bases change, and the new copies come after that.
-  claim before Desk.save_bases(_) { io.Folder.sync returned _ }
+  claim before io.Folder.save(_, _, _, _, _) { io.Folder.sync returned _ }
   claim before discard(_, _, _) { not io.Folder.sync called }
-  claim before add_copies(_, _, _) { Desk.save_bases returned _ }
+  claim before add_copies(_, _, _) { Desk.rebase returned _ }
 
   // An edited copy keeps its base, so that it's still found to be stale.
   claim every name: Name {
@@ -310,9 +331,7 @@ pub fn Desk.check_out(edit self, office: Parcels, names: [Name]) -> Outcome {
 
   // The old copies go before their bases change, and the new ones come after. So a crash can only
   // leave copies missing, and the next checkout writes those.
-  @folder.sync()
-  change.apply(edit @checkout.bases, updates)
-  @save_bases()
+  @rebase(updates)
   add_copies(@folder, office, outcome.written) catch io.Error { reason: :exists, .. } {
     @restore_bases(updates)
     fail Problem.saved_meanwhile
@@ -349,6 +368,5 @@ fn Desk.restore_bases(edit self, updates: Edits) {
     }
   }
 
-  change.apply(edit @checkout.bases, reverts)
-  @save_bases()
+  @rebase(reverts)
 }
