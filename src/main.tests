@@ -237,6 +237,31 @@ test "a copy that's rewritten while its retirement is committed is kept" with sc
   })
 }
 
+// Somebody takes the lock file of a slow commit for one that a crash left, and makes a new one.
+test "replacing the lock file doesn't let two commits in at once" with scenarios {
+  set_time_limit(120s)
+  with_office(() => {
+    make_competing_edits()
+    operation = each(1..=300)
+    (fence, sale) = sim.pause_at_file_operation(
+      operation,
+      1m,
+      () => run_command("commit ann -m fence"),
+      _ => {
+        scenarios.main_host()
+          .edit_disk(disk => { _ = disk.files.swap_remove("office/office.lock") })
+        write_file("office/office.lock", "")
+        run_command("commit cy -m sale")
+      },
+    )
+
+    if operation == 300 { expect sale is none }  // So no operation was left out.
+    if sale is none { return }
+    expect [fence.stdout, sale?.stdout else ""].sorted() == ["saved change 2\n", "saved change 3\n"]
+    expect output("verify") == "the parcel files match the history, up to change 3\n"
+  })
+}
+
 // Leaves out the time of each change.
 fn undated(arguments: Str) -> Text {
   output(arguments).lines().map(line => line.cut_text(" at 20").0).join("\n")
