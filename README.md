@@ -39,7 +39,7 @@ A *desk*, such as bob above, is any folder of copies outside the office. To add 
 
 ## How it works
 
-A commit holds an flock on office.lock, and checks the change against the office. Then it:
+A commit holds an flock on the office's folder and on office.lock, and checks the change against the office. Then it:
 
 1. writes the new versions and an intent record in staging/, and flushes them
 2. renames the record to history/N.intent and flushes that folder, **which commits the change**

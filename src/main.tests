@@ -245,7 +245,7 @@ test "replacing the lock file doesn't let two commits in at once" with scenarios
     operation = each(1..=300)
     (fence, sale) = sim.pause_at_file_operation(
       operation,
-      1m,
+      5s,
       () => run_command("commit ann -m fence"),
       _ => {
         scenarios.main_host()

@@ -1,6 +1,6 @@
 // The office's folder, and the only code that changes its parcels.
 //
-//     office.lock   locked by whichever command is using the office
+//     office.lock   marks the folder as an office, and is locked along with the folder
 //     parcels/      the current versions, which are replaced but never written in place
 //     history/      a record of each change
 //     staging/      files that are being written, and mean nothing after a crash
@@ -20,7 +20,12 @@ const read_only = 0o444
 
 // While this exists, the office is locked and no change is half made. `latest` is the number of its
 // last change.
-pub type Office { pub readonly folder: io.Folder, lock: io.File, pub readonly latest: Number }
+pub type Office {
+  pub readonly folder: io.Folder,
+  turn: io.Lock,
+  lock: io.File,
+  pub readonly latest: Number,
+}
 
 pub type Problem =
   | not_an_office(path: Text)
@@ -62,13 +67,17 @@ pub fn create(path: Path) {
 // Waits for the office's lock, and finishes any commit that was interrupted.
 pub fn open(path: Path) -> Office {
   // Nobody gets at the parcels, or recovers them, without the lock.
-  claim before recover(_) { io.File.lock(shared: false) returned _ }
+  claim before recover(_) {
+    io.Folder.lock(shared: false) returned _ and io.File.lock(shared: false) returned _
+  }
+
   claim if succeeds { recover returned _ }
   claim io.File.unlock never called
   claim never uses files except [
     files.read,
     io.Folder.open_to_edit,
     io.Folder.open_to_write,
+    io.Folder.lock,
     io.File.lock,
     recover,
   ]
@@ -86,10 +95,13 @@ pub fn open(path: Path) -> Office {
     fail Problem.not_an_office("{path}")
   }
 
+  // The folder's lock holds even if somebody replaces the file. The file's is for earlier releases,
+  // and for scripts that flock it.
+  turn = folder.lock()
   lock.lock()
   recover(folder)
   latest = history.numbers(folder, :finished).last() else 0
-  Office { folder, lock, latest }
+  Office { folder, turn, lock, latest }
 }
 
 // Releases the lock, which reading the history doesn't need.
