@@ -77,6 +77,14 @@ test "unrelated edits go through, even from a desk with old copies on it" with s
   })
 }
 
+test "a checkout doesn't call a retirement stale if the office has it" with scenarios {
+  with_office(() => {
+    for desk in ["ann", "bob"] { write_file("{desk}/far.parcel", "retired") }
+    expect output("commit ann -m gone") == "saved change 2\n"
+    expect output("checkout bob") == "checked out 0 parcels at change 2\n"
+  })
+}
+
 test "a neighbor that was added since the checkout has to agree too" with scenarios {
   with_office(() => {
     write_file("bob/north.parcel", "owner Di\ncorner d 0 10\ncorner e 10 10\ncorner g 5 20\n")
