@@ -422,15 +422,21 @@ fn ModelDesk.check_out(edit self, current: Versions) {
   }
 }
 
+// The names of the copies that a commit would refuse as stale.
+fn ModelDesk.stale(self, current: Versions) -> List<Text> {
+  Lot.all
+    .filter(lot => @is_edited(lot))
+    .filter(lot => current.get(lot) != @bases.get(lot) and current.get(lot) != @copies[lot].wish())
+    .map(lot => "{lot.name}")
+    .sorted()
+}
+
 // Returns how what the command prints should begin.
 fn ModelDesk.commit(edit self, edit current: Versions) -> Text {
   edited = Lot.all.filter(lot => @is_edited(lot))
-  stale = edited.filter(
-    lot => current.get(lot) != @bases.get(lot) and current.get(lot) != @copies[lot].wish()
-  )
+  stale = @stale(current)
   if not stale.is_empty() {
-    names = stale.map(lot => "{lot.name}").sorted().join(", ")
-    return "parcels: refused: changed in the office since being checked out: {names}\n"
+    return "parcels: refused: changed in the office since being checked out: {stale.join(", ")}\n"
   }
 
   var after = copy current
@@ -457,7 +463,9 @@ fn compare_with_model(acts: [(Surveyor, Act)]) {
         :delete(lot) => { _ = model.copies.swap_remove(lot) }
         :checkout => {
           model.check_out(current)
-          _ = output("checkout {who.name} --all")
+          warnings =
+            output("checkout {who.name} --all").lines()[1..].map(line => "{line.cut(' ').0}")
+          expect warnings == model.stale(current)
         }
         :commit => {
           result = run_command("commit {who.name} -m work")
