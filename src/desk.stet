@@ -321,7 +321,8 @@ pub fn Desk.check_out(edit self, office: Parcels, names: [Name]) -> Outcome {
     is_edited = state == :edited
       or (state == :replaceable and contents is some(found) and not discard(@folder, name, found))
     if is_edited {
-      if base != current { outcome.stale.push(name) }
+      is_done = current is none and contents is some(marker) and is_retirement(marker)
+      if base != current and not is_done { outcome.stale.push(name) }
       continue
     }
 

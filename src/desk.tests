@@ -111,9 +111,11 @@ test "a power cut or a failing disk in a checkout loses no edit, and leaves it s
   _ = check_out(samples.office(), ["west", "east", "far"])
   write("west.parcel", sold(west))
   write("far.parcel", "retired")
+  var office = after_move()
+  if each(true, false) { office["far"] = parcel.parse(sold(far)) }
   step = each(0..=40)
   if each(true, false) { Disk.power_loss_after = step } else { Fs.failing_changes = [step] }
-  _ = check_out(after_move(), []) catch _ {
+  _ = check_out(office, []) catch _ {
     expect step < 40
     Outcome {}
   }
@@ -121,7 +123,7 @@ test "a power cut or a failing disk in a checkout loses no edit, and leaves it s
   Fs.failing_changes = []
   Disk.restart(each(0..4))
 
-  expect check_out(after_move(), []).stale == ["far", "west"]
+  expect check_out(office, []).stale == if office.has("far") { ["far", "west"] } else { ["west"] }
   expect open("desk").edits() == edits_of([("west", west, sold(west)), ("far", far, "")])
   expect copy_of("east") == moved(east)
 }
