@@ -87,7 +87,7 @@ test "a checkout doesn't call a retirement stale if the office has it" with scen
 
 test "a neighbor that was added since the checkout has to agree too" with scenarios {
   with_office(() => {
-    write_file("bob/north.parcel", "owner Di\ncorner d 0 10\ncorner e 10 10\ncorner g 5 20\n")
+    write_file("bob/north.parcel", north)
     expect output("commit bob -m new") == "saved change 2\n"
     move_boundary("ann")
     expect run_command("commit ann -m fence") == failure(1, """
@@ -96,6 +96,24 @@ test "a neighbor that was added since the checkout has to agree too" with scenar
         north has e at 10.000 10.000
         west has e at 12.000 10.000
       """)
+  })
+}
+
+// It lies along west's line from d to e, which nobody else has.
+const north = "owner Di\ncorner d 0 10\ncorner e 10 10\ncorner g 5 20\n"
+const bent_west = west.replace("corner d", "corner bend 5 13\ncorner d")
+
+test "a parcel can't be drawn along a line that a colleague has since bent" with scenarios {
+  with_office(() => {
+    write_file("ann/west.parcel", bent_west)
+    expect output("commit ann -m bend") == "saved change 2\n"
+    write_file("bob/north.parcel", north)
+    expect run_command(each("status bob", "commit bob -m new")).stderr
+      == "parcels: refused: the edits follow a line that's gone from the office. Check out again: west\n"
+
+    _ = output("checkout bob")
+    write_file("bob/north.parcel", north.replace("corner e", "corner bend 5 13\ncorner e"))
+    expect output("commit bob -m new") == "saved change 3\n"
   })
 }
 
