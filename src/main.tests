@@ -117,6 +117,34 @@ test "a parcel can't be drawn along a line that a colleague has since bent" with
   })
 }
 
+// What Ann may do to west. A split also adds the half that it gives up.
+table Rework | west_text: Text {
+  sale       | sold(west)
+  far_corner | west.replace("a 0 0", "a -1 0")
+  split      | west.replace("corner d 0 10\n", "")
+  move       | west.replace("d 0 10", "d 0 12")
+  rename     | west.replace("d 0 10", "d2 0 12")
+  bend       | bent_west
+  cut        | west.replace("corner d 0 10\n", "")
+}
+
+test "in either order, two changes go through just when their neighbors still agree"
+    with scenarios {
+  (rework, neighbor) = (each(Rework.all), each("north", "far"))
+  (first, second) = each(("ann", "bob"), ("bob", "ann"))
+  with_office(() => {
+    write_file("ann/west.parcel", rework.west_text)
+    if rework == :split {
+      write_file("ann/half.parcel", west.replace("corner b 10 0\n", ""))
+    }
+
+    write_file("bob/{neighbor}.parcel", north)
+    expect output("commit {first} -m first") == "saved change 2\n"
+    expect run_command("commit {second} -m second").exit_code
+      == if rework is :sale | :far_corner | :split { 0 } else { 1 }
+  })
+}
+
 test "mistakes, and their exit codes" with scenarios {
   with_office(() => {
     expect run_command("checkout cy west nope") == failure(2, "the office has no parcel named nope")
