@@ -1,7 +1,7 @@
 # Notes
 
 ## Open questions
-- **Does a change rest on a copy that was checked out but not edited?** We say no, so that unrelated edits go through. Only edited and retired copies can be stale. The change is still checked against the neighbors as the office has them at that moment.
+- **Does a change rest on a copy that was checked out but not edited?** Only if an edited copy shares a line with it, and the office no longer has that line. That's refused until the desk is checked out again. Otherwise we say no, so that unrelated edits go through, and the change is checked against the neighbors as the office has them at that moment.
 - **Is a bend added to one side of a shared line a disagreement?** The spec only names corners, but that's half a boundary move, so it's refused. Parcels that overlap without sharing a corner, and outlines that cross themselves, aren't looked for.
 - **Is a copy stale if the office's version changed and then changed back?** We say no, since copies are compared by their text. And if a colleague has already committed the very same text, that edit is left out and not refused.
 - **Does the engine have to allow for an editor that keeps a copy open across a checkout?** We say no, since it can't see that. If the editor saves its old text after the checkout has brought that copy up to date, or in a checkout that's then cut off, it counts as an edit of the new version and isn't stale. And what's written through a descriptor to a copy that has already been removed is lost. So save your copies before a checkout, and reload them after it.

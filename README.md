@@ -57,9 +57,9 @@ Each commit reads the whole office. With 100,000 parcels that took 0.7 s, and a 
 ### Which changes go through
 
 **Proved,** for every office and every set of edits:
-- A change is approved just when it has no stale copy, leaves no corner with two positions or position with two names, and leaves no shared line with one side. A change that only retires parcels is let off that last rule. So a change of owner from a current copy is always approved, in an office whose corners agree.
+- A change is approved just when it has no stale copy, follows no line of an unedited copy that's gone from the office, leaves no corner with two positions or position with two names, and leaves no shared line with one side. A change that only retires parcels is let off that last rule. So a change of owner from a current copy is always approved, in an office whose corners agree.
 - An approved change only replaces versions that its surveyor started from. It makes every edit, and leaves other parcels alone.
-- A refusal gives exactly the stale copies, or else every disputed corner in every parcel that has it, or else every one-sided line with the parcel that keeps it and those that dropped it.
+- A refusal gives exactly the stale copies, or else the unedited copies whose lines are gone, or else every disputed corner in every parcel that has it, or else every one-sided line with the parcel that keeps it and those that dropped it.
 
 These proofs start from parcels that have been read, and end at the verdict. Reading the corners from a file's text, and wording the refusal, are only tested. Nor is it proved that the check ends without a panic.
 

@@ -5,12 +5,17 @@ import ./parcel { Name, Parcels }
 
 pub type Refusal =
   | stale(List<Name>)
+  | stale_neighbors(List<Name>)
   | disputed_corners(List<Sighting>)
   | one_sided_lines(List<OneSidedLine>)
 
 pub fn Refusal.explanation(self) -> Text {
   match self {
     :stale(names) => "changed in the office since being checked out: {names.sorted().join(", ")}"
+    :stale_neighbors(names) => {
+      listed = names.sorted().join(", ")
+      "the edits follow a line that's gone from the office. Check out again: {listed}"
+    }
     :disputed_corners(sightings) => {
       lines = sightings.map(seen => {
         "\n  {seen.parcel} has {seen.corner.name} at {seen.corner.at.east} {seen.corner.at.north}"
@@ -37,6 +42,22 @@ spec fn is_stale(office: Parcels, name: Name, made: Edit) -> Bool {
   office.get(name) != made.before and office.get(name) != made.after
 }
 
+spec fn draws(proposed: Edits, line: Line) -> Bool {
+  any _, made in proposed { made.after is some(now) and neighbors.has_line(now, line) }
+}
+
+spec fn is_absent(office: Parcels, line: Line) -> Bool {
+  every name: Name { not neighbors.is_side(office, name, line) }
+}
+
+// Whether an unedited copy shares a line with an edited one, and the office no longer has that
+// line. The two agree on the desk, but the line would have just one side in the office.
+spec fn is_stale_neighbor(office: Parcels, proposed: Edits, bases: Parcels, name: Name) -> Bool {
+  not proposed.has(name) and any line: Line {
+    neighbors.is_side(bases, name, line) and draws(proposed, line) and is_absent(office, line)
+  }
+}
+
 spec fn only_retires(before: Parcels, after: Parcels) -> Bool {
   every name, version in after { before.get(name) == version }
 }
@@ -46,9 +67,11 @@ spec fn keeps_lines_shared(before: Parcels, after: Parcels) -> Bool {
     or every line: Line { not neighbors.is_left_one_sided(before, after, line) }
 }
 
+// `bases` has the version that each copy on the desk started from, edited or not.
+//
 // An edit that the office already has is left out of the result, so that a commit that was cut off
 // before it could report can simply be run again.
-pub fn approve(take office: Parcels, proposed: Edits) -> Approved {
+pub fn approve(take office: Parcels, proposed: Edits, bases: Parcels) -> Approved {
   // Nothing is overwritten unless its surveyor started from that very version.
   claim if succeeds {
     every name: Name {
@@ -84,6 +107,18 @@ pub fn approve(take office: Parcels, proposed: Edits) -> Approved {
   claim if fails Refusal.stale(names) { names == stale_names(old office, proposed) }
   claim (fails Refusal.stale(_)) == any name, made in proposed { is_stale(old office, name, made) }
 
+  // Nothing is drawn along a neighbor's line that has since gone. A refusal for that names all such
+  // neighbors and no others.
+  claim if succeeds {
+    every name: Name { not is_stale_neighbor(old office, proposed, bases, name) }
+  }
+
+  claim if fails Refusal.stale_neighbors(names) {
+    not names.is_empty() and every name: Name {
+      names.has(name) == is_stale_neighbor(old office, proposed, bases, name)
+    }
+  }
+
   // No two parcels are left disagreeing about a corner.
   claim if succeeds { neighbors.all_agree(result.parcels) }
 
@@ -112,6 +147,9 @@ pub fn approve(take office: Parcels, proposed: Edits) -> Approved {
 
   stale = stale_names(office, proposed)
   if not stale.is_empty() { fail Refusal.stale(stale) }
+
+  outdated = stale_neighbors(office, proposed, bases)
+  if not outdated.is_empty() { fail Refusal.stale_neighbors(outdated) }
 
   var edits = copy proposed
   edits.retain((name, made) => office.get(name) != made.after)
@@ -170,12 +208,63 @@ pub fn stale_names(office: Parcels, proposed: Edits) -> List<Name> {
   stale
 }
 
-// A change goes through unless it has a stale copy, or would leave neighbors disagreeing.
-pub proof fn any_other_change_goes_through(office: Parcels, proposed: Edits, after: Parcels) {
+fn stale_neighbors(office: Parcels, proposed: Edits, bases: Parcels) -> List<Name> {
+  claim every name: Name {
+    result.has(name) == is_stale_neighbor(office, proposed, bases, name)
+  }
+
+  // Most desks are up to date, and this saves going through the office's lines for them.
+  var stale = List<Name>()
+  if bases.all((name, base) => proposed.has(name) or office.get(name) == base) { return stale }
+
+  gone = new_lines(office, proposed)
+  for name, base in bases {
+    if not proposed.has(name) and neighbors.lines_of(base).any(line => gone.has(line)) {
+      stale.push(name)
+    }
+  }
+
+  stale
+}
+
+// Returns the lines of the edited parcels that no parcel in the office has.
+fn new_lines(office: Parcels, proposed: Edits) -> Set<Line> {
+  claim every line: Line {
+    result.has(line) == (draws(proposed, line) and is_absent(office, line))
+  }
+
+  drawn = proposed.filter_map((_, made) => made.after).flat_map(after => neighbors.lines_of(after))
+  prove every line: Line { drawn.has(line) == draws(proposed, line) }
+
+  var lines = Set<Line>()
+  sides = neighbors.sides_of(office, drawn)
+  prove every line, holders in sides { holders.is_empty() == is_absent(office, line) } by {
+    prove holders.is_empty() or neighbors.is_side(office, holders[0], line)
+  }
+
+  for line, holders in sides {
+    invariant every each: Line {
+      lines.has(each) == (sides.has(each) and not _rest.has(each) and sides[each].is_empty())
+    }
+
+    if holders.is_empty() { lines.add(line) }
+  }
+
+  lines
+}
+
+// A change goes through unless it rests on a stale copy, or would leave neighbors disagreeing.
+pub proof fn any_other_change_goes_through(
+  office: Parcels,
+  proposed: Edits,
+  bases: Parcels,
+  after: Parcels,
+) {
   require change.leads_to(office, proposed, after)
   require every name, made in proposed { not is_stale(office, name, made) }
+  require every name: Name { not is_stale_neighbor(office, proposed, bases, name) }
   require neighbors.all_agree(after), keeps_lines_shared(office, after)
-  claim approve(office, proposed) succeeds
+  claim approve(office, proposed, bases) succeeds
 
   prove every same: Parcels {
     if change.leads_to(office, proposed, same) {
@@ -197,9 +286,9 @@ spec fn moves_nothing(office: Parcels, edits: Edits) -> Bool {
 }
 
 // Nobody is kept from recording a sale, whatever has become of the neighbors.
-pub proof fn a_sale_goes_through(office: Parcels, proposed: Edits) {
+pub proof fn a_sale_goes_through(office: Parcels, proposed: Edits, bases: Parcels) {
   require neighbors.all_agree(office), moves_nothing(office, proposed)
-  claim approve(office, proposed) succeeds
+  claim approve(office, proposed, bases) succeeds
 
   prove every after: Parcels {
     if change.leads_to(office, proposed, after) {

@@ -3,12 +3,12 @@ import ./samples { boundary_move, east, edits_of, far, moved, parcels_of, sold, 
 // Returns what a surveyor is told of these edits to the sample office.
 fn verdict(rows: [(Name, Text, Text)]) -> Text {
   (office, edits) = (samples.office(), edits_of(rows))
-  approved = approve(office, edits) catch refusal { return refusal.explanation() }
+  approved = approve(office, edits, office) catch refusal { return refusal.explanation() }
   "approved {approved.edits.keys().join(" ")}"
 }
 
 test "a boundary move changes both parcels and nothing else" {
-  expect approve(samples.office(), boundary_move()).parcels
+  expect approve(samples.office(), boundary_move(), samples.office()).parcels
     == parcels_of([("east", moved(east)), ("far", far), ("west", moved(west))])
 }
 
@@ -91,7 +91,7 @@ test "a line that three parcels have can't be left with one" {
   office = parcels_of([("west", west), ("inset", inset), ("east", east)])
   bent_west = west.replace("corner e", "corner bend 11 5\ncorner e")
   edits = edits_of([("west", west, bent_west), ("east", east, "{east}corner bend 11 5")])
-  expect approve(office, edits) fails Refusal.one_sided_lines([
+  expect approve(office, edits, office) fails Refusal.one_sided_lines([
     OneSidedLine {
       line: Line { low: "b", high: "e" },
       kept_by: "inset",
@@ -117,6 +117,27 @@ test "parcels can be split, merged and retired" {
   both = "owner Ada\ncorner a 0 0\ncorner c 20 0\ncorner f 20 10\ncorner d 0 10"
   expect verdict([("west", west, both), ("east", east, "")]) == "approved west east"
   expect verdict([("west", west, "")]) == "approved west"
+}
+
+test "an old copy of a neighbor only matters if an edit follows a line that's gone" {
+  office = parcels_of([("east", east)])
+  north = "owner Di\ncorner d 0 10\ncorner e 10 10\ncorner g 5 20"
+  expect approve(
+    office,
+    edits_of([("north", "", north)]),
+    samples.office(),
+  ) fails Refusal.stale_neighbors(["west"])
+
+  // These have only lines that the office still has, or that no unedited copy has.
+  edits = edits_of([
+    each(
+      ("east", east, sold(east)),
+      ("east", east, moved(east)),
+      ("north", "", north.replace("e 10 10", "h -5 20")),
+      ("west", "", west),
+    ),
+  ])
+  expect approve(office, edits, samples.office()).edits == edits
 }
 
 // The model's parcels differ in their owner, and in what they do to the line from b to e.
@@ -191,9 +212,10 @@ fn compare_with_model(
     ("west", text_of(base, west), text_of(new_west, west)),
     ("east", text_of(had_east, east), text_of(new_east, east)),
   ])
-  _ = approve(office, edits) catch refusal {
+  _ = approve(office, edits, office) catch refusal {
     expect expected == match refusal {
       :stale(_) => "stale"
+      :stale_neighbors(_) => "neighbor"
       :disputed_corners(_) => "corner"
       :one_sided_lines(_) => "line"
     }

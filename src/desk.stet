@@ -56,6 +56,8 @@ pub fn open(path: Path) -> Desk {
   Desk { folder, lock, checkout }
 }
 
+pub fn Desk.bases(self) -> read Parcels { @checkout.bases }
+
 fn Desk.read_copy(self, name: Str) -> List<u8>? {
   claim before io.Folder.read(_, path, _) { path == file_name(name) }
   claim if succeeds {

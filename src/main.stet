@@ -142,17 +142,25 @@ fn check_out(office_path: Path, desk_path: Path, named: [Name], options: Checkou
 
 fn print_status(office_path: Path, desk_path: Path) {
   require_separate(office_path, desk_path)
-  edits = desk.open(desk_path).edits()
+  (edits, bases) = {
+    copies = desk.open(desk_path)
+    (copies.edits(), copy copies.bases())
+  }
+
   parcels = office.open(office_path).parcels()
   print(listing.differences(edits))
-  approved = approval.approve(parcels, edits)
+  approved = approval.approve(parcels, edits, bases)
   Console.print(if approved.edits.is_empty() { "nothing to commit" } else { "ready to commit" })
 }
 
 fn commit(office_path: Path, desk_path: Path, options: Commit) {
   // The office gets the desk's edits, and nothing is reported until it has them.
-  claim before office.Office.commit(_, proposed, _) {
+  claim before office.Office.commit(_, proposed, _, _) {
     last desk.Desk.edits returned edits and identical(edits, proposed)
+  }
+
+  claim before office.Office.commit(_, _, seen, _) {
+    last desk.Desk.bases returned bases and identical(bases, seen)
   }
 
   claim before print_saved(number) { last office.Office.commit returned saved and saved == number }
@@ -165,7 +173,7 @@ fn commit(office_path: Path, desk_path: Path, options: Commit) {
   require_separate(office_path, desk_path)
   var copies = desk.open(desk_path)
   edits = copies.edits()
-  print_saved(commit_edits(office_path, edits, options))
+  print_saved(commit_edits(office_path, edits, copies.bases(), options))
 
   Steps.reach("updating the desk")
   copies.note_committed(edits) catch e {
@@ -173,11 +181,11 @@ fn commit(office_path: Path, desk_path: Path, options: Commit) {
   }
 }
 
-fn commit_edits(office_path: Path, edits: Edits, options: Commit) -> Number? {
+fn commit_edits(office_path: Path, edits: Edits, bases: Parcels, options: Commit) -> Number? {
   author: Text =
     options.author else Env.get("USER").map(user => "{user}") else "user {Process.user()}"
   var opened = office.open(office_path)
-  opened.commit(edits, office.Note { author, message: options.message, time: Clock.now() })
+  opened.commit(edits, bases, office.Note { author, message: options.message, time: Clock.now() })
 }
 
 fn print_saved(saved: Number?) {

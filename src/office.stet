@@ -134,17 +134,20 @@ pub fn read_parcels(folder: io.Folder, digest: Str) -> Parcels {
 pub data Note { author: Text, message: Text, time: Moment }
 
 // Returns the number of the change once it's durable, or none if the office has all of it already.
-pub fn Office.commit(edit self, proposed: Edits, note: Note) -> Number? {
+pub fn Office.commit(edit self, proposed: Edits, bases: Parcels, note: Note) -> Number? {
   claim if succeeds and result is some(saved) { write_change(number: saved) returned _ }
   claim if succeeds and result is none {
-    any approval.approve(_, _) returned approved { approved.edits.is_empty() }
+    any approval.approve(_, _, _) returned approved { approved.edits.is_empty() }
   }
 
   // What's written is the approval of these edits, against the files that the office has now.
   claim never uses files except [files.read, write_change]
   claim write_change.calls.size <= 1
-  claim before approval.approve(current, edits) {
-    identical(edits, proposed) and last Office.parcels returned found and identical(found, current)
+  claim before approval.approve(current, edits, seen) {
+    identical(edits, proposed)
+      and identical(seen, bases)
+      and last Office.parcels returned found
+      and identical(found, current)
   }
 
   claim before write_change(_, number, written, _) {
@@ -157,7 +160,7 @@ pub fn Office.commit(edit self, proposed: Edits, note: Note) -> Number? {
   claim (fails approval.Refusal(_)) == approval.approve failed _
   claim if fails approval.Refusal(_) { write_change never called }
 
-  approved = approval.approve(@parcels(), proposed)
+  approved = approval.approve(@parcels(), proposed, bases)
   if approved.edits.is_empty() { return none }
 
   number = @latest + 1

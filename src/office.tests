@@ -5,7 +5,7 @@ with Fs, Disk, FileInfo, FileControl = FakeDisk.new()
 
 fn commit(edits: Edits) -> Number? {
   var office = open("office")
-  office.commit(edits, Note { author: "ann", message: "a test", time: Moment.epoch() })
+  office.commit(edits, Map(), Note { author: "ann", message: "a test", time: Moment.epoch() })
 }
 
 fn create_sample() {

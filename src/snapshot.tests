@@ -6,7 +6,11 @@ with Fs, Disk, FileInfo, FileControl = FakeDisk.new()
 
 fn commit(edits: Edits) {
   var opened = office.open("office")
-  _ = opened.commit(edits, office.Note { author: "ann", message: "a test", time: Moment.epoch() })
+  _ = opened.commit(edits, Map(), office.Note {
+    author: "ann",
+    message: "a test",
+    time: Moment.epoch(),
+  })
 }
 
 fn create_sample() {
