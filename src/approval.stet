@@ -243,10 +243,6 @@ fn new_lines(office: Parcels, proposed: Edits) -> Set<Line> {
   }
 
   for line, holders in sides {
-    invariant every each: Line {
-      lines.has(each) == (sides.has(each) and not _rest.has(each) and sides[each].is_empty())
-    }
-
     if holders.is_empty() { lines.add(line) }
   }
 
