@@ -2,8 +2,10 @@
 
 ## Open questions
 - **Does a change rest on a copy that was checked out but not edited?** Only if an edited copy shares a line with it, and the office no longer has that line. That's refused until the desk is checked out again. Otherwise we say no, so that unrelated edits go through, and the change is checked against the neighbors as the office has them at that moment.
-- **Is a bend added to one side of a shared line a disagreement?** The spec only names corners, but that's half a boundary move, so it's refused. Parcels that overlap without sharing a corner, and outlines that cross themselves, aren't looked for.
-- **Is a copy stale if the office's version changed and then changed back?** We say no, since copies are compared by their text. And if a colleague has already committed the very same text, that edit is left out and not refused.
+- **Is a bend added to one side of a shared line a disagreement?** The spec only names corners, but that's half a boundary move, so it's refused.
+- **Should overlaps be refused?** We don't look for any, even between parcels that share corners. So a shared line may be bent one way in one parcel and another way in its neighbor, and a backup such as west-old.parcel is committed as a second parcel. A report counts that land twice. An outline that crosses itself is accepted too, and gets a wrong area. Refusing these would take a check of the geometry, which old surveys might fail.
+- **Is a copy stale if the office's version changed and then changed back?** We say no, since copies are compared by their text. And if a colleague has already committed the very same text, that edit is left out and not refused. So if a commit is cut off, and a colleague undoes its change before it's run again, the change is made a second time. To stop that, a desk would have to record which change each copy came from.
+- **Should retiring a parcel that doesn't exist be refused?** We take it as already done, which is also how a commit that was cut off looks. So if a `retired` marker's name is misspelled, the commit succeeds, removes the marker and retires nothing.
 - **Does the engine have to allow for an editor that keeps a copy open across a checkout?** We say no, since it can't see that. If the editor saves its old text after the checkout has brought that copy up to date, or in a checkout that's then cut off, it counts as an edit of the new version and isn't stale. And what's written through a descriptor to a copy that has already been removed is lost. So save your copies before a checkout, and reload them after it.
 
 ## Rules that must always hold
@@ -24,7 +26,7 @@
 - A copy that's saved while a checkout or a commit runs is kept. If it takes a name that the checkout was about to write, the checkout exits with 3 and asks to be run again, and the copy counts as an edit of the older version.
 - Files on a desk whose names begin with `.held~` are the engine's. Each is a copy that it was about to remove when it was cut off, and the next command on that desk puts it back.
 - A checkout doesn't reserve anything. The first to commit wins.
-- Commands take turns at the office, and wait for as long as it takes.
+- Commands take turns at the office, and wait for as long as it takes. A snapshot can't be another office's desk: that waits for the snapshot's reader, forever if it's run by that reader. Copy the files out first.
 - `run` starts its program in the user's own folder, with `$PARCELS_SNAPSHOT` and `$PARCELS_CHANGE` set. The snapshot stays while any process keeps descriptor 3 open. One that's left over is cleared by the next `report`, `plot` or `run`.
 - If the snapshot's files were altered while the program ran, `run` says so and exits with 3.
 - A snapshot has copies in place of links if it's of an earlier change, or where the system refuses a link. Readers need to be able to write in the office.

@@ -29,7 +29,7 @@ Build it with `stet build -o parcels`, and put that on your PATH.
 
 The office is the folder in `--office` or `$PARCELS_OFFICE`, or else ./office. To share one between users, make its folder setgid to their group, and have them use `umask 002`.
 
-The exit code is 1 for a refused change, 2 for a wrong command line and 3 for any other trouble. `run` passes on its program's. If a commit is cut off, run it again, which won't make the change twice.
+The exit code is 1 for a refused change, 2 for a wrong command line and 3 for any other trouble. `run` passes on its program's. If a commit is cut off, run it again before you edit more. That won't make the change twice, unless a colleague has undone it meanwhile.
 
 ## Parcels and desks
 
@@ -57,11 +57,16 @@ Each commit reads the whole office. With 100,000 parcels that took 0.7 s, and a 
 ### Which changes go through
 
 **Proved,** for every office and every set of edits:
-- A change is approved just when it has no stale copy, follows no line of an unedited copy that's gone from the office, leaves no corner with two positions or position with two names, and leaves no shared line with one side. A change that only retires parcels is let off that last rule. So a change of owner from a current copy is always approved, in an office whose corners agree.
+- A change is approved just when it keeps these rules:
+  1. No edited copy is stale.
+  2. No edited copy shares a line with an unedited one, if the office no longer has that line.
+  3. No corner is left with two positions, and no position with two names.
+  4. No shared line is left with one side, unless the change only retires parcels.
+- So a change of owner from a current copy is always approved, in an office whose corners agree.
 - An approved change only replaces versions that its surveyor started from. It makes every edit, and leaves other parcels alone.
-- A refusal gives exactly the stale copies, or else the unedited copies whose lines are gone, or else every disputed corner in every parcel that has it, or else every one-sided line with the parcel that keeps it and those that dropped it.
+- A refusal is for one of those rules, and names exactly the copies, or the corners or lines and their parcels, that break it.
 
-These proofs start from parcels that have been read, and end at the verdict. Reading the corners from a file's text, and wording the refusal, are only tested. Nor is it proved that the check ends without a panic.
+Parcels can keep those rules and still overlap (see NOTES.md). The proofs start from parcels that have been read, and end at the verdict. Reading the corners from a file's text, and wording the refusal, are only tested. Nor is it proved that the check ends without a panic.
 
 ### Commits and recovery
 
@@ -79,8 +84,9 @@ These proofs are about which file operations are asked for, and in what order. *
 - Each edit has the text that was read from its copy, and the desk's record of the version that it started from. No copy that differs from that version is left out.
 - A checkout only discards a copy that's just as it was checked out, and a commit only discards the `retired` marker of a retirement that it committed. The file is moved to a hidden name and compared there before it's removed. One that differs is only removed if the surveyor has saved over its name since.
 - A checkout writes a copy only if its name is free. It takes a copy to have started from a newer version only if it found the copy missing or equal to that version, or discarded it.
+- A copy is flushed before the desk records that it starts from another version.
 
-**Only tested:** that a checkout writes the right copies, that the desk's record reads back, that a hidden copy is put back, and that one that's saved during a checkout is still found to be stale. The tests save a copy before each file operation, and compare two surveyors' work with a plain model. NOTES.md has the two things an editor can do that the engine can't see.
+**Only tested:** that a checkout writes the right copies, that the desk's record reads back, that a hidden copy is put back, that one that's saved during a checkout is still found to be stale, and that a power cut doesn't turn a copy into a false edit. The tests save a copy before each file operation, and compare two surveyors' work with a plain model. NOTES.md has the two things an editor can do that the engine can't see.
 
 ### Snapshots and the rest
 
