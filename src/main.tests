@@ -145,6 +145,46 @@ test "in either order, two changes go through just when their neighbors still ag
   })
 }
 
+fn ground_refusal(faults: [Text]) -> Text {
+  "parcels: refused: the change would miscount the ground:\n  {faults.join("\n  ")}\n"
+}
+
+test "a stray backup is refused, though the parcel that it copies isn't on the desk"
+    with scenarios {
+  with_office(() => {
+    write_file("cy/west-old.parcel", west)
+    result = run_command(each("status cy", "commit cy -m backup"))
+    expect result.exit_code == 1 and result.stderr == ground_refusal(["west and west-old overlap"])
+    expect output("report").ends_with(" 250.00\n")
+  })
+}
+
+test "a bow tie is refused" with scenarios {
+  with_office(() => {
+    write_file(
+      "di/bow.parcel",
+      "owner Di\ncorner p 100 0\ncorner q 140 30\ncorner r 140 0\ncorner s 100 30\n",
+    )
+    result = run_command(each("status di", "commit di -m swapped"))
+    expect result.exit_code == 1
+    expect result.stderr == ground_refusal(["bow crosses or touches itself"])
+  })
+}
+
+test "of two surveyors who claim the same ground at once, just one gets it" with scenarios {
+  set_time_limit(120s)
+  with_office(() => {
+    write_file("ann/one.parcel", "owner Di\ncorner p 0 50\ncorner q 9 50\ncorner r 0 59\n")
+    write_file("bob/two.parcel", "owner Ed\ncorner s 1 51\ncorner t 2 51\ncorner u 1 52\n")
+    results = simulate(
+      only: [],
+      () => tasks.map(["ann", "bob"], desk => run_command("commit {desk} -m claim")),
+    )
+    expect results.map(result => result.stdout + result.stderr).sorted()
+      == [ground_refusal(["one and two overlap"]), "saved change 2\n"]
+  })
+}
+
 test "mistakes, and their exit codes" with scenarios {
   with_office(() => {
     expect run_command("checkout cy west nope") == failure(2, "the office has no parcel named nope")
