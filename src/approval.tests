@@ -1,4 +1,6 @@
+import random
 import ./samples { boundary_move, east, edits_of, far, moved, parcels_of, sold, west }
+import ./shapes { Layout }
 
 // Returns what a surveyor is told of these edits to the sample office.
 fn verdict(rows: [(Name, Text, Text)]) -> Text {
@@ -224,4 +226,74 @@ fn compare_with_model(
   }
 
   expect expected == "approved"
+}
+
+// What a change does with a parcel that was drawn at random.
+type Fate = kept | sold | retired | added | redrawn
+data Lot { name: Name, fate: Fate, shape: shapes.Shape, earlier: shapes.Shape }
+
+fn Lot.is_checked(self) -> Bool {
+  @fate == :added or (@fate == :redrawn and @shape != @earlier)
+}
+
+// The lines that a refusal should have, for lots that are in name order.
+fn expected_faults(lots: [Lot]) -> List<Text> {
+  standing = lots.filter(lot => lot.fate != :retired)
+  var faults = standing
+    .filter(lot => lot.is_checked() and not shapes.is_simple(lot.shape))
+    .map(lot => "  {lot.name} crosses or touches itself")
+  simple = standing.filter(lot => shapes.is_simple(lot.shape))
+  for index, one in simple {
+    for other in simple[index + 1..] {
+      if (one.is_checked() or other.is_checked()) and shapes.share_area(one.shape, other.shape) {
+        faults.push("  {one.name} and {other.name} overlap")
+      }
+    }
+  }
+
+  faults
+}
+
+fn compare_ground(seed: u64, layout: Layout, count: Int) {
+  var rng = random.new(seed), lots = List<Lot>()
+  for number in 0..count {
+    fate = Fate.all[rng.below(Fate.all.size)]
+    (shape, earlier) = (shapes.draw(edit rng), shapes.draw(edit rng))
+    lots.push(Lot { name: "lot{number.zero_pad(2)}", fate, shape, earlier })
+  }
+
+  expected = expected_faults(lots)
+  rng.shuffle(edit lots)
+  var had = List<(Name, Text)>(), rows = List<(Name, Text, Text)>()
+  for lot in lots {
+    text = layout.parcel_text(lot.shape)
+    (before, after): (Text, Text) = match lot.fate {
+      :kept => (text, text)
+      :sold => (text, sold(text))
+      :retired => (text, "")
+      :added => ("", text)
+      :redrawn => (layout.parcel_text(lot.earlier), text)
+    }
+
+    if before != "" { had.push((lot.name, before)) }
+    if before != after { rows.push((lot.name, before, after)) }
+  }
+
+  (office, edits) = (parcels_of(had), edits_of(rows))
+  _ = approve(office, edits, Map()) catch refusal {
+    // Now and then two lots had a line in common, and that refusal comes first.
+    if refusal is :one_sided_lines(_) { return }
+    expect not expected.is_empty()
+      and refusal.explanation().lines()[1..].join("\n") == expected.join("\n")
+    return
+  }
+
+  expect expected.join("\n") == ""
+}
+
+test "a change is refused for just the ground that it would miscount, in any office" (
+  seed: u64,
+  layout: Layout,
+) {
+  for count in [1, 2, 3, 5, 8, 25] { compare_ground(seed +% u64(count), layout, count) }
 }
