@@ -35,6 +35,8 @@ The exit code is 1 for a refused change, 2 for a wrong command line and 3 for an
 
 NAME.parcel has one `owner NAME` line, and three or more `corner NAME EAST NORTH` lines in order around the outline. Coordinates are in meters, with up to three decimal places. Lines that begin with `#` are comments. Parcels that use the same corner name share that corner.
 
+A parcel that's added, or whose corners are altered, is refused if its outline crosses or touches itself or doubles back, or if it would share any area with another parcel in the office. Parcels may touch along a side or at a point, and a corner may be in the middle of a straight side. The check is exact. Faults that an office already has don't stop a sale, a retirement or work elsewhere.
+
 A *desk*, such as bob above, is any folder of copies outside the office. To add a parcel, put a new file there. To retire one, replace its copy's text with the word `retired`. To start over from the office's version, move your copy aside and check out again.
 
 ## How it works

@@ -1,5 +1,6 @@
 // Decides whether a change may be committed. Nothing here touches the disk.
 import ./change { Edit, Edits }
+import ./ground { Faults }
 import ./neighbors { Line, OneSidedLine, Sighting }
 import ./parcel { Name, Parcels }
 
@@ -8,6 +9,7 @@ pub type Refusal =
   | stale_neighbors(List<Name>)
   | disputed_corners(List<Sighting>)
   | one_sided_lines(List<OneSidedLine>)
+  | miscounted(Faults)
 
 pub fn Refusal.explanation(self) -> Text {
   match self {
@@ -30,6 +32,11 @@ pub fn Refusal.explanation(self) -> Text {
       })
 
       "neighbors disagree about a shared line:{lines.join("")}"
+    }
+    :miscounted(faults) => {
+      lines = faults.tangled.map(name => "\n  {name} crosses or touches itself")
+        + faults.overlaps.map(((one, other)) => "\n  {one} and {other} overlap")
+      "the change would miscount the ground:{lines.join("")}"
     }
   }
 }
@@ -65,6 +72,13 @@ spec fn only_retires(before: Parcels, after: Parcels) -> Bool {
 spec fn keeps_lines_shared(before: Parcels, after: Parcels) -> Bool {
   only_retires(before, after)
     or every line: Line { not neighbors.is_left_one_sided(before, after, line) }
+}
+
+// Whether `names` has just the parcels that a change adds, or whose corners it alters.
+spec fn are_the_redrawn(before: Parcels, after: Parcels, names: Set<Name>) -> Bool {
+  every name: Name {
+    names.has(name) == (after.has(name) and after.get(name)?.corners != before.get(name)?.corners)
+  }
 }
 
 // `bases` has the version that each copy on the desk started from, edited or not.
@@ -145,6 +159,28 @@ pub fn approve(take office: Parcels, proposed: Edits, bases: Parcels) -> Approve
     }
   }
 
+  // Each parcel that's added or redrawn is checked against the whole office as the change leaves
+  // it, and any fault that's found refuses the change.
+  claim if succeeds {
+    any checked: Set<Name> {
+      are_the_redrawn(old office, result.parcels, checked)
+        and ground.faults(result.parcels, checked).is_empty()
+    }
+  }
+
+  // A change is only refused over its ground for what that check finds, and if it breaks no other
+  // rule.
+  claim if fails Refusal.miscounted(found) {
+    not found.is_empty() and any after: Parcels {
+      change.leads_to(old office, proposed, after)
+        and neighbors.all_agree(after)
+        and keeps_lines_shared(old office, after)
+        and any checked: Set<Name> {
+          are_the_redrawn(old office, after, checked) and found == ground.faults(after, checked)
+        }
+    }
+  }
+
   stale = stale_names(office, proposed)
   if not stale.is_empty() { fail Refusal.stale(stale) }
 
@@ -175,7 +211,29 @@ pub fn approve(take office: Parcels, proposed: Edits, bases: Parcels) -> Approve
     fail Refusal.one_sided_lines(one_sided)
   }
 
+  checked = redrawn(edits)
+  prove are_the_redrawn(old office, office, checked)
+  faults = ground.faults(office, checked)
+  if not faults.is_empty() { fail Refusal.miscounted(faults) }
+
   Approved { edits, parcels: office }
+}
+
+fn redrawn(edits: Edits) -> Set<Name> {
+  claim every name: Name {
+    result.has(name)
+      == (edits.get(name) is some(made)
+        and made.after is some(now)
+        and not (made.before is some(was) and was.corners == now.corners))
+  }
+
+  var names = Set<Name>()
+  for name, made in edits {
+    now = made.after else continue
+    if not (made.before is some(was) and was.corners == now.corners) { names.add(name) }
+  }
+
+  names
 }
 
 // Returns the lines that have to stay shared if they stay at all. A change that only retires
@@ -249,7 +307,8 @@ fn new_lines(office: Parcels, proposed: Edits) -> Set<Line> {
   lines
 }
 
-// A change goes through unless it rests on a stale copy, or would leave neighbors disagreeing.
+// A change goes through unless it rests on a stale copy, would leave neighbors disagreeing, or is
+// found to miscount the ground.
 pub proof fn any_other_change_goes_through(
   office: Parcels,
   proposed: Edits,
@@ -261,6 +320,7 @@ pub proof fn any_other_change_goes_through(
   require every name: Name { not is_stale_neighbor(office, proposed, bases, name) }
   require neighbors.all_agree(after), keeps_lines_shared(office, after)
   claim approve(office, proposed, bases) succeeds
+    or approve(office, proposed, bases) fails Refusal.miscounted(_)
 
   prove every same: Parcels {
     if change.leads_to(office, proposed, same) {
@@ -281,7 +341,8 @@ spec fn moves_nothing(office: Parcels, edits: Edits) -> Bool {
   }
 }
 
-// Nobody is kept from recording a sale, whatever has become of the neighbors.
+// Nobody is kept from recording a sale, whatever has become of the neighbors, and whatever faults
+// the office's ground has.
 pub proof fn a_sale_goes_through(office: Parcels, proposed: Edits, bases: Parcels) {
   require neighbors.all_agree(office), moves_nothing(office, proposed)
   claim approve(office, proposed, bases) succeeds

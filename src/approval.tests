@@ -142,6 +142,44 @@ test "an old copy of a neighbor only matters if an edit follows a line that's go
   expect approve(office, edits, samples.office()).edits == edits
 }
 
+const bow_tie = "owner Di\ncorner p 1 1\ncorner q 9 9\ncorner r 9 1\ncorner s 1 9\n"
+
+test "every fault is named once, and a tangled outline isn't said to overlap" {
+  expect verdict([("z", "", west), ("bow", "", bow_tie), ("a", "", west), ("b", "", bow_tie)])
+    == """
+      the change would miscount the ground:
+        b crosses or touches itself
+        bow crosses or touches itself
+        a and west overlap
+        a and z overlap
+        west and z overlap
+      """
+}
+
+test "a disagreement between neighbors is refused first" {
+  expect verdict([("bow", "", bow_tie), ("west", west, moved(west))]).ends_with("at 12.000 10.000")
+}
+
+test "a shared line can't be bent two ways into each other" {
+  bent_west = west.replace("corner e", "corner one 11 5\ncorner e")
+  expect verdict([("west", west, bent_west), ("east", east, "{east}corner two 9 5")])
+    .ends_with(":\n  east and west overlap")
+}
+
+test "an office's old faults don't stop a sale, a retirement or work elsewhere" {
+  office = parcels_of([("west", west), ("west-old", west), ("bow", bow_tie), ("far", far)])
+  edits = edits_of([
+    each(
+      ("west", west, sold(west)),
+      ("bow", bow_tie, sold(bow_tie.replace("p 1 1", "p 1.000 1"))),
+      ("west-old", west, ""),
+      ("far", far, far.replace("x 50 0", "x 10 5")),
+      ("east", "", east),
+    ),
+  ])
+  expect approve(office, edits, office).edits == edits
+}
+
 // The model's parcels differ in their owner, and in what they do to the line from b to e.
 type Shape = absent | plain | sold | moved | renamed | bent
 
@@ -171,6 +209,11 @@ fn corners_fit(left: Shape, right: Shape) -> Bool {
   tops != ["e 10", "e 12"] and tops != ["e 10", "e2 10"]
 }
 
+// Of the shapes whose corners fit, these are the ones in which west bulges into east.
+fn overlap(left: Shape, right: Shape) -> Bool {
+  (left == :bent and right is :plain | :sold) or (left == :moved and right == :renamed)
+}
+
 test "a change is refused just when the model says, for every pair of edits" {
   for had_west in Shape.all {
     for had_east in Shape.all {
@@ -198,12 +241,15 @@ fn compare_with_model(
   keepers = [new_west, new_east].count(shape => side(shape).0 == side(had_west).0)
   only_retires =
     (new_west == had_west or new_west == :absent) and (new_east == had_east or new_east == :absent)
+  is_redrawn = side(new_west) != side(had_west) or side(new_east) != side(had_east)
   expected = if had_west != base and had_west != new_west {
     "stale"
   } else if not corners_fit(new_west, new_east) {
     "corner"
   } else if was_shared and keepers == 1 and not only_retires {
     "line"
+  } else if is_redrawn and overlap(new_west, new_east) {
+    "ground"
   } else {
     "approved"
   }
@@ -220,6 +266,7 @@ fn compare_with_model(
       :stale_neighbors(_) => "neighbor"
       :disputed_corners(_) => "corner"
       :one_sided_lines(_) => "line"
+      :miscounted(_) => "ground"
     }
 
     return

@@ -12,6 +12,9 @@ pub fn Faults.is_empty(self) -> Bool { @tangled.is_empty() and @overlaps.is_empt
 // Returns the faults that involve a parcel in `checked`. A tangled outline has no clear inside, so
 // it's compared with no other.
 pub fn faults(parcels: Parcels, checked: Set<Name>) -> Faults {
+  claim if checked.is_empty() { result.is_empty() }
+
+  if checked.is_empty() { return Faults { tangled: [], overlaps: [] } }
   var tangled = List<Name>(), pieces = List<Piece>()
   names = candidates(parcels, checked).sorted()
   for number, name in names {

@@ -31,3 +31,12 @@ test "$("$PROGRAM" log | grep -c ' lot')" = $((count + 4))
 test "$("$PROGRAM" show 1 | grep -c '^adds')" = "$count"
 test "$("$PROGRAM" checkout bob --all | tr -d ,)" = "checked out $count parcels at change 2"
 "$PROGRAM" verify
+
+# A second copy of some streets is refused, with each parcel's twin named.
+mkdir twins
+awk 'FNR == 1 { close(file); file = FILENAME; sub(/^bob./, "twins/twin-", file) } { print > file }' bob/lot1*.parcel
+code=0
+"$PROGRAM" commit twins -m again 2> err || code=$?
+test "$code" = 1
+test "$(grep -c '^  \(lot[0-9-]*\) and twin-\1 overlap$' err)" = "$(ls twins | wc -l)"
+test "$(grep -c overlap err)" = "$(ls twins | wc -l)"
