@@ -221,6 +221,41 @@ test "whatever fails in a commit or its recovery, readers see all of it or none"
   })
 }
 
+fn undo_mixed_edits(desk: Str) {
+  _ = output("checkout {desk} --all")
+  move_boundary(desk, 10)
+  write_file("{desk}/far.parcel", far)
+  write_file("{desk}/new.parcel", "retired")
+}
+
+test "however a commit is cut off, running it again makes its change just once" with scenarios {
+  set_time_limit(300s)
+  first_command = each("commit ann -m fence", "status ann", "checkout ann")
+  with_office(() => {
+    original = output("report").replace("change 1", "change 4")
+
+    // Bob gets in first with part of Ann's work, so her record leaves that part out.
+    move_boundary("bob")
+    _ = output("commit bob -m fence")
+    make_mixed_edits("ann")
+    _ = simulate(() => run_command("commit ann -m fence"))
+    if output("report").contains("total at change 2") {
+      expect output("commit ann -m fence") == "saved change 3\n"
+    }
+
+    undo_mixed_edits("bob")
+    expect output("commit bob -m undo") == "saved change 4\n"
+    said = output(first_command)
+    expect first_command == "checkout ann" or said.starts_with("nothing to commit")
+    expect output("commit ann -m fence").starts_with("nothing to commit")
+    expect output("report") == original
+
+    _ = output("checkout ann --all")
+    make_mixed_edits("ann")
+    expect output("commit ann -m again") == "saved change 5\n"
+  })
+}
+
 test "whatever fails in init, running it again makes an office" with scenarios {
   scenarios.run(main, autostart: false, () => {
     _ = simulate(() => run_command("init"))
