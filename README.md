@@ -29,7 +29,7 @@ Build it with `stet build -o parcels`, and put that on your PATH.
 
 The office is the folder in `--office` or `$PARCELS_OFFICE`, or else ./office. To share one between users, make its folder setgid to their group, and have them use `umask 002`.
 
-The exit code is 1 for a refused change, 2 for a wrong command line and 3 for any other trouble. `run` passes on its program's. If a commit is cut off, run it again before you edit more. That won't make the change twice, unless a colleague has undone it meanwhile.
+The exit code is 1 for a refused change, 2 for a wrong command line and 3 for any other trouble. `run` passes on its program's. If a commit is cut off, run it again before you edit more. That never makes the change twice. If it had taken effect, the second run says "nothing to commit" and exits with 0, whatever colleagues have done since.
 
 ## Parcels and desks
 
@@ -41,7 +41,7 @@ A *desk*, such as bob above, is any folder of copies outside the office. To add 
 
 ## How it works
 
-A commit holds an flock on the office's folder and on office.lock, and checks the change against the office. Then it:
+A commit holds an flock on the office's folder and on office.lock, and checks the change against the office. It notes on the desk which change it's about to make, so that the desk's next command can look that up in the history if this one is cut off. Then it:
 
 1. writes the new versions and an intent record in staging/, and flushes them
 2. renames the record to history/N.intent and flushes that folder, **which commits the change**

@@ -5,13 +5,14 @@
 import file_changes
 import io
 import json { Json }
-import ./change { Edit, Edits }
+import ./change { Edit, Edits, Number }
 import ./parcel { Name, Parcel, Parcels, file_name }
 
 // A copy with just this word in it asks for its parcel to be retired. Deleting a copy only discards
 // it.
 pub const retired_marker = "retired"
 const checkout_file = ".checkout.json"
+const attempt_file = ".commit.json"
 
 // A copy has this before its parcel's name while it's being discarded. It's no longer than
 // ".parcel", so that the longest names still fit.
@@ -21,16 +22,22 @@ data Checkout { bases: Parcels = Map() }
 
 Checkout is Json { is_saved = true }
 
+// A commit that the desk hasn't seen the end of. It took effect if the office's change `number` has
+// this `id`. The edits are all of the desk's, even those that the office already had.
+pub data Attempt { number: Number, id: Text, edits: Edits }
+
+Attempt is Json { is_saved = true }
+
 // While this exists, other commands that use the desk wait.
 pub type Desk { folder: io.Folder, lock: io.Lock, checkout: Checkout }
 
-pub type Problem = malformed(List<Text>) | damaged(why: Text) | saved_meanwhile
+pub type Problem = malformed(List<Text>) | damaged(file: Text, why: Text) | saved_meanwhile
 
 pub Problem is Shown {
   fn text(self) -> Text {
     match self {
       :malformed(mistakes) => "some copies can't be read:\n  {mistakes.join("\n  ")}"
-      :damaged(why) => "the desk's {checkout_file} is damaged, so check out to a new folder: {why}"
+      :damaged(file, why) => "the desk's {file} is damaged, so check out to a new folder: {why}"
       :saved_meanwhile => "a copy was saved during the checkout, so check out again"
     }
   }
@@ -52,7 +59,10 @@ pub fn open(path: Path) -> Desk {
     return Desk { folder, lock, checkout: Checkout {} }
   }
 
-  checkout = json.decode_saved<Checkout>(saved) catch e { fail Problem.damaged("{e}") }
+  checkout = json.decode_saved<Checkout>(saved) catch e {
+    fail Problem.damaged(checkout_file, "{e}")
+  }
+
   Desk { folder, lock, checkout }
 }
 
@@ -234,10 +244,35 @@ pub fn Desk.edits(self) -> Edits {
   edits
 }
 
-// Makes the committed versions the bases for further edits.
+// The attempt's edits may become bases after a power cut, so its copies are flushed first, as they
+// are in `rebase`.
+pub fn Desk.note_attempt(self, attempt: Attempt) {
+  claim never uses files except [io.Folder.sync_all, io.Folder.sync, io.Folder.save]
+  claim before io.Folder.save(_, path, _, _, durable) {
+    path == attempt_file
+      and durable
+      and io.Folder.sync(path: "") returned _
+      and last io.Folder.sync_all(_, flushed) returned _
+      and every name, _ in attempt.edits { flushed.has(file_name(name)) }
+  }
+
+  claim if succeeds { io.Folder.save returned _ }
+
+  @folder.sync_all(attempt.edits.map((name, _) => file_name(name)))
+  @folder.sync()
+  @folder.save(attempt_file, json.encode(attempt))
+}
+
+pub fn Desk.attempt(self) -> Attempt? {
+  saved = @folder.read(attempt_file) catch io.Error { reason: :missing, .. } { return none }
+  json.decode_saved<Attempt>(saved) catch e { fail Problem.damaged(attempt_file, "{e}") }
+}
+
+// Makes the committed versions the bases for further edits, and ends the attempt. If it's cut off,
+// it can be called again.
 pub fn Desk.note_committed(edit self, edits: Edits) {
   // The only copies that it removes are markers, of the retirements that were committed.
-  claim never uses files except [files.read, Desk.rebase, discard, io.Folder.sync]
+  claim never uses files except [files.read, Desk.rebase, discard, io.Folder.sync, forget_attempt]
   claim before discard(_, name, expected) {
     expected.trim() == "retired".bytes
       and any retired, made in edits { retired == name and made.after is none }
@@ -245,9 +280,11 @@ pub fn Desk.note_committed(edit self, edits: Edits) {
 
   claim change.leads_to(old @checkout.bases, edits, @checkout.bases)
 
-  @rebase(edits)
+  // The attempt is kept until there's nothing left to do.
+  claim before forget_attempt(_) { Desk.rebase returned _ }
+  claim before discard(_, _, _) { not forget_attempt called }
 
-  // Markers go last, so that after a crash the next commit sees what's left to do.
+  @rebase(edits)
   for name, made in edits {
     if made.after is none and @read_copy(name) is some(contents) and is_retirement(contents) {
       _ = discard(@folder, name, contents)
@@ -255,7 +292,10 @@ pub fn Desk.note_committed(edit self, edits: Edits) {
   }
 
   if edits.any((_, made) => made.after is none) { @folder.sync() }
+  forget_attempt(@folder)
 }
+
+fn forget_attempt(folder: io.Folder) { folder.remove(attempt_file) }
 
 type CopyState = up_to_date | replaceable | edited
 

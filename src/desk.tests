@@ -147,6 +147,21 @@ test "a power cut after a commit doesn't leave the old text to be committed agai
   expect open("desk").edits() == Map()
 }
 
+test "nor does one between a commit's taking effect and its end" {
+  _ = check_out(samples.office(), ["west"])
+  overwrite("west.parcel", sold(west))
+  {
+    desk = open("desk")
+    desk.note_attempt(Attempt { number: 2, id: "1", edits: desk.edits() })
+  }
+
+  Disk.restart(each(0..10))
+  var restarted = open("desk")
+  attempt = restarted.attempt() else panic("it was flushed")
+  restarted.note_committed(attempt.edits)
+  expect restarted.edits() == Map() and restarted.attempt() is none
+}
+
 type Editor = writes_in_place | renames
 
 fn Editor.save(self, file: Str, text: [u8]) {

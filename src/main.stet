@@ -1,6 +1,7 @@
 // The command line. Each command lets go of the office's lock before it prints, so that a pager or
 // a full pipe holds up nobody else.
 import cli
+import codec
 import error
 import io
 import settings
@@ -33,6 +34,7 @@ claim never uses files except [
   audit.repair,
   desk.open,
   desk.Desk.check_out,
+  desk.Desk.note_attempt,
   desk.Desk.note_committed,
   snapshot.capture,
   snapshot.clear_if_unused,
@@ -110,6 +112,27 @@ fn require_separate(office_path: Path, desk_path: Path) {
   if io.is_within(desk_path, office_path) { fail Mistake.desk_in_office }
 }
 
+// If the desk's last commit was cut off after it took effect, this does what was left to do on the
+// desk. Otherwise its edits would look new again once a colleague had undone them.
+fn catch_up(office_path: Path, edit copies: desk.Desk) {
+  // The desk takes the attempt's edits as committed just when the office has that very change.
+  claim before desk.Desk.note_committed(_, edits) {
+    last desk.Desk.attempt returned some(attempt)
+      and identical(edits, attempt.edits)
+      and history.History.has_change(number: attempt.number, id: attempt.id) returned true
+  }
+
+  claim if succeeds {
+    desk.Desk.attempt returned none
+      or history.History.has_change returned false
+      or desk.Desk.note_committed returned _
+  }
+
+  attempt = copies.attempt() else return
+  past = office.open(office_path).into_history()
+  if past.has_change(attempt.number, attempt.id) { copies.note_committed(attempt.edits) }
+}
+
 fn check_out(office_path: Path, desk_path: Path, named: [Name], options: Checkout) {
   require_separate(office_path, desk_path)
   io.make_folders(desk_path)
@@ -131,6 +154,7 @@ fn check_out(office_path: Path, desk_path: Path, named: [Name], options: Checkou
     copy named
   }
 
+  catch_up(office_path, edit copies)
   outcome = copies.check_out(parcels, names)
   Console.print(
     "checked out {outcome.written.size.with_noun("parcel", "parcels")} at change {number}"
@@ -143,7 +167,8 @@ fn check_out(office_path: Path, desk_path: Path, named: [Name], options: Checkou
 fn print_status(office_path: Path, desk_path: Path) {
   require_separate(office_path, desk_path)
   (edits, bases) = {
-    copies = desk.open(desk_path)
+    var copies = desk.open(desk_path)
+    catch_up(office_path, edit copies)
     (copies.edits(), copy copies.bases())
   }
 
@@ -154,12 +179,22 @@ fn print_status(office_path: Path, desk_path: Path) {
 }
 
 fn commit(office_path: Path, desk_path: Path, options: Commit) {
+  // No edit is looked for until an earlier commit's have been accounted for.
+  claim before commit_desk(_, _, _) { catch_up returned _ }
+
+  require_separate(office_path, desk_path)
+  var copies = desk.open(desk_path)
+  catch_up(office_path, edit copies)
+  commit_desk(office_path, edit copies, options)
+}
+
+fn commit_desk(office_path: Path, edit copies: desk.Desk, options: Commit) {
   // The office gets the desk's edits, and nothing is reported until it has them.
-  claim before office.Office.commit(_, proposed, _, _) {
+  claim before office.Office.commit(_, proposed, _, _, _) {
     last desk.Desk.edits returned edits and identical(edits, proposed)
   }
 
-  claim before office.Office.commit(_, _, seen, _) {
+  claim before office.Office.commit(_, _, seen, _, _) {
     last desk.Desk.bases returned bases and identical(bases, seen)
   }
 
@@ -170,10 +205,8 @@ fn commit(office_path: Path, desk_path: Path, options: Commit) {
     last office.Office.commit(_, proposed) returned _ and identical(edits, proposed)
   }
 
-  require_separate(office_path, desk_path)
-  var copies = desk.open(desk_path)
   edits = copies.edits()
-  print_saved(commit_edits(office_path, edits, copies.bases(), options))
+  print_saved(commit_edits(office_path, copies, edits, options))
 
   Steps.reach("updating the desk")
   copies.note_committed(edits) catch e {
@@ -181,11 +214,17 @@ fn commit(office_path: Path, desk_path: Path, options: Commit) {
   }
 }
 
-fn commit_edits(office_path: Path, edits: Edits, bases: Parcels, options: Commit) -> Number? {
+fn commit_edits(office_path: Path, copies: desk.Desk, edits: Edits, options: Commit) -> Number? {
   author: Text =
     options.author else Env.get("USER").map(user => "{user}") else "user {Process.user()}"
   var opened = office.open(office_path)
-  opened.commit(edits, bases, office.Note { author, message: options.message, time: Clock.now() })
+  id = codec.hex(Random.bytes(16))
+  note = office.Note { author, message: options.message, time: Clock.now(), id }
+  opened.commit(edits, copies.bases(), note, number => copies.note_attempt(desk.Attempt {
+    number,
+    id,
+    edits,
+  }))
 }
 
 fn print_saved(saved: Number?) {

@@ -256,6 +256,43 @@ test "however a commit is cut off, running it again makes its change just once" 
   })
 }
 
+// Kills a commit just before one of its file operations, and tries each in turn. Returns none if
+// the commit ended first, and otherwise whether it had taken effect.
+fn kill_commit(desk: Str) -> Bool? {
+  report = output("report")
+  operation = each(1..=300)
+  (_, killed) = sim.pause_at_file_operation(
+    operation,
+    1m,
+    () => run_command("commit {desk} -m work"),
+    caller => sim.kill(caller),
+  )
+  if operation == 300 { expect killed is none }  // So no operation was left out.
+  if killed is none { none } else { output("report") != report }
+}
+
+test "a cut-off commit isn't mistaken for a colleague's, and later edits aren't lost"
+    with scenarios {
+  set_time_limit(120s)
+  with_office(() => {
+    write_file("ann/far.parcel", sold(far))
+    took_effect = kill_commit("ann") else return
+    if took_effect {
+      write_file("ann/far.parcel", sold(sold(far)))
+      expect output("commit ann -m work") == "saved change 3\n"
+      return
+    }
+
+    // Bob's change has the number, the text, the author and the message that Ann's would have had.
+    for text in [sold(far), far] {
+      write_file("bob/far.parcel", text)
+      _ = output("commit bob -m work")
+    }
+
+    expect output("commit ann -m work") == "saved change 4\n"
+  })
+}
+
 test "whatever fails in init, running it again makes an office" with scenarios {
   scenarios.run(main, autostart: false, () => {
     _ = simulate(() => run_command("init"))

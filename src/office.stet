@@ -130,18 +130,25 @@ pub fn read_parcels(folder: io.Folder, digest: Str) -> Parcels {
   parcels
 }
 
-// Who is committing, and why.
-pub data Note { author: Text, message: Text, time: Moment }
+// Who is committing, and why, and the id for the record.
+pub data Note { author: Text, message: Text, time: Moment, id: Text }
 
 // Returns the number of the change once it's durable, or none if the office has all of it already.
-pub fn Office.commit(edit self, proposed: Edits, bases: Parcels, note: Note) -> Number? {
+// `announce` is given that number once the change is approved, and before any of it is written.
+pub fn Office.commit<E>(
+  edit self,
+  proposed: Edits,
+  bases: Parcels,
+  note: Note,
+  announce: fn(Number) fails E,
+) -> Number? {
   claim if succeeds and result is some(saved) { write_change(number: saved) returned _ }
   claim if succeeds and result is none {
     any approval.approve(_, _, _) returned approved { approved.edits.is_empty() }
   }
 
   // What's written is the approval of these edits, against the files that the office has now.
-  claim never uses files except [files.read, write_change]
+  claim never uses files except [files.read, write_change, announce]
   claim write_change.calls.size <= 1
   claim before approval.approve(current, edits, seen) {
     identical(edits, proposed)
@@ -164,6 +171,7 @@ pub fn Office.commit(edit self, proposed: Edits, bases: Parcels, note: Note) -> 
   if approved.edits.is_empty() { return none }
 
   number = @latest + 1
+  announce(number)
   write_change(@folder, number, approved, note)
   @latest = number
   number
@@ -194,6 +202,7 @@ fn write_change(folder: io.Folder, number: Number, approved: Approved, note: Not
       and last change.digest(parcels) returned digest
       and identical(parcels, approved.parcels)
       and record.digest == digest
+      and record.id == note.id
   }
 
   claim before name_intent(_, named) { named == number and stage returned _ }
@@ -204,9 +213,9 @@ fn write_change(folder: io.Folder, number: Number, approved: Approved, note: Not
   claim before finish(_, finished) { finished == number }
   claim never uses files except [stage, write_intent, name_intent, io.Folder.sync, install, finish]
 
-  Note { author, message, time } = note
+  Note { author, message, time, id } = note
   digest = change.digest(approved.parcels)
-  record = Change { author, message, time, edits: approved.edits, digest }
+  record = Change { author, message, time, edits: approved.edits, digest, id }
 
   // Everything is written before the change is committed, so that a full disk refuses it cleanly.
   stage(folder, record.edits)

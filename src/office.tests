@@ -5,7 +5,8 @@ with Fs, Disk, FileInfo, FileControl = FakeDisk.new()
 
 fn commit(edits: Edits) -> Number? {
   var office = open("office")
-  office.commit(edits, Map(), Note { author: "ann", message: "a test", time: Moment.epoch() })
+  note = Note { author: "ann", message: "a test", time: Moment.epoch(), id: "1" }
+  office.commit(edits, Map(), note, _ => {})
 }
 
 fn create_sample() {
@@ -111,7 +112,7 @@ test "recovery reads an intent as it was written" (comment: Text, author: Text, 
   oddity = each("", "\0\r\t\\\"\u{7f}\u{2028}\u{feff}\u{10ffff}")
   text = "{far}# {oddity}{comment.replace("\n", "\n# ")}"
   edits = edits_of([("east", east, ""), ("far", far, text), ("West", "", west)])
-  record = Change { author, message, time: Clock.now(), edits, digest: "0" }
+  record = Change { author, message, time: Clock.now(), edits, digest: "0", id: "1" }
 
   folder = io.Folder.open_to_edit("office")
   number = each(2, 1_000_000)

@@ -6,11 +6,8 @@ with Fs, Disk, FileInfo, FileControl = FakeDisk.new()
 
 fn commit(edits: Edits) {
   var opened = office.open("office")
-  _ = opened.commit(edits, Map(), office.Note {
-    author: "ann",
-    message: "a test",
-    time: Moment.epoch(),
-  })
+  note = office.Note { author: "ann", message: "a test", time: Moment.epoch(), id: "1" }
+  _ = opened.commit(edits, Map(), note, _ => {})
 }
 
 fn create_sample() {
