@@ -77,6 +77,19 @@ test "unrelated edits go through, even from a desk with old copies on it" with s
   })
 }
 
+test "a checkout says which copies it replaced or removed" with scenarios {
+  with_office(() => {
+    make_mixed_edits("ann")
+    _ = output("commit ann -m fence")
+    expect output("checkout bob west new") == """
+      replaced east
+      removed far
+      replaced west
+      checked out 3 parcels at change 2\n
+      """
+  })
+}
+
 test "a checkout doesn't call a retirement stale if the office has it" with scenarios {
   with_office(() => {
     for desk in ["ann", "bob"] { write_file("{desk}/far.parcel", "retired") }
