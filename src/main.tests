@@ -77,6 +77,24 @@ test "unrelated edits go through, even from a desk with old copies on it" with s
   })
 }
 
+// Runs a checkout, which has to begin by naming just the copies that it changed or took away.
+// Returns the lines after its count.
+fn checkout_warnings(desk: Str, arguments: Str) -> List<Text> {
+  names = ["east", "far", "new", "west"]
+  before = names.map(name => read_file("{desk}/{name}.parcel"))
+  said = output("checkout {desk} {arguments}")
+  var expected = ""
+  for index, name in names {
+    after = read_file("{desk}/{name}.parcel")
+    if before[index] is not none and after != before[index] {
+      expected.add("{if after is none { "removed" } else { "replaced" }} {name}\n")
+    }
+  }
+
+  expect said.starts_with("{expected}checked out ")
+  said[expected.size..].lines()[1..].map(line => "{line}")
+}
+
 test "a checkout says which copies it replaced or removed" with scenarios {
   with_office(() => {
     make_mixed_edits("ann")
@@ -303,6 +321,22 @@ test "a cut-off commit isn't mistaken for a colleague's, and later edits aren't 
     }
 
     expect output("commit ann -m work") == "saved change 4\n"
+  })
+}
+
+test "a checkout also names the markers that a cut-off commit left it to take away" with scenarios {
+  set_time_limit(120s)
+  is_added_again = each(true, false)
+  with_office(() => {
+    write_file("ann/far.parcel", "retired")
+    if kill_commit("ann") != true { return }
+    if is_added_again {
+      write_file("cy/far.parcel", sold(far))
+      _ = output("commit cy -m back")
+    }
+
+    expect checkout_warnings("ann", "--all").is_empty()
+    expect read_file("ann/far.parcel") == if is_added_again { sold(far) } else { none }
   })
 }
 
@@ -634,8 +668,7 @@ fn compare_with_model(acts: [(Surveyor, Act)]) {
         :delete(lot) => { _ = model.copies.swap_remove(lot) }
         :checkout => {
           model.check_out(current)
-          warnings =
-            output("checkout {who.name} --all").lines()[1..].map(line => "{line.cut(' ').0}")
+          warnings = checkout_warnings(who.name, "--all").map(line => "{line.cut(' ').0}")
           expect warnings == model.stale(current)
         }
         :commit => {
