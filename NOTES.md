@@ -4,7 +4,6 @@
 - **Does a change rest on a copy that was checked out but not edited?** Only if an edited copy shares a line with it, and the office no longer has that line. That's refused until the desk is checked out again. Otherwise we say no, so that unrelated edits go through, and the change is checked against the neighbors as the office has them at that moment.
 - **Is a bend added to one side of a shared line a disagreement?** The spec only names corners, but that's half a boundary move, so it's refused.
 - **Should retiring a parcel that doesn't exist be refused?** We take it as already done, which is also how a commit that was cut off looks. So if a `retired` marker's name is misspelled, the commit succeeds, removes the marker and retires nothing.
-- **Does the engine have to allow for an editor that keeps a copy open across a checkout?** We say no, since it can't see that. If the editor saves its old text after the checkout has brought that copy up to date, or in a checkout that's then cut off, it counts as an edit of the new version and isn't stale. And what's written through a descriptor to a copy that has already been removed is lost. So save your copies before a checkout, and reload them after it.
 
 ## Rules that must always hold
 1. Nobody reading through the engine sees half a change, even after a crash during a commit or during its recovery.
@@ -28,7 +27,7 @@
 - A checkout also updates the desk's unedited copies, restores deleted ones and removes those of retired parcels. If it's cut off, copies may be missing until the next one.
 - A copy that's saved while a checkout or a commit runs is kept. If it takes a name that the checkout was about to write, the checkout exits with 3 and asks to be run again, and the copy counts as an edit of the older version.
 - Files on a desk whose names begin with `.held~` are the engine's. Each is a copy that it was about to remove when it was cut off, and the next command on that desk puts it back.
-- A desk's .commit.json is a commit that was cut off. If that took effect, the desk's next `commit`, `status` or `checkout` first leaves the desk as the finished commit would have, so whatever was saved since counts as an edit of the committed version. A commit that an earlier release left cut off has no such file, and is only recognized by its text.
+- A desk's .commit.json is a commit that was cut off. If that took effect, the desk's next `commit`, `status` or `checkout` first leaves the desk as the finished commit would have, so whatever was saved since counts as an edit of the committed version. A checkout names the `retired` markers that this takes away. A commit that an earlier release left cut off has no such file, and is only recognized by its text.
 - A checkout doesn't reserve anything. The first to commit wins.
 - Commands take turns at the office, and wait for as long as it takes. A snapshot can't be another office's desk: that waits for the snapshot's reader, forever if it's run by that reader. Copy the files out first.
 - `run` starts its program in the user's own folder, with `$PARCELS_SNAPSHOT` and `$PARCELS_CHANGE` set. The snapshot stays while any process keeps descriptor 3 open. One that's left over is cleared by the next `report`, `plot` or `run`.

@@ -39,6 +39,10 @@ A parcel that's added, or whose corners are altered, is refused if its outline c
 
 A *desk*, such as bob above, is any folder of copies outside the office. To add a parcel, put a new file there. To retire one, replace its copy's text with the word `retired`. To start over from the office's version, move your copy aside and check out again.
 
+A checkout also brings the desk's unedited copies up to date. It prints `replaced NAME` for each copy whose text it changed, and `removed NAME` for each that it took away.
+
+**The engine can't see an editor.** If yours saves its old text over a copy that a checkout has replaced, that counts as an edit of the new version, and committing it undoes your colleague's work. What it writes through a descriptor to a copy that has been removed is lost. So save your copies before a checkout, and afterward reload those that it names. One that fails or is cut off names none, so then reload them all.
+
 ## How it works
 
 A commit holds an flock on the office's folder and on office.lock, and checks the change against the office. It notes on the desk which change it's about to make, so that the desk's next command can look that up in the history if this one is cut off. Then it:
@@ -88,7 +92,7 @@ These proofs are about which file operations are asked for, and in what order. *
 - A checkout writes a copy only if its name is free. It takes a copy to have started from a newer version only if it found the copy missing or equal to that version, or discarded it.
 - A copy is flushed before the desk records that it starts from another version.
 
-**Only tested:** that a checkout writes the right copies, that the desk's record reads back, that a hidden copy is put back, that one that's saved during a checkout is still found to be stale, and that a power cut doesn't turn a copy into a false edit. The tests save a copy before each file operation, and compare two surveyors' work with a plain model. NOTES.md has the two things an editor can do that the engine can't see.
+**Only tested:** that a checkout writes the right copies and names those that it changed, that the desk's record reads back, that a hidden copy is put back, that one that's saved during a checkout is still found to be stale, and that a power cut doesn't turn a copy into a false edit. The tests save a copy before each file operation, and compare two surveyors' work with a plain model.
 
 ### Snapshots and the rest
 

@@ -269,8 +269,8 @@ pub fn Desk.attempt(self) -> Attempt? {
 }
 
 // Makes the committed versions the bases for further edits, and ends the attempt. If it's cut off,
-// it can be called again.
-pub fn Desk.note_committed(edit self, edits: Edits) {
+// it can be called again. Returns the names of the `retired` markers that it took away.
+pub fn Desk.note_committed(edit self, edits: Edits) -> List<Name> {
   // The only copies that it removes are markers, of the retirements that were committed.
   claim never uses files except [files.read, Desk.rebase, discard, io.Folder.sync, forget_attempt]
   claim before discard(_, name, expected) {
@@ -285,14 +285,16 @@ pub fn Desk.note_committed(edit self, edits: Edits) {
   claim before discard(_, _, _) { not forget_attempt called }
 
   @rebase(edits)
+  var markers = List<Name>()
   for name, made in edits {
     if made.after is none and @read_copy(name) is some(contents) and is_retirement(contents) {
-      _ = discard(@folder, name, contents)
+      if discard(@folder, name, contents) { markers.push(name) }
     }
   }
 
   if edits.any((_, made) => made.after is none) { @folder.sync() }
   forget_attempt(@folder)
+  markers
 }
 
 fn forget_attempt(folder: io.Folder) { folder.remove(attempt_file) }
@@ -315,8 +317,9 @@ fn copy_state(contents: [u8]?, base: read Parcel?, current: read Parcel?) -> Cop
   }
 }
 
-// The names of the copies that a checkout wrote, and of the edited ones that it had to leave stale.
-pub data Outcome { written: List<Name> = [], stale: List<Name> = [] }
+// The names of the copies that a checkout took away, of those that it then wrote, and of the edited
+// ones that it had to leave stale.
+pub data Outcome { discarded: List<Name> = [], written: List<Name> = [], stale: List<Name> = [] }
 
 // Whether the desk was found to have no copy of a parcel but this version, or its copy was
 // discarded.
@@ -368,6 +371,7 @@ pub fn Desk.check_out(edit self, office: Parcels, names: [Name]) -> Outcome {
       continue
     }
 
+    if state == :replaceable and contents is not none { outcome.discarded.push(name) }
     if state == :replaceable and current is not none { outcome.written.push(name) }
     updates[name] = Edit { before: base, after: current }
   }

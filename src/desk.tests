@@ -47,7 +47,7 @@ test "an edit that's made while a commit runs is kept for the next" {
   var desk = open("desk")
   edits = desk.edits()
   write("west.parcel", sold(sold(west)))
-  desk.note_committed(edits)
+  _ = desk.note_committed(edits)
   expect desk.edits() == edits_of([("west", sold(west), sold(sold(west)))])
 }
 
@@ -58,7 +58,7 @@ test "a copy that's rewritten after its retirement was read is kept" {
   var desk = open("desk")
   edits = desk.edits()
   write("far.parcel", sold(far))
-  desk.note_committed(edits)
+  _ = desk.note_committed(edits)
   expect desk.edits() == edits_of([("far", "", sold(far))])
 }
 
@@ -74,7 +74,8 @@ test "an edit that a killed command was holding comes back, unless it has been s
 
 test "a checkout brings unedited copies up to date" {
   _ = check_out(samples.office(), ["west", "far"])
-  expect check_out(after_move(), ["east"]) == Outcome { written: ["east", "west"] }
+  expect check_out(after_move(), ["east"])
+    == Outcome { discarded: ["far", "west"], written: ["east", "west"] }
   expect copy_of("west") == moved(west) and copy_of("far") is none
   expect open("desk").edits().is_empty()
 }
@@ -140,7 +141,7 @@ test "a power cut after a commit doesn't leave the old text to be committed agai
   overwrite("west.parcel", sold(west))
   {
     var desk = open("desk")
-    desk.note_committed(desk.edits())
+    _ = desk.note_committed(desk.edits())
   }
 
   Disk.restart(each(0..10))
@@ -158,7 +159,7 @@ test "nor does one between a commit's taking effect and its end" {
   Disk.restart(each(0..10))
   var restarted = open("desk")
   attempt = restarted.attempt() else panic("it was flushed")
-  restarted.note_committed(attempt.edits)
+  _ = restarted.note_committed(attempt.edits)
   expect restarted.edits() == Map() and restarted.attempt() is none
 }
 
@@ -185,7 +186,11 @@ test "wherever the power is cut, a base doesn't change unless its copy has" {
   Disk.power_loss_after = cut
   {
     var desk = open("desk")
-    if each(true, false) { desk.note_committed(edits) } else { _ = desk.check_out(office, [name]) }
+    if each(true, false) {
+      _ = desk.note_committed(edits)
+    } else {
+      _ = desk.check_out(office, [name])
+    }
   } catch _ {
     expect cut < 30
   }

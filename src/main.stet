@@ -113,8 +113,9 @@ fn require_separate(office_path: Path, desk_path: Path) {
 }
 
 // If the desk's last commit was cut off after it took effect, this does what was left to do on the
-// desk. Otherwise its edits would look new again once a colleague had undone them.
-fn catch_up(office_path: Path, edit copies: desk.Desk) {
+// desk. Otherwise its edits would look new again once a colleague had undone them. Returns the
+// names of the `retired` markers that it took away.
+fn catch_up(office_path: Path, edit copies: desk.Desk) -> List<Name> {
   // The desk takes the attempt's edits as committed just when the office has that very change.
   claim before desk.Desk.note_committed(_, edits) {
     last desk.Desk.attempt returned some(attempt)
@@ -128,9 +129,13 @@ fn catch_up(office_path: Path, edit copies: desk.Desk) {
       or desk.Desk.note_committed returned _
   }
 
-  attempt = copies.attempt() else return
+  attempt = copies.attempt() else return []
   past = office.open(office_path).into_history()
-  if past.has_change(attempt.number, attempt.id) { copies.note_committed(attempt.edits) }
+  if past.has_change(attempt.number, attempt.id) {
+    copies.note_committed(attempt.edits)
+  } else {
+    []
+  }
 }
 
 fn check_out(office_path: Path, desk_path: Path, named: [Name], options: Checkout) {
@@ -154,8 +159,15 @@ fn check_out(office_path: Path, desk_path: Path, named: [Name], options: Checkou
     copy named
   }
 
-  catch_up(office_path, edit copies)
+  markers = catch_up(office_path, edit copies)
   outcome = copies.check_out(parcels, names)
+
+  // An editor may still have the old text of these open.
+  written = Set.of(outcome.written)
+  for name in (markers + outcome.discarded).sorted() {
+    Console.print(if written.has(name) { "replaced {name}" } else { "removed {name}" })
+  }
+
   Console.print(
     "checked out {outcome.written.size.with_noun("parcel", "parcels")} at change {number}"
   )
@@ -168,7 +180,7 @@ fn print_status(office_path: Path, desk_path: Path) {
   require_separate(office_path, desk_path)
   (edits, bases) = {
     var copies = desk.open(desk_path)
-    catch_up(office_path, edit copies)
+    _ = catch_up(office_path, edit copies)
     (copies.edits(), copy copies.bases())
   }
 
@@ -184,7 +196,7 @@ fn commit(office_path: Path, desk_path: Path, options: Commit) {
 
   require_separate(office_path, desk_path)
   var copies = desk.open(desk_path)
-  catch_up(office_path, edit copies)
+  _ = catch_up(office_path, edit copies)
   commit_desk(office_path, edit copies, options)
 }
 
@@ -209,7 +221,7 @@ fn commit_desk(office_path: Path, edit copies: desk.Desk, options: Commit) {
   print_saved(commit_edits(office_path, copies, edits, options))
 
   Steps.reach("updating the desk")
-  copies.note_committed(edits) catch e {
+  _ = copies.note_committed(edits) catch e {
     fail error.other("the edits are saved, but commit again before you edit more: {e}")
   }
 }

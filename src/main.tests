@@ -56,6 +56,7 @@ test "a stale copy is refused until it's checked out again" with scenarios {
     refusal = failure(1, "refused: changed in the office since being checked out: east")
     expect run_command("commit bob -m sale") == refusal
     expect output("checkout bob") == """
+      replaced west
       checked out 1 parcel at change 2
       east is stale, but has your edits. Move it aside and check out again\n
       """
@@ -81,7 +82,10 @@ test "unrelated edits go through, even from a desk with old copies on it" with s
 // Returns the lines after its count.
 fn checkout_warnings(desk: Str, arguments: Str) -> List<Text> {
   names = ["east", "far", "new", "west"]
-  before = names.map(name => read_file("{desk}/{name}.parcel"))
+
+  // A copy that a killed command was holding is still the desk's.
+  before =
+    names.map(name => read_file("{desk}/{name}.parcel") else read_file("{desk}/.held~{name}"))
   said = output("checkout {desk} {arguments}")
   var expected = ""
   for index, name in names {
