@@ -120,6 +120,19 @@ test "a checkout doesn't call a retirement stale if the office has it" with scen
   })
 }
 
+test "a misspelled retirement is refused, and its marker is kept" with scenarios {
+  with_office(() => {
+    write_file("ann/wset.parcel", "retired\n")
+    write_file("ann/far.parcel", sold(far))
+    result = run_command(each("status ann", "commit ann -m gone"))
+    expect result.exit_code == 1
+    expect result.stderr
+      == "parcels: refused: the office has never had a parcel to retire named wset\n"
+    expect read_file("ann/wset.parcel") == "retired\n"
+    expect output("report").contains("total at change 1")
+  })
+}
+
 test "a neighbor that was added since the checkout has to agree too" with scenarios {
   with_office(() => {
     write_file("bob/north.parcel", north)
