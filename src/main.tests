@@ -133,6 +133,40 @@ test "a misspelled retirement is refused, and its marker is kept" with scenarios
   })
 }
 
+type Spare = p | q | r
+type SpareSteps = List<(Spare, Bool)> where it.size <= 10
+
+// Each step adds or retires a parcel, from a new desk that has no record of it.
+test "a retirement goes through just if the office has ever had that name" (steps: SpareSteps)
+    with scenarios {
+  set_time_limit(120s)
+  with_office(() => {
+    var ever_had = Set<Spare>(), present = Set<Spare>()
+    for number, (spare, is_added) in steps {
+      (desk, row) = ("desk{number}", 100 + 10 * Int(spare))
+      file = "{desk}/{spare.name}.parcel"
+      if is_added {
+        corners =
+          ["0 {row}", "5 {row}", "0 {row + 5}"].map(at => "corner {at.replace(" ", "-")} {at}\n")
+        write_file(file, "owner Di\n{corners.join("")}")
+        _ = output("commit {desk} -m add")
+        ever_had.add(spare)
+        present.add(spare)
+        continue
+      }
+
+      if present.has(spare) { _ = output("checkout {desk} {spare.name}") }
+      write_file(file, "retired")
+      expect run_command("status {desk}").exit_code == if ever_had.has(spare) { 0 } else { 1 }
+      result = run_command("commit {desk} -m gone")
+      expect result.exit_code == if ever_had.has(spare) { 0 } else { 1 }
+      expect result.stdout.starts_with("saved") == present.has(spare)
+      expect (read_file(file) is none) == ever_had.has(spare)
+      _ = present.swap_remove(spare)
+    }
+  })
+}
+
 test "a neighbor that was added since the checkout has to agree too" with scenarios {
   with_office(() => {
     write_file("bob/north.parcel", north)
