@@ -1,9 +1,7 @@
 # Notes
 
 ## Open questions
-- **Does a change rest on a copy that was checked out but not edited?** Only if an edited copy shares a line with it, and the office no longer has that line. That's refused until the desk is checked out again. Otherwise we say no, so that unrelated edits go through, and the change is checked against the neighbors as the office has them at that moment.
-- **Is a bend added to one side of a shared line a disagreement?** The spec only names corners, but that's half a boundary move, so it's refused.
-- **Should retiring a parcel that doesn't exist be refused?** We take it as already done, which is also how a commit that was cut off looks. So if a `retired` marker's name is misspelled, the commit succeeds, removes the marker and retires nothing.
+None.
 
 ## Rules that must always hold
 1. Nobody reading through the engine sees half a change, even after a crash during a commit or during its recovery.
@@ -17,11 +15,12 @@
 9. Running a cut-off commit again never makes its change twice.
 
 ## Other rules
-- A line that two parcels share has to stay shared or go from both. Only a change that does nothing but retire parcels may leave a hole.
+- A line that two parcels share has to stay shared or go from both, so a bend in one side of it is refused. Only a change that does nothing but retire parcels may leave a hole.
 - Two corners with different names can't be at the same position.
 - A parcel's corners count as altered if the list differs in any name, position or order. So a parcel with an old fault can't have a corner renamed or moved until the fault is mended.
-- One refusal has both the outlines that cross or touch themselves and the pairs that overlap. Such an outline, old or new, is in no pair. Every other refusal comes before this one.
+- One refusal has both the outlines that cross or touch themselves and the pairs that overlap. Such an outline, old or new, is in no pair. Every other refusal comes before this one, and a misspelled retirement's is the last of those.
 - A name is ASCII letters, digits, `.`, `_` and `-`, and begins with a letter or a digit. Coordinates are within 100,000 km of the origin, and are refused rather than rounded.
+- A change only rests on an unedited copy if an edited one shares a line with it, and the office no longer has that line. That's refused until the desk is checked out again.
 - Copies are compared by their text, so one isn't stale if the office's version changed and then changed back. An edit that the office already has is left out, and not refused.
 - A commit takes all of a desk's edits. It ignores hidden files, files that don't end in .parcel, and deleted copies.
 - A checkout also updates the desk's unedited copies, restores deleted ones and removes those of retired parcels. If it's cut off, copies may be missing until the next one.

@@ -37,7 +37,7 @@ NAME.parcel has one `owner NAME` line, and three or more `corner NAME EAST NORTH
 
 A parcel that's added, or whose corners are altered, is refused if its outline crosses or touches itself or doubles back, or if it would share any area with another parcel in the office. Parcels may touch along a side or at a point, and a corner may be in the middle of a straight side. The check is exact. Faults that an office already has don't stop a sale, a retirement or work elsewhere.
 
-A *desk*, such as bob above, is any folder of copies outside the office. To add a parcel, put a new file there. To retire one, replace its copy's text with the word `retired`. To start over from the office's version, move your copy aside and check out again.
+A *desk*, such as bob above, is any folder of copies outside the office. To add a parcel, put a new file there. To retire one, replace its copy's text with the word `retired`. That's refused if the office has never had the name, and taken as done if the parcel is already retired. To start over from the office's version, move your copy aside and check out again.
 
 A checkout also brings the desk's unedited copies up to date. It prints `replaced NAME` for each copy whose text it changed, and `removed NAME` for each that it took away.
 

@@ -9,6 +9,7 @@ pub type Refusal =
   | stale_neighbors(List<Name>)
   | disputed_corners(List<Sighting>)
   | one_sided_lines(List<OneSidedLine>)
+  | never_had(List<Name>)
   | miscounted(Faults)
 
 pub fn Refusal.explanation(self) -> Text {
@@ -33,6 +34,8 @@ pub fn Refusal.explanation(self) -> Text {
 
       "neighbors disagree about a shared line:{lines.join("")}"
     }
+    :never_had(names) =>
+      "the office has never had a parcel to retire named {names.sorted().join(", ")}"
     :miscounted(faults) => {
       lines = faults.tangled.map(name => "\n  {name} crosses or touches itself")
         + faults.overlaps.map(((one, other)) => "\n  {one} and {other} overlap")
@@ -81,11 +84,16 @@ spec fn are_the_redrawn(before: Parcels, after: Parcels, names: Set<Name>) -> Bo
   }
 }
 
-// `bases` has the version that each copy on the desk started from, edited or not.
+// `bases` has the version that each copy on the desk started from, edited or not. `never_had` has
+// the names that the edits retire and that the office's history doesn't have.
 //
-// An edit that the office already has is left out of the result, so that a commit that was cut off
-// before it could report can simply be run again.
-pub fn approve(take office: Parcels, proposed: Edits, bases: Parcels) -> Approved {
+// An edit that the office already has is left out of the result.
+pub fn approve(
+  take office: Parcels,
+  proposed: Edits,
+  bases: Parcels,
+  never_had: [Name] = [],
+) -> Approved {
   // Nothing is overwritten unless its surveyor started from that very version.
   claim if succeeds {
     every name: Name {
@@ -159,6 +167,10 @@ pub fn approve(take office: Parcels, proposed: Edits, bases: Parcels) -> Approve
     }
   }
 
+  // Nothing is retired that the office has never had, and a refusal for that names all of those.
+  claim if succeeds { never_had.is_empty() }
+  claim if fails Refusal.never_had(names) { names == never_had and not names.is_empty() }
+
   // Each parcel that's added or redrawn is checked against the whole office as the change leaves
   // it, and any fault that's found refuses the change.
   claim if succeeds {
@@ -210,6 +222,8 @@ pub fn approve(take office: Parcels, proposed: Edits, bases: Parcels) -> Approve
     prove neighbors.is_left_one_sided(old office, office, one_sided[0].line)
     fail Refusal.one_sided_lines(one_sided)
   }
+
+  if not never_had.is_empty() { fail Refusal.never_had(never_had) }
 
   checked = redrawn(edits)
   prove are_the_redrawn(old office, office, checked)
@@ -307,8 +321,8 @@ fn new_lines(office: Parcels, proposed: Edits) -> Set<Line> {
   lines
 }
 
-// A change goes through unless it rests on a stale copy, would leave neighbors disagreeing, or is
-// found to miscount the ground.
+// A change that retires no unknown name goes through unless it rests on a stale copy, would leave
+// neighbors disagreeing, or is found to miscount the ground.
 pub proof fn any_other_change_goes_through(
   office: Parcels,
   proposed: Edits,

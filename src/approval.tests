@@ -266,6 +266,7 @@ fn compare_with_model(
       :stale_neighbors(_) => "neighbor"
       :disputed_corners(_) => "corner"
       :one_sided_lines(_) => "line"
+      :never_had(_) => "unknown"
       :miscounted(_) => "ground"
     }
 

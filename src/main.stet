@@ -184,9 +184,15 @@ fn print_status(office_path: Path, desk_path: Path) {
     (copies.edits(), copy copies.bases())
   }
 
-  parcels = office.open(office_path).parcels()
+  (parcels, never_had) = {
+    opened = office.open(office_path)
+    current = opened.parcels()
+    unknown = opened.never_had(current, edits)
+    (current, unknown)
+  }
+
   print(listing.differences(edits))
-  approved = approval.approve(parcels, edits, bases)
+  approved = approval.approve(parcels, edits, bases, never_had)
   Console.print(if approved.edits.is_empty() { "nothing to commit" } else { "ready to commit" })
 }
 

@@ -10,7 +10,7 @@ import io
 import ./approval { Approved }
 import ./change { Change, Edit, Edits, Number }
 import ./history { History }
-import ./parcel { Parcels }
+import ./parcel { Name, Parcels }
 import ./steps { Steps }
 
 const lock_file = "office.lock"
@@ -130,6 +130,26 @@ pub fn read_parcels(folder: io.Folder, digest: Str) -> Parcels {
   parcels
 }
 
+// Returns the names that these edits retire, and that the office has never had. The history is only
+// read for those that aren't among its `current` parcels.
+pub fn Office.never_had(self, current: Parcels, proposed: Edits) -> List<Name> {
+  claim if succeeds {
+    every name in result {
+      proposed.get(name) is some(made) and made.after is none and not current.has(name)
+    }
+  }
+
+  var unknown =
+    proposed.keys().filter(name => proposed[name].after is none and not current.has(name))
+  for number in reverse 1..@latest + 1 {
+    if unknown.is_empty() { break }
+    edits = history.read_record(@folder, number).edits
+    unknown.retain(name => not edits.has(name))
+  }
+
+  unknown
+}
+
 // Who is committing, and why, and the id for the record.
 pub data Note { author: Text, message: Text, time: Moment, id: Text }
 
@@ -144,17 +164,20 @@ pub fn Office.commit<E>(
 ) -> Number? {
   claim if succeeds and result is some(saved) { write_change(number: saved) returned _ }
   claim if succeeds and result is none {
-    any approval.approve(_, _, _) returned approved { approved.edits.is_empty() }
+    any approval.approve(_, _, _, _) returned approved { approved.edits.is_empty() }
   }
 
   // What's written is the approval of these edits, against the files that the office has now.
   claim never uses files except [files.read, write_change, announce]
   claim write_change.calls.size <= 1
-  claim before approval.approve(current, edits, seen) {
+  claim before approval.approve(current, edits, seen, unknown) {
     identical(edits, proposed)
       and identical(seen, bases)
       and last Office.parcels returned found
       and identical(found, current)
+      and last Office.never_had(_, _, retiring) returned names
+      and identical(retiring, proposed)
+      and names == unknown
   }
 
   claim before write_change(_, number, written, _) {
@@ -167,7 +190,9 @@ pub fn Office.commit<E>(
   claim (fails approval.Refusal(_)) == approval.approve failed _
   claim if fails approval.Refusal(_) { write_change never called }
 
-  approved = approval.approve(@parcels(), proposed, bases)
+  parcels = @parcels()
+  never_had = @never_had(parcels, proposed)
+  approved = approval.approve(parcels, proposed, bases, never_had)
   if approved.edits.is_empty() { return none }
 
   number = @latest + 1
