@@ -1,4 +1,5 @@
 // These tests run the real main on a simulated machine.
+import io
 import sim
 import tasks
 import server/scenarios { CommandResult, check_all_or_nothing, check_concurrent, power_loss }
@@ -523,6 +524,15 @@ test "replacing the lock file doesn't let two commits in at once" with scenarios
     if sale is none { return }
     expect [fence.stdout, sale?.stdout else ""].sorted() == ["saved change 2\n", "saved change 3\n"]
     expect output("verify") == "the parcel files match the history, up to change 3\n"
+  })
+}
+
+test "an office opens without staging/, snapshots/ or office.lock" with scenarios {
+  with_office(() => {
+    report = output("report")
+    lost = each("staging", "snapshots", "office.lock")
+    io.remove("office/{lost}")
+    expect output("report") == report and io.exists("office/{lost}")
   })
 }
 
