@@ -536,6 +536,44 @@ test "an office opens without staging/, snapshots/ or office.lock" with scenario
   })
 }
 
+type Age = new | in_use | emptied
+
+test "whichever of its empty folders and lock file an office loses, every command goes on"
+    with scenarios {
+  set_time_limit(120s)
+  age = each(Age.all)
+  scenarios.run(main, autostart: false, () => {
+    _ = output("init")
+    parts = io.list_names("office")
+    write_file("ann/far.parcel", far)
+    if age != :new { _ = output("commit ann -m import") }
+    if age == :emptied {
+      write_file("ann/far.parcel", "retired")
+      _ = output("commit ann -m gone")
+    }
+
+    for part in parts {
+      is_empty = part == "office.lock" or io.list_names("office/{part}").is_empty()
+      if is_empty and each(true, false) { io.remove("office/{part}") }
+    }
+
+    // With no lock file and no record, it takes both of these folders to show that it's an office.
+    left = io.list_names("office")
+    if age == :new
+        and not left.has("office.lock")
+        and not (left.has("history") and left.has("parcels")) {
+      expect run_command("report").stderr.contains("isn't an office")
+      _ = output("init")
+    }
+
+    write_file("ann/west.parcel", west)
+    _ = output(each("init", "report", "log", "verify", "status ann", "checkout bob --all"))
+    expect output("commit ann -m more") == "saved change {Int(age) + 1}\n"
+    expect io.list_names("office") == parts
+    _ = output("verify")
+  })
+}
+
 // Leaves out the time of each change.
 fn undated(arguments: Str) -> Text {
   output(arguments).lines().map(line => line.cut_text(" at 20").0).join("\n")

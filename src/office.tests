@@ -43,6 +43,36 @@ test "creating an office again keeps its parcels, and other folders are left alo
   expect open(each("home", "nowhere")) fails Problem.not_an_office(_)
 }
 
+test "a folder isn't taken for an office just because it has the same subfolders" {
+  for name in subfolders { io.make_folders("home/{name}") }
+  io.save("home/staging/draft", "mine")
+  io.save("home/{each("parcels", "history")}/notes", "mine")
+  expect open("home") fails Problem.not_an_office(_)
+  expect io.exists("home/staging/draft") and not io.exists("home/office.lock")
+}
+
+// With an empty history in its place, a repair would set every parcel aside.
+test "a lost history isn't made again while there are parcels" {
+  create_sample()
+  io.remove_tree("office/history")
+  expect open("office") fails io.Error { reason: :missing, .. }
+  expect not io.exists("office/history")
+}
+
+test "a commit is recovered though its staged files and the lock file are lost" {
+  create("office")
+  cut = each(0..=30)
+  Disk.power_loss_after = cut
+  _ = commit(edits_of([("east", "", east), ("far", "", far), ("west", "", west)])) catch _ { none }
+  Disk.restart(0)
+
+  is_committed = not io.list_names("office/history").is_empty()
+  if cut == 30 { expect is_committed }  // So no step was left out.
+  io.remove_tree("office/staging")
+  io.remove("office/office.lock")
+  expect open("office").parcels() == if is_committed { samples.office() } else { Map() }
+}
+
 test "a file that was altered by hand stops readers and commits" {
   create_sample()
   io.remove("office/parcels/west.parcel")
