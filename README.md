@@ -52,7 +52,7 @@ A commit holds an flock on the office's folder and on office.lock, and checks th
 3. renames the new versions into parcels/, and flushes that folder
 4. renames the record to history/N.json, and flushes its folder again
 
-Every command that opens the office first finishes any change that has an intent, and clears staging/. `report`, `plot` and `run` hold the lock only while they hard-link a snapshot, which is cleared when its last reader is gone. Each record has a digest of the whole office, so files that were altered by hand are refused and not shown. `verify --repair` puts them right.
+Every command that opens the office first makes staging/, snapshots/ and office.lock again if they're missing. Then it finishes any change that has an intent, and clears staging/. `report`, `plot` and `run` hold the lock only while they hard-link a snapshot, which is cleared when its last reader is gone. Each record has a digest of the whole office, so files that were altered by hand are refused and not shown. `verify --repair` puts them right.
 
 `drill` starts real commits in a scratch office, and sends SIGKILL at each step. For each of those, it kills the recovery at each of its steps too. It doesn't cut the power.
 

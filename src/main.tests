@@ -574,6 +574,18 @@ test "whichever of its empty folders and lock file an office loses, every comman
   })
 }
 
+test "a commit stays saved in folders that a cut-off command made again" with scenarios {
+  scenarios.run(main, autostart: false, () => {
+    _ = output("init")
+    for name in ["parcels", "history", "staging", "snapshots"] { io.remove("office/{name}") }
+    write_file("ann/far.parcel", far)
+    _ = simulate(() => run_command("log"))
+    expect output("commit ann -m import") == "saved change 1\n"
+    power_loss()
+    expect output("report").ends_with(" 50.00\n")
+  })
+}
+
 // Leaves out the time of each change.
 fn undated(arguments: Str) -> Text {
   output(arguments).lines().map(line => line.cut_text(" at 20").0).join("\n")

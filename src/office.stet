@@ -50,18 +50,46 @@ pub Problem is Shown {
 pub fn create(path: Path) {
   folder = io.Folder.open_or_create(path)
   _turn = folder.lock()
-  if not folder.exists(lock_file) {
+  if not is_office(folder) {
     for name in folder.list_names() {
       is_ours =
         name == "lost+found" or (subfolders.has(name) and folder.list_names(name).is_empty())
       if not is_ours { fail Problem.folder_in_use(folder.name) }
     }
-
-    for name in subfolders { folder.make_folders(name) }
   }
 
-  // The lock file comes last, since it's what marks the folder as an office.
-  _ = folder.open_to_write(lock_file)
+  _ = make_missing_parts(folder)
+}
+
+// If the lock file is gone, an office is known by its first record, or by having no parcels and no
+// history yet. Folders with the right names aren't enough, since opening an office clears staging/.
+fn is_office(folder: io.Folder) -> Bool {
+  folder.exists(lock_file)
+    or history.Status.all.any(status => folder.exists(history.record_path(1, status)))
+    or (is_empty_folder(folder, "parcels") and is_empty_folder(folder, "history"))
+}
+
+fn is_empty_folder(folder: io.Folder, name: Str) -> Bool {
+  folder.stat(name)?.kind == :folder and folder.list_names(name).is_empty()
+}
+
+// Backups drop empty folders, and people delete lock files. Returns the lock file.
+fn make_missing_parts(folder: io.Folder) -> io.File {
+  claim never uses files except [files.read, io.Folder.make_folders, io.Folder.open_to_write]
+  claim before io.Folder.open_to_write(_, path, _, _, _) { path == lock_file }
+
+  present = folder.list_names()
+  for name in subfolders {
+    if present.has(name) { continue }
+
+    // A history that had records can't be made again, and an empty one would disown the parcels.
+    if name == "history" and not is_empty_folder(folder, "parcels") { continue }
+    Steps.reach("making {name}/")
+    folder.make_folders(name)
+  }
+
+  // This flushes the office's folder, and so any name that a killed command made there.
+  folder.open_to_write(lock_file)
 }
 
 // Waits for the office's lock, and finishes any commit that was interrupted.
@@ -76,8 +104,8 @@ pub fn open(path: Path) -> Office {
   claim never uses files except [
     files.read,
     io.Folder.open_to_edit,
-    io.Folder.open_to_write,
     io.Folder.lock,
+    make_missing_parts,
     io.File.lock,
     recover,
   ]
@@ -87,17 +115,16 @@ pub fn open(path: Path) -> Office {
     if status == :finished { recover returned _ }
   }
 
-  (folder, lock) = {
-    found = io.Folder.open_to_edit(path)
-    file = found.open_to_write(lock_file, create: false)
-    (found, file)
-  } catch io.Error { reason: :missing, .. } {
+  folder = io.Folder.open_to_edit(path) catch io.Error { reason: :missing, .. } {
     fail Problem.not_an_office("{path}")
   }
+
+  if not is_office(folder) { fail Problem.not_an_office("{path}") }
 
   // The folder's lock holds even if somebody replaces the file. The file's is for earlier releases,
   // and for scripts that flock it.
   turn = folder.lock()
+  lock = make_missing_parts(folder)
   lock.lock()
   recover(folder)
   latest = history.numbers(folder, :finished).last() else 0

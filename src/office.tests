@@ -49,6 +49,10 @@ test "a folder isn't taken for an office just because it has the same subfolders
   io.save("home/{each("parcels", "history")}/notes", "mine")
   expect open("home") fails Problem.not_an_office(_)
   expect io.exists("home/staging/draft") and not io.exists("home/office.lock")
+
+  io.make_folders("bin")
+  for name in ["parcels", "history"] { io.save("bin/{name}", "a program") }
+  expect open("bin") fails Problem.not_an_office(_)
 }
 
 // With an empty history in its place, a repair would set every parcel aside.
