@@ -28,7 +28,7 @@ None.
 - Files on a desk whose names begin with `.held~` are the engine's. Each is a copy that it was about to remove when it was cut off, and the next command on that desk puts it back.
 - A desk's .commit.json is a commit that was cut off. If that took effect, the desk's next `commit`, `status` or `checkout` first leaves the desk as the finished commit would have, so whatever was saved since counts as an edit of the committed version. A checkout names the `retired` markers that this takes away. A commit that an earlier release left cut off has no such file, and is only recognized by its text.
 - A checkout doesn't reserve anything. The first to commit wins.
-- Commands take turns at the office, and wait for as long as it takes. A snapshot can't be another office's desk: that waits for the snapshot's reader, forever if it's run by that reader. Copy the files out first.
+- Commands take turns at the office, and wait for as long as it takes. But a snapshot that's being read can't be any office's desk, or become an office: that exits with 2 at once. Copy the files out first.
 - `run` starts its program in the user's own folder, with `$PARCELS_SNAPSHOT` and `$PARCELS_CHANGE` set. The snapshot stays while any process keeps descriptor 3 open. One that's left over is cleared by the next `report`, `plot` or `run`.
 - If the snapshot's files were altered while the program ran, `run` says so and exits with 3.
 - A snapshot has copies in place of links if it's of an earlier change, or where the system refuses a link. Readers need to be able to write in the office.

@@ -38,6 +38,7 @@ claim never uses files except [
   desk.Desk.note_committed,
   snapshot.capture,
   snapshot.clear_if_unused,
+  snapshot.is_being_read,
   io.Folder.open_to_edit,
   drill.run,
   reader.run,
@@ -91,13 +92,14 @@ Checkout is cli.Cli { neighbors as "-n --neighbors" }
 Commit is cli.Cli { message as "-m --message TEXT", author as "--author NAME" }
 
 // The ways that a command line can ask for something that it shouldn't.
-type Mistake = unknown_parcels(List<Name>) | desk_in_office
+type Mistake = unknown_parcels(List<Name>) | desk_in_office | office_in_snapshot
 
 Mistake is Shown {
   fn text(self) -> Text {
     match self {
       :unknown_parcels(names) => "the office has no parcel named {names.join(", ")}"
       :desk_in_office => "a desk has to be outside the office's folder"
+      :office_in_snapshot => "a snapshot can't become an office"
     }
   }
 }
@@ -108,8 +110,16 @@ NeedsRepair is Shown {
   fn text(self) -> Text { "altered outside the engine: {@names}. Run verify --repair" }
 }
 
+// Locking a snapshot would wait for its reader, which may be the `run` that started this command.
 fn require_separate(office_path: Path, desk_path: Path) {
-  if io.is_within(desk_path, office_path) { fail Mistake.desk_in_office }
+  if io.is_within(desk_path, office_path) or snapshot.is_being_read(desk_path) {
+    fail Mistake.desk_in_office
+  }
+}
+
+fn init(office_path: Path) {
+  if snapshot.is_being_read(office_path) { fail Mistake.office_in_snapshot }
+  office.create(office_path)
 }
 
 // If the desk's last commit was cut off after it took effect, this does what was left to do on the
@@ -297,7 +307,7 @@ fn print(text: Str) { io.with_stdout(add => add(text)) }
 fn run(options: Options) -> u8 {
   office_path = options.office?.path() else settings.path("PARCELS_OFFICE") else "office"
   match options.command {
-    :init => office.create(office_path)
+    :init => init(office_path)
     :checkout(folder, names, checkout) => check_out(office_path, folder.path(), names, checkout)
     :status(folder) => print_status(office_path, folder.path())
     :commit(folder, details) => commit(office_path, folder.path(), details)

@@ -11,6 +11,8 @@ import ./history
 import ./office { Office }
 import ./parcel { Parcels }
 
+const name_bytes = 8
+
 // `number` is the last change that it shows, and `location` is the folder's absolute path.
 pub type Snapshot {
   pub readonly number: Number,
@@ -34,7 +36,7 @@ pub fn with_snapshot<T: Owned, E>(
   // Snapshots are only made under the office's lock, so this can't meet one that isn't pinned yet.
   for name in top.list_names("snapshots") { clear_if_unused(top, "snapshots/{name}") }
 
-  path = "snapshots/{codec.hex(Random.bytes(8))}"
+  path = "snapshots/{codec.hex(Random.bytes(name_bytes))}"
   result = reader(capture(take opened, io.real_path(office_path), path, at)) catch e {
     clear_if_unused(top, path)
     fail e
@@ -42,6 +44,29 @@ pub fn with_snapshot<T: Owned, E>(
 
   clear_if_unused(top, path)
   result
+}
+
+// Whether this is a snapshot that has a reader, in any office. Another office's folder is out of
+// the program's reach, so this goes by the path, and by a lock that only readers share.
+pub fn is_being_read(path: Path) -> Bool {
+  claim never uses files except [files.read, io.Folder.open_to_edit, io.Folder.lock]
+  claim before io.Folder.lock(_, wait, _) { wait == 0s }
+
+  if io.stat(path)?.kind != :folder { return false }
+  location = io.real_path(path)
+  (parent, some(name)) = location.cut_last('/') else return false
+  if not parent.ends_with("/snapshots") or codec.from_hex(name)?.size != name_bytes { return false }
+
+  folder = io.Folder.open_to_edit(path)
+  not can_lock(folder, shared: false) and can_lock(folder, shared: true)
+}
+
+fn can_lock(folder: io.Folder, shared: Bool) -> Bool {
+  _held = folder.lock(wait: 0s, shared: shared) catch io.Error { reason: :busy, .. } {
+    return false
+  }
+
+  true
 }
 
 // Releases the office once the links are made. An earlier state has no files to link, so they're

@@ -44,6 +44,17 @@ test "snapshots are cleared after a reader fails or is killed" {
   expect snapshot_count() == 0
 }
 
+test "a desk isn't taken for a snapshot, even under such a name and while it's in use" {
+  path: Path = "desks/snapshots/0123456789abcdef"
+  expect not is_being_read(path)
+  io.make_folders(path)
+  expect not is_being_read(path)
+  folder = io.Folder.open_to_edit(path)
+  shared = each(true, false)
+  _lock = folder.lock(shared: shared)
+  expect is_being_read(path) == shared
+}
+
 test "a snapshot can be of an earlier change" {
   create_sample()
   commit(boundary_move())
