@@ -426,12 +426,16 @@ test "two commands at once act as if one ran after the other" with scenarios {
   })
 }
 
-test "with several at once and anything failing, what was reported as saved is saved"
-    with scenarios {
-  set_time_limit(300s)
+// Whatever fails, what was reported as saved is saved. There are more faults than one test is given
+// runs for, so the four tests below share out every kind between them.
+fn check_several_at_once(only: [sim.FaultKind] = sim.FaultKind.all, except: [sim.FaultKind] = []) {
   with_office(() => {
     make_competing_edits()
-    results = simulate(() => tasks.map(Concurrent.all, command => run_command(command.arguments)))
+    results = simulate(
+      only: only,
+      except: except,
+      () => tasks.map(Concurrent.all, command => run_command(command.arguments)),
+    )
     power_loss()
 
     _ = output("checkout last --all")
@@ -446,6 +450,27 @@ test "with several at once and anything failing, what was reported as saved is s
     report = results[Int(Concurrent.report)]
     if report.exit_code == 0 { expect report.stdout.ends_with(" 250.00\n") }
   })
+}
+
+test "with several at once, what was reported as saved survives a kill" with scenarios {
+  set_time_limit(300s)
+  check_several_at_once(only: [:crash])
+}
+
+test "with several at once, what was reported as saved survives a power cut" with scenarios {
+  set_time_limit(300s)
+  check_several_at_once(only: [:power_loss], except: [:torn_power_loss])
+}
+
+test "with several at once, what was reported as saved survives a power cut that tears writes"
+    with scenarios {
+  set_time_limit(300s)
+  check_several_at_once(only: [:torn_power_loss])
+}
+
+test "with several at once, what was reported as saved survives any other fault" with scenarios {
+  set_time_limit(300s)
+  check_several_at_once(except: [:crash, :power_loss])
 }
 
 // Runs a command, and calls `save` just before one of its file operations, as an editor might. It
