@@ -193,6 +193,13 @@ pub fn approve(
     }
   }
 
+  // So whatever faults the office has, they don't stop a change that only sells or retires.
+  claim if fails Refusal.miscounted(_) {
+    any name, made in proposed {
+      made.after is some(now) and (old office).get(name)?.corners != now.corners
+    }
+  }
+
   stale = stale_names(office, proposed)
   if not stale.is_empty() { fail Refusal.stale(stale) }
 
@@ -228,7 +235,12 @@ pub fn approve(
   checked = redrawn(edits)
   prove are_the_redrawn(old office, office, checked)
   faults = ground.faults(office, checked)
-  if not faults.is_empty() { fail Refusal.miscounted(faults) }
+  if not faults.is_empty() {
+    spec first = checked.keys()[0]
+    prove checked.has(first) and proposed.has(first) and edits.get(first) == proposed.get(first)
+    prove proposed[first].after is some(now) and (old office).get(first)?.corners != now.corners
+    fail Refusal.miscounted(faults)
+  }
 
   Approved { edits, parcels: office }
 }

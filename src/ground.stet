@@ -1,7 +1,7 @@
 // Finds where parcels would have their ground counted wrongly.
 import ./outline
 import ./overlap { Piece }
-import ./parcel { Name, Parcel, Parcels, Point }
+import ./parcel { Corner, Name, Parcel, Parcels }
 
 // `tangled` has the parcels whose outlines cross or touch themselves, and `overlaps` the pairs that
 // share area. All of it is in name order.
@@ -12,15 +12,22 @@ pub fn Faults.is_empty(self) -> Bool { @tangled.is_empty() and @overlaps.is_empt
 // Returns the faults that involve a parcel in `checked`. A tangled outline has no clear inside, so
 // it's compared with no other.
 pub fn faults(parcels: Parcels, checked: Set<Name>) -> Faults {
+  claim never panics except ["deep recursion"]
   claim if checked.is_empty() { result.is_empty() }
 
   if checked.is_empty() { return Faults { tangled: [], overlaps: [] } }
   var tangled = List<Name>(), pieces = List<Piece>()
   names = candidates(parcels, checked).sorted()
   for number, name in names {
+    invariant every piece in pieces { piece.parcel < names.size }
+
     is_new = checked.has(name)
     if outline.strips(parcels[name].corners) is some(strips) {
-      for strip in strips { pieces.push(Piece { parcel: number, strip, is_new }) }
+      for strip in strips {
+        invariant every piece in pieces { piece.parcel < names.size }
+
+        pieces.push(Piece { parcel: number, strip, is_new })
+      }
     } else if is_new {
       tangled.push(name)
     }
@@ -33,41 +40,35 @@ pub fn faults(parcels: Parcels, checked: Set<Name>) -> Faults {
 // Returns the checked parcels, and the others that reach the rectangle around them. For most
 // changes, that leaves out nearly the whole office.
 fn candidates(parcels: Parcels, checked: Set<Name>) -> List<Name> {
-  var around: Extent? = none
-  for name in checked {
-    extent = extent_of(parcels[name])
-    around = extent.joined(around else extent)
+  claim every name in result { parcels.has(name) }
+
+  var region = Extent {}
+  for name, parcel in parcels {
+    if checked.has(name) { region.include(parcel.corners) }
   }
 
-  region = around else return []
-  parcels.filter_map((name, parcel) => if extent_of(parcel).meets(region) { name } else { none })
+  parcels.filter_map((name, parcel) => if region.is_reached_by(parcel) { name } else { none })
 }
 
-// A rectangle, by its southwest and northeast corners.
-data Extent { low: Point, high: Point }
-
-fn extent_of(parcel: Parcel) -> Extent {
-  var extent = Extent { low: parcel.corners[0].at, high: parcel.corners[0].at }
-  for corner in parcel.corners {
-    extent = extent.joined(Extent { low: corner.at, high: corner.at })
-  }
-
-  extent
+// A rectangle, in millimeters. It starts out holding nothing.
+data Extent {
+  west: Int = Int.max_value(),
+  east: Int = Int.min_value(),
+  south: Int = Int.max_value(),
+  north: Int = Int.min_value(),
 }
 
-fn Extent.joined(self, other: Extent) -> Extent {
-  Extent {
-    low: Point { east: min(@low.east, other.low.east), north: min(@low.north, other.low.north) },
-    high: Point {
-      east: max(@high.east, other.high.east),
-      north: max(@high.north, other.high.north),
-    },
+fn Extent.include(edit self, corners: [Corner]) {
+  for corner in corners {
+    @west = min(@west, corner.at.east.units)
+    @east = max(@east, corner.at.east.units)
+    @south = min(@south, corner.at.north.units)
+    @north = max(@north, corner.at.north.units)
   }
 }
 
-fn Extent.meets(self, other: Extent) -> Bool {
-  @low.east <= other.high.east
-    and other.low.east <= @high.east
-    and @low.north <= other.high.north
-    and other.low.north <= @high.north
+fn Extent.is_reached_by(self, parcel: Parcel) -> Bool {
+  var other = Extent {}
+  other.include(parcel.corners)
+  @west <= other.east and other.west <= @east and @south <= other.north and other.south <= @north
 }

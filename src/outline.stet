@@ -23,8 +23,6 @@ fn Edge.rise(self) -> i128 { @to.north.units - @from.north.units }
 // Returns 1 for a point to the left of the edge's line, which is its north side, -1 for one to the
 // right, and 0 for one on it.
 fn Edge.side_of(self, point: Point) -> Int {
-  claim never panics
-
   across = @run() * (point.north.units - @from.north.units)
   along = @rise() * (point.east.units - @from.east.units)
   if across > along { 1 } else if across < along { -1 } else { 0 }
@@ -42,8 +40,6 @@ fn Edge.scaled_northing(self, at: Coordinate) -> i128 {
 
 // Compares two edges at one easting. Neither may run due north, and a strip's edges never do.
 pub fn Edge.is_north_of(self, other: Edge, at: Coordinate) -> Bool {
-  claim never panics
-
   @scaled_northing(at) * other.run() > other.scaled_northing(at) * @run()
 }
 
@@ -56,6 +52,8 @@ pub data Strip { west: Coordinate, east: Coordinate, south: Edge, north: Edge }
 // double back, where a corner is on another edge. And the first two edges to cross are next to each
 // other on the line before they do.
 pub fn strips(corners: [Corner]) -> List<Strip>? {
+  claim never panics
+
   count = corners.size
   edges = List.filled_by(count, i => edge_between(corners[i].at, corners[(i + 1) % count].at))
   var stops = List.filled_by(count, i => i)
@@ -66,6 +64,8 @@ pub fn strips(corners: [Corner]) -> List<Strip>? {
   // strip that's north of each edge.
   var met = List<Int>(), began = edges.map(edge => edge.from.east), found = List<Strip>()
   for stop in stops {
+    invariant met.size % 2 == 0 and began.size == count and every i in met { 0 <= i < count }
+
     here = corners[stop].at
     var starting = [(stop + count - 1) % count, stop].filter(i => edges[i].from == here)
     if starting is [one, other] and edges[one].side_of(edges[other].to) < 0 { starting.reverse() }

@@ -12,8 +12,14 @@ pub data Piece { parcel: Size, strip: Strip, is_new: Bool }
 // The numbers of two parcels, with the lower first.
 pub type Pair = (Size, Size)
 
+spec fn is_pair_of(pieces: [Piece], pair: Pair) -> Bool {
+  any piece in pieces { piece.parcel == pair.0 } and any piece in pieces { piece.parcel == pair.1 }
+}
+
 // Returns the parcels that have pieces which share some area.
 pub fn pairs(pieces: [Piece]) -> Set<Pair> {
+  claim every pair in result { is_pair_of(pieces, pair) }
+
   var cuts = pieces.flat_map(piece => [piece.strip.west, piece.strip.east]).sorted()
   cuts.dedup()
   var found = Set<Pair>()
@@ -26,7 +32,11 @@ data Band { west: Coordinate, east: Coordinate }
 // `present` has the pieces that reach in between the first and last of the `cuts`, less those that
 // went all the way across a wider band. Two pieces are compared where the first of them does that.
 fn search(pieces: [Piece], present: [Int], cuts: [Coordinate], edit found: Set<Pair>) {
-  if not present.any(i => pieces[i].is_new) { return }
+  proved require every i in present { 0 <= i < pieces.size }
+  claim every pair in found { (old found).has(pair) or is_pair_of(pieces, pair) }
+  decreases cuts.size
+
+  if cuts.size < 2 or not present.any(i => pieces[i].is_new) { return }
 
   band = Band { west: cuts[0], east: cuts[cuts.size - 1] }
   across = present.filter(i => band.is_spanned_by(pieces[i].strip))
@@ -38,6 +48,7 @@ fn search(pieces: [Piece], present: [Int], cuts: [Coordinate], edit found: Set<P
     }
   }
 
+  if cuts.size == 2 { return }
   rest = present.filter(i => not band.is_spanned_by(pieces[i].strip))
   half = cuts.size / 2
   search(pieces, rest.filter(i => pieces[i].strip.west < cuts[half]), cuts[..half + 1], edit found)
@@ -59,9 +70,17 @@ fn Band.is_south_of(self, strip: Strip, other: Strip) -> Bool {
 // Deals out pieces that span the band, so that each is south of the next in its stack. Unless some
 // of them overlap, there's just one stack.
 fn Band.stacks(self, take pieces: List<Piece>) -> List<List<Piece>> {
+  claim every stack in result {
+    every piece in stack { (old pieces).has(piece) }
+  }
+
   pieces.sort_with((one, other) => @starts_lower(one.strip.south, other.strip.south))
   var stacks = List<List<Piece>>()
   for piece in pieces {
+    invariant every stack in stacks {
+      stack.size > 0 and every each in stack { (old pieces).has(each) }
+    }
+
     if stacks.find_where(stack => @is_south_of(stack[stack.size - 1].strip, piece.strip))
         is some(at) {
       stacks[at].push(piece)
@@ -79,6 +98,12 @@ fn Band.starts_lower(self, edge: Edge, other: Edge) -> Bool {
 }
 
 fn Band.note_overlaps(self, piece: Piece, stack: [Piece], edit found: Set<Pair>) {
+  claim every pair in found {
+    (old found).has(pair) or any other in stack {
+      pair == (piece.parcel, other.parcel) or pair == (other.parcel, piece.parcel)
+    }
+  }
+
   common = Band { west: max(@west, piece.strip.west), east: min(@east, piece.strip.east) }
   first = stack.partition_point(other => common.is_south_of(other.strip, piece.strip))
   for other in stack[first..] {
