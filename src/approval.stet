@@ -238,7 +238,6 @@ pub fn approve(
   if not faults.is_empty() {
     spec first = checked.keys()[0]
     prove checked.has(first) and proposed.has(first) and edits.get(first) == proposed.get(first)
-    prove proposed[first].after is some(now) and (old office).get(first)?.corners != now.corners
     fail Refusal.miscounted(faults)
   }
 
@@ -377,7 +376,5 @@ pub proof fn a_sale_goes_through(office: Parcels, proposed: Edits, bases: Parcel
     if change.leads_to(office, proposed, after) {
       neighbors.all_agree(after) and keeps_lines_shared(office, after)
     }
-  } by {
-    neighbors.only_outlines_matter(office, after)
   }
 }

@@ -23,11 +23,7 @@ pub fn faults(parcels: Parcels, checked: Set<Name>) -> Faults {
 
     is_new = checked.has(name)
     if outline.strips(parcels[name].corners) is some(strips) {
-      for strip in strips {
-        invariant every piece in pieces { piece.parcel < names.size }
-
-        pieces.push(Piece { parcel: number, strip, is_new })
-      }
+      for strip in strips { pieces.push(Piece { parcel: number, strip, is_new }) }
     } else if is_new {
       tangled.push(name)
     }

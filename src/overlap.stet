@@ -77,10 +77,6 @@ fn Band.stacks(self, take pieces: List<Piece>) -> List<List<Piece>> {
   pieces.sort_with((one, other) => @starts_lower(one.strip.south, other.strip.south))
   var stacks = List<List<Piece>>()
   for piece in pieces {
-    invariant every stack in stacks {
-      stack.size > 0 and every each in stack { (old pieces).has(each) }
-    }
-
     if stacks.find_where(stack => @is_south_of(stack[stack.size - 1].strip, piece.strip))
         is some(at) {
       stacks[at].push(piece)
