@@ -12,16 +12,7 @@ pub type Edits = Map<Name, Edit>
 
 // This is both the intent record and the entry in the history. It has the whole text of each edit,
 // so recovery needs nothing else. `digest` is of the whole office once the change is made.
-// `id` is random, so that a desk can tell its own change from a colleague's that's just like it.
-// Earlier releases wrote none.
-pub data Change {
-  author: Text,
-  message: Text,
-  time: Moment,
-  edits: Edits,
-  digest: Text,
-  id: Text? = none,
-}
+pub data Change { author: Text, message: Text, time: Moment, edits: Edits, digest: Text }
 
 pub Change is Json { is_saved = true }
 

@@ -6,6 +6,7 @@ import file_changes
 import io
 import json { Json }
 import ./change { Edit, Edits, Number }
+import ./history { History }
 import ./parcel { Name, Parcel, Parcels, file_name }
 
 // A copy with just this word in it asks for its parcel to be retired. Deleting a copy only discards
@@ -22,11 +23,22 @@ data Checkout { bases: Parcels = Map() }
 
 Checkout is Json { is_saved = true }
 
-// A commit that the desk hasn't seen the end of. It took effect if the office's change `number` has
-// this `id`. The edits are all of the desk's, even those that the office already had.
-pub data Attempt { number: Number, id: Text, edits: Edits }
+// A commit that the desk hasn't seen the end of, and the number that its change was to have. The
+// edits are all of the desk's, even those that the office already had.
+pub data Attempt { number: Number, author: Text, message: Text, time: Moment, edits: Edits }
 
 Attempt is Json { is_saved = true }
+
+// If the attempt came to nothing, a colleague's change may have its number, and even its edits. But
+// the time is read under the office's lock, so it won't have that too.
+pub fn Attempt.took_effect(self, past: History) -> Bool {
+  if not 1 <= @number <= past.latest { return false }
+  record = past.record(@number)
+  record.time == @time
+    and record.author == @author
+    and record.message == @message
+    and record.edits.all((name, made) => @edits.get(name) == made)
+}
 
 // While this exists, other commands that use the desk wait.
 pub type Desk { folder: io.Folder, lock: io.Lock, checkout: Checkout }

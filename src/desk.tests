@@ -153,7 +153,13 @@ test "nor does one between a commit's taking effect and its end" {
   overwrite("west.parcel", sold(west))
   {
     desk = open("desk")
-    desk.note_attempt(Attempt { number: 2, id: "1", edits: desk.edits() })
+    desk.note_attempt(Attempt {
+      number: 2,
+      author: "ann",
+      message: "sale",
+      time: Clock.now(),
+      edits: desk.edits(),
+    })
   }
 
   Disk.restart(each(0..10))

@@ -57,10 +57,6 @@ pub fn History.record(self, number: Number) -> Change {
   read_record(@office, number)
 }
 
-pub fn History.has_change(self, number: Number, id: Str) -> Bool {
-  1 <= number <= @latest and read_record(@office, number).id == id
-}
-
 pub fn History.parcels_at(self, number: Number) -> Parcels {
   if number > @latest { fail NoSuchChange { number, latest: @latest } }
   replay(@office, number)

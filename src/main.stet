@@ -1,7 +1,6 @@
 // The command line. Each command lets go of the office's lock before it prints, so that a pager or
 // a full pipe holds up nobody else.
 import cli
-import codec
 import error
 import io
 import settings
@@ -130,22 +129,19 @@ fn catch_up(office_path: Path, edit copies: desk.Desk) -> List<Name> {
   claim before desk.Desk.note_committed(_, edits) {
     last desk.Desk.attempt returned some(attempt)
       and identical(edits, attempt.edits)
-      and history.History.has_change(number: attempt.number, id: attempt.id) returned true
+      and last desk.Attempt.took_effect(looked_up) returned true
+      and identical(looked_up, attempt)
   }
 
   claim if succeeds {
     desk.Desk.attempt returned none
-      or history.History.has_change returned false
+      or desk.Attempt.took_effect returned false
       or desk.Desk.note_committed returned _
   }
 
   attempt = copies.attempt() else return []
   past = office.open(office_path).into_history()
-  if past.has_change(attempt.number, attempt.id) {
-    copies.note_committed(attempt.edits)
-  } else {
-    []
-  }
+  if attempt.took_effect(past) { copies.note_committed(attempt.edits) } else { [] }
 }
 
 fn check_out(office_path: Path, desk_path: Path, named: [Name], options: Checkout) {
@@ -246,13 +242,10 @@ fn commit_edits(office_path: Path, copies: desk.Desk, edits: Edits, options: Com
   author: Text =
     options.author else Env.get("USER").map(user => "{user}") else "user {Process.user()}"
   var opened = office.open(office_path)
-  id = codec.hex(Random.bytes(16))
-  note = office.Note { author, message: options.message, time: Clock.now(), id }
-  opened.commit(edits, copies.bases(), note, number => copies.note_attempt(desk.Attempt {
-    number,
-    id,
-    edits,
-  }))
+  (message, time) = (options.message, Clock.now())
+  opened.commit(edits, copies.bases(), office.Note { author, message, time }, number => {
+    copies.note_attempt(desk.Attempt { number, author, message, time, edits })
+  })
 }
 
 fn print_saved(saved: Number?) {

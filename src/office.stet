@@ -177,8 +177,8 @@ pub fn Office.never_had(self, current: Parcels, proposed: Edits) -> List<Name> {
   unknown
 }
 
-// Who is committing, and why, and the id for the record.
-pub data Note { author: Text, message: Text, time: Moment, id: Text }
+// Who is committing, and why.
+pub data Note { author: Text, message: Text, time: Moment }
 
 // Returns the number of the change once it's durable, or none if the office has all of it already.
 // `announce` is given that number once the change is approved, and before any of it is written.
@@ -254,7 +254,9 @@ fn write_change(folder: io.Folder, number: Number, approved: Approved, note: Not
       and last change.digest(parcels) returned digest
       and identical(parcels, approved.parcels)
       and record.digest == digest
-      and record.id == note.id
+      and record.author == note.author
+      and record.message == note.message
+      and record.time == note.time
   }
 
   claim before name_intent(_, named) { named == number and stage returned _ }
@@ -265,9 +267,9 @@ fn write_change(folder: io.Folder, number: Number, approved: Approved, note: Not
   claim before finish(_, finished) { finished == number }
   claim never uses files except [stage, write_intent, name_intent, io.Folder.sync, install, finish]
 
-  Note { author, message, time, id } = note
+  Note { author, message, time } = note
   digest = change.digest(approved.parcels)
-  record = Change { author, message, time, edits: approved.edits, digest, id }
+  record = Change { author, message, time, edits: approved.edits, digest }
 
   // Everything is written before the change is committed, so that a full disk refuses it cleanly.
   stage(folder, record.edits)

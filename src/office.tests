@@ -5,7 +5,7 @@ with Fs, Disk, FileInfo, FileControl = FakeDisk.new()
 
 fn commit(edits: Edits) -> Number? {
   var office = open("office")
-  note = Note { author: "ann", message: "a test", time: Moment.epoch(), id: "1" }
+  note = Note { author: "ann", message: "a test", time: Moment.epoch() }
   office.commit(edits, Map(), note, _ => {})
 }
 
@@ -146,7 +146,7 @@ test "recovery reads an intent as it was written" (comment: Text, author: Text, 
   oddity = each("", "\0\r\t\\\"\u{7f}\u{2028}\u{feff}\u{10ffff}")
   text = "{far}# {oddity}{comment.replace("\n", "\n# ")}"
   edits = edits_of([("east", east, ""), ("far", far, text), ("West", "", west)])
-  record = Change { author, message, time: Clock.now(), edits, digest: "0", id: "1" }
+  record = Change { author, message, time: Clock.now(), edits, digest: "0" }
 
   folder = io.Folder.open_to_edit("office")
   number = each(2, 1_000_000)
@@ -166,6 +166,14 @@ test "an intent that an earlier release wrote is recovered" {
   ])
   expect open("office").parcels() == parcels_of([("far", far)])
   expect io.list_names("office/history") == ["000001.json"]
+}
+
+// A release refuses a record with a field that it doesn't know, and colleagues share an office.
+test "a record has only the fields that earlier releases read" {
+  create_sample()
+  lines = io.read_text("office/history/000001.json").lines().map(line => "{line}")
+  fields = lines.filter_map(line => line.strip_prefix(`  "`).map(rest => "{rest.cut('"').0}"))
+  expect fields == ["author", "message", "time", "edits", "digest"]
 }
 
 test "a file that was renamed by hand stops readers" {
