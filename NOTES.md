@@ -8,7 +8,7 @@ None.
 2. A commit reported as saved stays saved, through a kill or a power cut.
 3. A change that rests on a stale copy is refused, and the parcels are named. Nobody's saved work is overwritten unseen.
 4. A change that leaves neighbors disagreeing about a shared corner or line is refused, and the parcels are named.
-5. No saved change makes two parcels claim the same ground, even when two surveyors commit at once.
+5. No saved change makes two parcels claim the same ground, even when two surveyors commit at once. An old outline that crosses or touches itself claims none.
 6. Any other well-formed change goes through, whatever others have committed meanwhile.
 7. A snapshot holds still for as long as its reader runs, and doesn't hold up commits.
 8. The engine never overwrites or removes a surveyor's uncommitted edits.

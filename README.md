@@ -56,7 +56,7 @@ Every command that opens the office first makes staging/, snapshots/ and office.
 
 `drill` starts real commits in a scratch office, and sends SIGKILL at each step. For each of those, it kills the recovery at each of its steps too. It doesn't cut the power.
 
-Each commit reads the whole office. With 100,000 parcels that took 0.7 s, and a report took 2.5 s.
+Each commit reads the whole office. With 100,000 parcels that took 0.7 s, and a report took 2.5 s. Importing them all took 6 to 9 s. Checking the ground added at most 1.5 s, in trials with that many thin or nested parcels, and with two outlines of 20,000 corners.
 
 ## What's proved, and what's tested
 
@@ -68,11 +68,16 @@ Each commit reads the whole office. With 100,000 parcels that took 0.7 s, and a 
   2. No edited copy shares a line with an unedited one, if the office no longer has that line.
   3. No corner is left with two positions, and no position with two names.
   4. No shared line is left with one side, unless the change only retires parcels.
-- So a change of owner from a current copy is always approved, in an office whose corners agree.
+  5. The search of the history finds no retirement of a name that the office has never had.
+  6. The check of the ground finds no fault. It's given the whole office as the change would leave it, and just the parcels that are added or whose corners are altered.
+- So a change of owner from a current copy is always approved, in an office whose corners agree. Rule 6 never stops a change that only sells or retires.
 - An approved change only replaces versions that its surveyor started from. It makes every edit, and leaves other parcels alone.
-- A refusal is for one of those rules, and names exactly the copies, or the corners or lines and their parcels, that break it.
+- A refusal is for one of those rules. For the first four, it names exactly the copies, or the corners or lines and their parcels, that break it. For the last two, it has just what was found.
+- The check of the ground never overflows, for any allowed coordinates.
 
-Parcels can keep those rules and still overlap (see NOTES.md). The proofs start from parcels that have been read, and end at the verdict. Reading the corners from a file's text, and wording the refusal, are only tested. Nor is it proved that the check ends without a panic.
+**It's only tested** that this check finds exactly the outlines that cross or touch themselves, and the pairs that overlap. It's compared with slow, plain geometry on every small outline and on random offices, at scales from a millimeter to the whole map. The search of the history is only tested too.
+
+The proofs start from parcels that have been read, and end at the verdict. Reading the corners from a file's text, and wording the refusal, are only tested. Nor is it proved that the whole approval ends without a panic.
 
 ### Commits and recovery
 
@@ -88,20 +93,23 @@ These proofs are about which file operations are asked for, and in what order. *
 
 **Proved:**
 - Each edit has the text that was read from its copy, and the desk's record of the version that it started from. No copy that differs from that version is left out.
-- A checkout only discards a copy that's just as it was checked out, and a commit only discards the `retired` marker of a retirement that it committed. The file is moved to a hidden name and compared there before it's removed. One that differs is only removed if the surveyor has saved over its name since.
-- A checkout writes a copy only if its name is free. It takes a copy to have started from a newer version only if it found the copy missing or equal to that version, or discarded it.
-- A copy is flushed before the desk records that it starts from another version.
+- A checkout only discards a copy that's just as it was checked out, and the only other file that's discarded is the `retired` marker of a retirement that was committed. The file is moved to a hidden name and compared there before it's removed. One that differs is only removed if the surveyor has saved over its name since.
+- A checkout writes a copy only if its name is free. Apart from finishing a cut-off commit, it takes a copy to have started from a newer version only if it found the copy missing or equal to that version, or discarded it.
+- A copy is flushed before the desk records that it starts from another version, or that it's being committed.
+- Before a commit looks for edits, it looks up any commit that the desk has noted, and takes that one's edits as committed just if it's found to have taken effect.
 
 **Only tested:** that a checkout writes the right copies and names those that it changed, that the desk's record reads back, that a hidden copy is put back, that one that's saved during a checkout is still found to be stale, and that a power cut doesn't turn a copy into a false edit. The tests save a copy before each file operation, and compare two surveyors' work with a plain model.
+
+**It's also only tested** that a commit is noted before it's made and recognized afterward, so that it's never made twice. A simulation cuts one off at each file operation, and has a colleague undo it before it's run again.
 
 ### Snapshots and the rest
 
 **Proved:**
 - Making a snapshot only adds files. It's pinned, and any links are made, before the office is released. One is only cleared after its lock has been taken.
 - A repair copies each file that it will replace or remove to set-aside/ first.
-- No command writes files except by way of the code above, apart from making an office, a desk's folder and the drill's scratch office, and whatever a `run` program does.
+- No command writes files except by way of the code above, apart from making an office or its missing parts, a desk's folder and the drill's scratch office, and whatever a `run` program does.
 
-**Only tested:** that snapshots hold still, don't hold up commits and are cleared. Also the history, what a repair finds, the digest, areas and maps.
+**Only tested:** that snapshots hold still, don't hold up commits, are cleared and are turned down as desks. Also which parts of an office are made again, the history, what a repair finds, the digest, areas and maps.
 
 **Checked on every read:** the parcel files match the digest of the change that they're said to show.
 
