@@ -254,6 +254,27 @@ test "a bow tie is refused" with scenarios {
   })
 }
 
+test "a parcel may lie along two others, with none of their corners" with scenarios {
+  scenarios.run(main, autostart: false, () => {
+    west_lot = "owner Ada\ncorner a 0 0\ncorner b 40 0\ncorner e 40 30\ncorner d 0 30\n"
+    east_lot = "owner Bo\ncorner b 40 0\ncorner c 80 0\ncorner f 80 30\ncorner e 40 30\n"
+    expect output("init") == ""
+    write_file("ann/west.parcel", west_lot)
+    write_file("ann/east.parcel", east_lot)
+    expect output("commit ann -m survey") == "saved change 1\n"
+    expect output("checkout bob --all") == "checked out 2 parcels at change 1\n"
+
+    write_file("bob/east.parcel", east_lot.replace("Bo", "Cy"))
+    write_file(
+      "bob/north.parcel",
+      "owner Di\ncorner g 10 30\ncorner j 10 50\ncorner k 40 50\ncorner i 70 50\ncorner h 70 30\n",
+    )
+    expect output("commit bob -m north") == "saved change 2\n"
+    expect output("checkout ann west north") == "replaced east\nchecked out 2 parcels at change 2\n"
+    expect output("report").ends_with(" 3600.00\n")
+  })
+}
+
 test "of two surveyors who claim the same ground at once, just one gets it" with scenarios {
   set_time_limit(120s)
   with_office(() => {
