@@ -1,7 +1,8 @@
 # Notes
 
 ## Open questions
-None.
+- Does retiring a parcel clash with an edit of just its comments or spelling? The ticket says both that comments never clash and that a retirement clashes with an edit. Here it clashes, since the edit would be lost.
+- If one side drops a corner, and the other lists it in another stretch at the same position, was it "moved"? Here only a new position is a move, so the stretches combine and the corner stays in its new one.
 
 ## Rules that must always hold
 1. Nobody reading through the engine sees half a change, even after a crash during a commit or during its recovery.
@@ -11,8 +12,12 @@ None.
 5. No saved change makes two parcels claim the same ground, even when two surveyors commit at once. An old outline that crosses or touches itself claims none.
 6. Any other well-formed change goes through, whatever others have committed meanwhile.
 7. A snapshot holds still for as long as its reader runs, and doesn't hold up commits.
-8. The engine never overwrites or removes a surveyor's uncommitted edits.
+8. The engine never overwrites or removes a surveyor's uncommitted edits, except that a merge replaces a stale copy with one that has them.
 9. Running a cut-off commit again never makes its change twice.
+10. A merge, even one that's cut off, loses neither side's edits, except values that `--prefer` drops. Running it again finishes it, and a commit that comes first saves all of the desk's edits or none.
+11. Every owner and position in a merged copy comes from one of the two sides.
+12. Merging again straight away changes nothing.
+13. A merge commits nothing, and one with an unsettled clash changes no copy.
 
 ## Other rules
 - A line that two parcels share has to stay shared or go from both, so a bend in one side of it is refused. Only a change that does nothing but retire parcels may leave a hole.
@@ -25,8 +30,15 @@ None.
 - A commit takes all of a desk's edits. It ignores hidden files, files that don't end in .parcel, and deleted copies.
 - A checkout also updates the desk's unedited copies, restores deleted ones and removes those of retired parcels. If it's cut off, copies may be missing until the next one.
 - A copy that's saved while a checkout or a commit runs is kept. If it takes a name that the checkout was about to write, the checkout exits with 3 and asks to be run again, and the copy counts as an edit of the older version.
-- Files on a desk whose names begin with `.held~` are the engine's. Each is a copy that it was about to remove when it was cut off, and the next command on that desk puts it back.
-- A desk's .commit.json is a commit that was cut off. If that took effect, the desk's next `commit`, `status` or `checkout` first leaves the desk as the finished commit would have, so whatever was saved since counts as an edit of the committed version. A checkout names the `retired` markers that this takes away. A commit that an earlier release left cut off has no such file, and is only recognized by its text.
+- Files on a desk whose names begin with `.held~` are the engine's. Each is a copy that it was about to remove when it was cut off, and the next command on that desk puts it back, unless its merged copy had taken its place.
+- A desk's .commit.json is a commit that was cut off. If that took effect, the desk's next `commit`, `status`, `checkout` or `merge` first leaves the desk as the finished commit would have, so whatever was saved since counts as an edit of the committed version. A checkout or a merge names the `retired` markers that this takes away. A commit that an earlier release left cut off has no such file, and is only recognized by its text.
+- A desk's .merge.json, and files that begin with `.merge~`, are a merge that was cut off. The desk's next command takes the copies that it had replaced as merged, and leaves the others stale. A second merge names only what's left for it to do, so it doesn't repeat the first one's `dropped` lines.
+- A copy that's saved while a merge runs is kept. If that leaves it stale, the merge exits with 3 and asks to be run again, in place of saying `up to date`.
+- In a merge, a `retired` marker for a parcel that the desk never checked out clashes with the office's parcel. A corner that both sides add at different positions is a clash that `--prefer` settles.
+- Starting an outline at another corner changes no stretch, but reversing it changes the order. Where the whole list of names is one part, it's compared as it's written.
+- A merged copy follows the side that changed a line's spelling or ending, the first corner, or where the owner's line is. If both did, it follows the office.
+- A comment's line is the next `owner` or `corner` line, or the end of the file. If that line goes, it's above the next that remains. Comments are compared without the space around them, and moving one past a line that stays counts as removing it and adding another.
+- Where both sides add comments above one line, the desk's come after all of the office's. Blank lines are merged as comments are, but don't keep a result from getting the office's exact text.
 - A checkout doesn't reserve anything. The first to commit wins.
 - Commands take turns at the office, and wait for as long as it takes. But a snapshot that's being read can't be any office's desk, or become an office: that exits with 2 at once. Copy the files out first.
 - `run` starts its program in the user's own folder, with `$PARCELS_SNAPSHOT` and `$PARCELS_CHANGE` set. The snapshot stays while any process keeps descriptor 3 open. One that's left over is cleared by the next `report`, `plot` or `run`.
