@@ -3,9 +3,13 @@ import diff
 import printf
 import time
 import ./change { Change, Edit, Edits, Number }
-import ./parcel { Parcel }
+import ./parcel { Corner, Parcel }
 
-fn printable(line: Str) -> Text { printf.replace_control_chars(line.replace("\t", " ")) }
+pub fn printable(line: Str) -> Text { printf.replace_control_chars(line.replace("\t", " ")) }
+
+pub fn corner_line(corner: Corner) -> Text {
+  "corner {corner.name} {corner.at.east} {corner.at.north}"
+}
 
 fn verb(made: Edit) -> Str {
   if made.after is none { "retires" } else if made.before is none { "adds" } else { "edits" }
