@@ -1,5 +1,6 @@
 // A desk is a surveyor's own folder of copies. A hidden file there has the version that each copy
-// started from, which is its base. A copy is never on the disk with another version's base.
+// started from, which is its base. A copy is never on the disk with another version's base, unless
+// a merge has noted that, and then opening the desk puts it right.
 //
 // An editor ignores the desk's lock, so a copy may be saved between any two file operations here.
 import file_changes
@@ -7,6 +8,7 @@ import io
 import json { Json }
 import ./change { Edit, Edits, Number }
 import ./history { History }
+import ./merge { Replacements }
 import ./parcel { Name, Parcel, Parcels, file_name }
 
 // A copy with just this word in it asks for its parcel to be retired. Deleting a copy only discards
@@ -14,10 +16,14 @@ import ./parcel { Name, Parcel, Parcels, file_name }
 pub const retired_marker = "retired"
 const checkout_file = ".checkout.json"
 const attempt_file = ".commit.json"
+const merge_file = ".merge.json"
 
 // A copy has this before its parcel's name while it's being discarded. It's no longer than
 // ".parcel", so that the longest names still fit.
 const held_prefix = ".held~"
+
+// A merged text has this before its parcel's name until it takes its copy's place.
+const draft_prefix = ".merge~"
 
 data Checkout { bases: Parcels = Map() }
 
@@ -40,6 +46,13 @@ pub fn Attempt.took_effect(self, past: History) -> Bool {
     and record.edits.all((name, made) => @edits.get(name) == made)
 }
 
+// A merge that the desk hasn't seen the end of. Every draft is written before this is, and none is
+// removed while it's there. So a draft is gone just if it has taken its copy's place, whatever an
+// editor has saved since.
+data Merging { replacements: Replacements }
+
+Merging is Json { is_saved = true }
+
 // While this exists, other commands that use the desk wait.
 pub type Desk { folder: io.Folder, lock: io.Lock, checkout: Checkout }
 
@@ -57,25 +70,38 @@ pub Problem is Shown {
 
 // Any folder is a desk. In one that had no checkout, every parcel is new.
 pub fn open(path: Path) -> Desk {
-  claim never uses files except [files.read, io.Folder.open_to_edit, io.Folder.lock, put_back]
+  claim never uses files except [
+    files.read,
+    io.Folder.open_to_edit,
+    io.Folder.lock,
+    put_back,
+    Desk.end_merge,
+  ]
 
   folder = io.Folder.open_to_edit(path)
   lock = folder.lock()
+  files = folder.list_names()
+  installed: Replacements = if files.has(merge_file) { find_installed(folder) } else { Map() }
 
   // A command that was cut off may have been holding a copy.
-  for file in folder.list_names() {
-    if file.strip_prefix(held_prefix) is some(name) { put_back(folder, name) }
+  for file in files {
+    if file.strip_prefix(held_prefix) is some(name) and not installed.has(name) {
+      put_back(folder, name)
+    }
   }
 
-  saved = folder.read(checkout_file) catch io.Error { reason: :missing, .. } {
-    return Desk { folder, lock, checkout: Checkout {} }
+  checkout = read_checkout(folder)
+  var desk = Desk { folder, lock, checkout }
+  if files.any(file => file == merge_file or file.starts_with(draft_prefix)) {
+    _ = desk.end_merge(installed)
   }
 
-  checkout = json.decode_saved<Checkout>(saved) catch e {
-    fail Problem.damaged(checkout_file, "{e}")
-  }
+  desk
+}
 
-  Desk { folder, lock, checkout }
+fn read_checkout(folder: io.Folder) -> Checkout {
+  saved = folder.read(checkout_file) catch io.Error { reason: :missing, .. } { return Checkout {} }
+  json.decode_saved<Checkout>(saved) catch e { fail Problem.damaged(checkout_file, "{e}") }
 }
 
 pub fn Desk.bases(self) -> read Parcels { @checkout.bases }
@@ -428,4 +454,93 @@ fn Desk.restore_bases(edit self, updates: Edits) {
   }
 
   @rebase(reverts)
+}
+
+fn draft_name(name: Str) -> Text { "{draft_prefix}{name}" }
+
+// Replaces stale copies with their merged texts, and returns their names. It leaves out any that
+// the surveyor has saved since it was read. If it's cut off, the desk next opens with each copy
+// either merged or still stale, and with none missing for a commit to leave out.
+pub fn Desk.merge(edit self, replacements: Replacements) -> List<Name> {
+  if replacements.is_empty() { return [] }
+  note_merge(@folder, replacements)
+  var installed: Replacements = Map()
+  for name, replacement in replacements {
+    if install_draft(@folder, name, replacement.desk.text) { installed[name] = replacement }
+  }
+
+  @end_merge(installed)
+}
+
+fn note_merge(folder: io.Folder, replacements: Replacements) {
+  for name, replacement in replacements { write_draft(folder, name, replacement.merged.text) }
+  folder.sync_all(replacements.map((name, _) => draft_name(name)))
+  folder.sync()
+  folder.save(merge_file, json.encode(Merging { replacements }))
+}
+
+// A draft has the permissions of the copy that it's to replace.
+fn write_draft(folder: io.Folder, name: Str, contents: [u8]) {
+  file = folder.create_new(draft_name(name), replacing: file_name(name))
+  file.add(contents)
+  file.close()
+}
+
+// Puts a draft in its copy's place if the copy has just these contents, and returns whether it did.
+// The old copy is then left held, since the draft's new name may not be on the disk yet.
+fn install_draft(folder: io.Folder, name: Str, expected: [u8]) -> Bool {
+  (file, held) = (file_name(name), held_name(name))
+  folder.rename_new(file, held, durable: false) catch io.Error { reason: :missing, .. } {
+    return false
+  }
+
+  if folder.read(held) != expected {
+    put_back(folder, name)
+    return false
+  }
+
+  folder.rename_new(draft_name(name), file, durable: false) catch io.Error { reason: :exists, .. } {
+    put_back(folder, name)
+    return false
+  }
+
+  true
+}
+
+// Returns the replacements that a cut-off merge had made.
+fn find_installed(folder: io.Folder) -> Replacements {
+  saved = folder.read(merge_file)
+  var noted = json.decode_saved<Merging>(saved) catch e { fail Problem.damaged(merge_file, "{e}") }
+  present = Set.of(folder.list_names())
+  noted.replacements.retain((name, _) => not present.has(draft_name(name)))
+  noted.replacements
+}
+
+// Gives the merged copies their new bases, and returns their names. It then clears away the rest of
+// the merge. If it's cut off, it can be called again.
+fn Desk.end_merge(edit self, installed: Replacements) -> List<Name> {
+  @folder.sync()
+  var updates: Edits = Map()
+  for name, replacement in installed {
+    @folder.remove(held_name(name), durable: false)
+
+    // If an editor has saved the old text again, a new base would let it undo the office's work.
+    is_undone = replacement.merged != replacement.desk
+      and @read_copy(name) is some(contents)
+      and is_copy_of(contents, replacement.desk)
+    if not is_undone {
+      updates[name] = Edit { before: @checkout.bases.get(name), after: replacement.office }
+    }
+  }
+
+  if not updates.is_empty() { @rebase(updates) }
+  @folder.remove(merge_file)
+  clear_drafts(@folder)
+  updates.keys()
+}
+
+fn clear_drafts(folder: io.Folder) {
+  for file in folder.list_names() {
+    if file.starts_with(draft_prefix) { folder.remove(file, durable: false) }
+  }
 }

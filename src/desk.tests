@@ -208,3 +208,102 @@ test "wherever the power is cut, a base doesn't change unless its copy has" {
   base = restarted.checkout.bases.get(name)
   if base != made.before { expect base == made.after and left == text }
 }
+
+// The surveyor sells both parcels while a colleague moves their boundary.
+fn make_stale_copies() {
+  _ = check_out(samples.office(), ["west", "east"])
+  write("west.parcel", sold(west))
+  write("east.parcel", sold(east))
+}
+
+fn merge_with(office: Parcels) -> List<Name> {
+  var desk = open("desk")
+  desk.merge(merge.plan(office, desk.edits(), none).replacements)
+}
+
+fn stale_sales() -> Edits {
+  edits_of([("east", east, sold(east)), ("west", west, sold(west))])
+}
+
+fn merged_sales() -> Edits {
+  edits_of([("east", moved(east), sold(moved(east))), ("west", moved(west), sold(moved(west)))])
+}
+
+test "a merged copy is an edit of the office's version" {
+  make_stale_copies()
+  expect merge_with(after_move()) == ["east", "west"]
+  expect io.list_names("desk") == [".checkout.json", "east.parcel", "west.parcel"]
+  expect open("desk").edits() == merged_sales()
+}
+
+test "a merge leaves a copy that was saved or deleted after it was read" {
+  make_stale_copies()
+  latest: Text? = each(none, some(sold(sold(west))))
+  {
+    var desk = open("desk")
+    plan = merge.plan(after_move(), desk.edits(), none)
+    if latest is some(text) { write("west.parcel", text) } else { io.remove("desk/west.parcel") }
+    expect desk.merge(plan.replacements) == ["east"]
+    expect desk.bases()["west"].text == west
+  }
+
+  expect copy_of("west") == latest
+}
+
+fn has_merge_leftovers() -> Bool {
+  io.list_names("desk")
+    .any(file => file.starts_with(".merge~") or file.starts_with(".held~") or file == ".merge.json")
+}
+
+test "wherever a merge and its recovery are cut off, each copy is merged or else still stale" {
+  set_time_limit(300s)
+  make_stale_copies()
+  step = each(0..=40)
+  is_power_cut = each(true, false)
+  if is_power_cut { Disk.power_loss_after = step } else { Fs.failing_changes = [step] }
+  _ = merge_with(after_move()) catch _ {
+    expect step < 40
+    []
+  }
+
+  Fs.failing_changes = []
+  seed = each(0..8)
+  if is_power_cut { Disk.restart(seed) }
+  if has_merge_leftovers() {
+    second_step = each(0..=20)
+    Disk.power_loss_after = second_step
+    _ = open("desk") catch _ { expect second_step < 20 }
+    Disk.restart(seed)
+  }
+
+  edits = open("desk").edits()
+  for name, stale in stale_sales() {
+    expect edits.get(name) == stale or edits.get(name) == merged_sales()[name]
+  }
+
+  _ = merge_with(after_move())
+  expect open("desk").edits() == merged_sales()
+  expect not has_merge_leftovers()
+}
+
+test "what's saved after a cut-off merge counts as an edit of the copy that was there" {
+  make_stale_copies()
+  {
+    desk = open("desk")
+    note_merge(desk.folder, merge.plan(after_move(), desk.edits(), none).replacements)
+    expect install_draft(desk.folder, "east", sold(east))
+  }
+
+  write("west.parcel", "# Later.\n{sold(west)}")
+  var rows: List<(Name, Text, Text)> = [("west", west, "# Later.\n{sold(west)}")]
+  if each(true, false) {
+    io.remove("desk/east.parcel")  // The old copy, which is still held, mustn't come back.
+  } else {
+    // The very text that was replaced can only have started from the old version.
+    (base, text) = each((moved(east), "# Later.\n{sold(moved(east))}"), ("{east}", sold(east)))
+    write("east.parcel", text)
+    rows.push(("east", base, text))
+  }
+
+  expect open("desk").edits() == edits_of(rows)
+}
