@@ -4,11 +4,19 @@ import printf
 import time
 import ./change { Change, Edit, Edits, Number }
 import ./parcel { Corner, Parcel }
+import ./parts { Dropped }
 
 pub fn printable(line: Str) -> Text { printf.replace_control_chars(line.replace("\t", " ")) }
 
 pub fn corner_line(corner: Corner) -> Text {
   "corner {corner.name} {corner.at.east} {corner.at.north}"
+}
+
+pub fn merged(name: Str, dropped: Dropped) -> Text {
+  var text = "merged {name}"
+  if dropped.owner is some(owner) { text.add("\n  dropped owner {printable(owner)}") }
+  for corner in dropped.corners { text.add("\n  dropped {corner_line(corner)}") }
+  text
 }
 
 fn verb(made: Edit) -> Str {

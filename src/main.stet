@@ -13,9 +13,11 @@ import ./desk
 import ./drill
 import ./history
 import ./listing
+import ./merge
 import ./neighbors
 import ./office
 import ./parcel { Name, Parcels }
+import ./parts { Side }
 import ./plot
 import ./reader
 import ./report
@@ -33,6 +35,7 @@ claim never uses files except [
   audit.repair,
   desk.open,
   desk.Desk.check_out,
+  desk.Desk.merge,
   desk.Desk.note_attempt,
   desk.Desk.note_committed,
   snapshot.capture,
@@ -53,6 +56,7 @@ data Options {
 type Command =
   | init  // make an empty office
   | checkout(desk: cli.File, parcels: List<Name>, Checkout)  // copy parcels to a folder, to edit
+  | merge(desk: cli.File, Merge)  // update a folder, and combine its stale copies with the office's
   | status(desk: cli.File)  // show a folder's edits, and whether they'd be refused
   | commit(desk: cli.File, Commit)  // save a folder's edits as one change
   | log(parcel: Name?)  // list the changes, or those to one parcel
@@ -66,6 +70,10 @@ type Command =
 data Checkout {
   neighbors: Bool,  // also copy the parcels that share a corner with these
   all: Bool,        // copy every parcel
+}
+
+data Merge {
+  prefer: Side?,  // whose owner or position to keep, where both sides changed it
 }
 
 data Commit {
@@ -88,6 +96,7 @@ Options is cli.Cli {
 Verify is cli.Cli
 View is cli.Cli { at as "--at CHANGE" }
 Checkout is cli.Cli { neighbors as "-n --neighbors" }
+Merge is cli.Cli { prefer as "--prefer SIDE" }
 Commit is cli.Cli { message as "-m --message TEXT", author as "--author NAME" }
 
 // The ways that a command line can ask for something that it shouldn't.
@@ -107,6 +116,12 @@ data NeedsRepair { names: Text }
 
 NeedsRepair is Shown {
   fn text(self) -> Text { "altered outside the engine: {@names}. Run verify --repair" }
+}
+
+data SavedDuringMerge {}
+
+SavedDuringMerge is Shown {
+  fn text(self) -> Text { "a copy was saved during the merge, so merge again" }
 }
 
 // Locking a snapshot would wait for its reader, which may be the `run` that started this command.
@@ -144,17 +159,27 @@ fn catch_up(office_path: Path, edit copies: desk.Desk) -> List<Name> {
   if attempt.took_effect(past) { copies.note_committed(attempt.edits) } else { [] }
 }
 
+fn read_office(office_path: Path) -> (Number, Parcels) {
+  opened = office.open(office_path)
+  (opened.latest, opened.parcels())
+}
+
+// Returns a line for each copy that a checkout changed, since an editor may still have its old text
+// open.
+fn changed_copies(markers: [Name], outcome: desk.Outcome) -> List<(Name, Text)> {
+  written = Set.of(outcome.written)
+  (markers + outcome.discarded).map(
+    name => (name, if written.has(name) { "replaced {name}" } else { "removed {name}" })
+  )
+}
+
 fn check_out(office_path: Path, desk_path: Path, named: [Name], options: Checkout) {
   require_separate(office_path, desk_path)
   io.make_folders(desk_path)
 
   // A desk is always locked before the office.
   var copies = desk.open(desk_path)
-  (number, parcels) = {
-    opened = office.open(office_path)
-    (opened.latest, opened.parcels())
-  }
-
+  (number, parcels) = read_office(office_path)
   unknown = named.filter(name => not parcels.has(name))
   if not unknown.is_empty() { fail Mistake.unknown_parcels(unknown) }
   names = if options.all {
@@ -167,19 +192,36 @@ fn check_out(office_path: Path, desk_path: Path, named: [Name], options: Checkou
 
   markers = catch_up(office_path, edit copies)
   outcome = copies.check_out(parcels, names)
-
-  // An editor may still have the old text of these open.
-  written = Set.of(outcome.written)
-  for name in (markers + outcome.discarded).sorted() {
-    Console.print(if written.has(name) { "replaced {name}" } else { "removed {name}" })
-  }
+  for (_, line) in changed_copies(markers, outcome).sorted() { Console.print(line) }
 
   Console.print(
     "checked out {outcome.written.size.with_noun("parcel", "parcels")} at change {number}"
   )
   for name in outcome.stale {
-    Console.print("{name} is stale, but has your edits. Move it aside and check out again")
+    Console.print("{name} is stale, but has your edits. Run merge")
   }
+}
+
+fn merge_desk(office_path: Path, desk_path: Path, options: Merge) {
+  require_separate(office_path, desk_path)
+  var copies = desk.open(desk_path)
+  markers = catch_up(office_path, edit copies)
+  edits = copies.edits()
+  (number, parcels) = read_office(office_path)
+  plan = merge.plan(parcels, edits, options.prefer)
+
+  // The checkout comes first, so that its failure can't leave a dropped value unreported.
+  outcome = copies.check_out(parcels, []) catch desk.Problem.saved_meanwhile {
+    fail SavedDuringMerge {}
+  }
+
+  merged = Set.of(copies.merge(plan.replacements))
+
+  lines = changed_copies(markers, outcome)
+    + merged.map(name => (name, listing.merged(name, plan.dropped[name])))
+  for (_, line) in lines.sorted() { Console.print(line) }
+  if outcome.stale.any(name => not merged.has(name)) { fail SavedDuringMerge {} }
+  Console.print("up to date at change {number}")
 }
 
 fn print_status(office_path: Path, desk_path: Path) {
@@ -302,6 +344,7 @@ fn run(options: Options) -> u8 {
   match options.command {
     :init => init(office_path)
     :checkout(folder, names, checkout) => check_out(office_path, folder.path(), names, checkout)
+    :merge(folder, details) => merge_desk(office_path, folder.path(), details)
     :status(folder) => print_status(office_path, folder.path())
     :commit(folder, details) => commit(office_path, folder.path(), details)
     :log(only) => print_log(office_path, only)
@@ -328,7 +371,7 @@ fn main() -> u8 {
   with Steps = Pause { steps_to_pass: options.pause_after } { run(options) } catch failure {
     match failure {
       approval.Refusal(refusal) => give_up(1, "refused: {refusal.explanation()}")
-      desk.Problem(:malformed(_)) => give_up(1, "refused: {failure}")
+      desk.Problem(:malformed(_)) | merge.Unsettled(_) => give_up(1, "refused: {failure}")
       Mistake(_) | history.NoSuchChange(_) => give_up(2, "{failure}")
       else => give_up(3, "{failure}")
     }

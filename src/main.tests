@@ -59,7 +59,7 @@ test "a stale copy is refused until it's checked out again" with scenarios {
     expect output("checkout bob") == """
       replaced west
       checked out 1 parcel at change 2
-      east is stale, but has your edits. Move it aside and check out again\n
+      east is stale, but has your edits. Run merge\n
       """
     expect run_command("commit bob -m sale") == refusal
 
@@ -718,6 +718,120 @@ test "status shows the edits and the verdict, and commits nothing" with scenario
     move_boundary("ann")
     expect output("status ann").ends_with("ready to commit\n")
     expect output("report").contains("total at change 1")
+  })
+}
+
+// Returns the name and the text of every file on a desk, even the hidden ones.
+fn files_on(desk: Str) -> List<(Text, Text?)> {
+  io.list_names("./{desk}").map(file => (file, read_file("{desk}/{file}")))
+}
+
+test "a moved fence is merged with a colleague's sales and bend" with scenarios {
+  scenarios.run(main, autostart: false, () => {
+    west_lot =
+      "# Deed 12/88\nowner Ada\ncorner a 0 0\ncorner b 40 0\ncorner e 40 30\ncorner d 0 30\n"
+    east_lot = "owner Bo\ncorner b 40 0\ncorner c 80 0\ncorner f 80 30\ncorner e 40 30\n"
+    far_lot = "owner Ed\ncorner p 100 0\ncorner q 140 0\ncorner r 100 30\n"
+    expect output("init") == ""
+    write_file("ann/west.parcel", west_lot)
+    write_file("ann/east.parcel", east_lot)
+    write_file("ann/far.parcel", far_lot)
+    expect output("commit ann -m survey") == "saved change 1\n"
+    expect output("checkout bob --all") == "checked out 3 parcels at change 1\n"
+
+    write_file(
+      "bob/west.parcel",
+      west_lot.replace("owner Ada", "# Sold in May\nowner Cy").replace("40 30", "40.000 30.000"),
+    )
+    write_file("bob/east.parcel", east_lot.replace("corner f", "corner k 86 15\ncorner f"))
+    write_file("bob/far.parcel", far_lot.replace("Ed", "Flo"))
+    expect output("commit bob -m sales") == "saved change 2\n"
+
+    write_file(
+      "ann/west.parcel",
+      west_lot
+        .replace("owner Ada", "# Fence resurveyed\nowner Di")
+        .replace("e 40 30", "m 44 15\ncorner e 42 30"),
+    )
+    write_file("ann/east.parcel", east_lot.replace("e 40 30", "e 42 30\ncorner m 44 15"))
+    before = files_on("ann")
+    expect run_command("merge ann") == failure(1, """
+      refused: the desk's edits clash with the office's:
+        west: owner: the desk has Di, and the office has Cy
+      """)
+    expect files_on("ann") == before
+
+    expect output("merge ann --prefer office") == """
+      merged east
+      replaced far
+      merged west
+        dropped owner Di
+      up to date at change 2\n
+      """
+    expect read_file("ann/west.parcel") == """
+      # Deed 12/88
+      # Sold in May
+      # Fence resurveyed
+      owner Cy
+      corner a 0 0
+      corner b 40 0
+      corner m 44 15
+      corner e 42 30
+      corner d 0 30\n
+      """
+    expect output("commit ann -m fence") == "saved change 3\n"
+    expect output("report") == """
+      parcel             owner  corners  area (m2)
+      east               Bo           6    1215.00
+      far                Flo          3     600.00
+      west               Cy           5    1275.00
+      total at change 3                    3090.00\n
+      """
+  })
+}
+
+test "a merge says what it removed and dropped, and a second changes nothing" with scenarios {
+  with_office(() => {
+    write_file("ann/west.parcel", moved(west).replace("Ada", "Di").replace("d 0 10", "d 0 11"))
+    write_file("ann/east.parcel", moved(east))
+    write_file("ann/far.parcel", "retired")
+    _ = output("commit ann -m fence")
+    write_file("bob/west.parcel", sold(moved(west, 14)).replace("d 0 10", "d 0 12"))
+    edited = read_file("bob/west.parcel")
+    expect output("merge bob --prefer desk") == """
+      replaced east
+      removed far
+      merged west
+        dropped owner Di
+        dropped corner d 0.000 11.000
+        dropped corner e 12.000 10.000
+      up to date at change 2\n
+      """
+    expect read_file("bob/west.parcel") == edited
+
+    before = files_on("bob")
+    expect output(each("merge bob", "merge bob --prefer office")) == "up to date at change 2\n"
+    expect files_on("bob") == before
+    expect run_command("commit bob -m half").stderr.contains("disagree about a shared corner")
+  })
+}
+
+test "a merge turns down what status does, before it looks for clashes" with scenarios {
+  with_office(() => {
+    move_boundary("ann")
+    _ = output("commit ann -m fence")
+    move_boundary("bob", 14)
+    write_file("bob/far.parcel", "owner Cy")
+    write_file("cy/.checkout.json", "nonsense")
+    write_file("di/.merge.json", "nonsense")
+    before = files_on("bob")
+    for (desk, exit_code) in [("bob", 1), ("office/parcels", 2), ("cy", 3), ("di", 3), ("ed", 3)] {
+      result = run_command("merge {desk}")
+      expect result.exit_code == exit_code and result == run_command("status {desk}")
+    }
+
+    expect run_command("merge ann --prefer {each("both", "Desk", "d", "")}").exit_code == 2
+    expect files_on("bob") == before
   })
 }
 
