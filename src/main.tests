@@ -334,7 +334,7 @@ fn undo_mixed_edits(desk: Str) {
 
 test "however a commit is cut off, running it again makes its change just once" with scenarios {
   set_time_limit(300s)
-  first_command = each("commit ann -m fence", "status ann", "checkout ann")
+  first_command = each("commit ann -m fence", "status ann", "checkout ann", "merge ann")
   with_office(() => {
     original = output("report").replace("change 1", "change 4")
 
@@ -350,7 +350,12 @@ test "however a commit is cut off, running it again makes its change just once" 
     undo_mixed_edits("bob")
     expect output("commit bob -m undo") == "saved change 4\n"
     said = output(first_command)
-    expect first_command == "checkout ann" or said.starts_with("nothing to commit")
+    if first_command == "merge ann" {
+      expect said.ends_with("up to date at change 4\n") and not said.contains("merged")
+    } else {
+      expect first_command == "checkout ann" or said.starts_with("nothing to commit")
+    }
+
     expect output("commit ann -m fence").starts_with("nothing to commit")
     expect output("report") == original
 
@@ -835,11 +840,105 @@ test "a merge turns down what status does, before it looks for clashes" with sce
   })
 }
 
+// Ann sells every parcel, while Bob moves the boundary and adds a parcel.
+fn make_bob_stale() {
+  for (name, text) in [("west", west), ("east", east), ("far", far)] {
+    write_file("ann/{name}.parcel", sold(text))
+  }
+
+  _ = output("commit ann -m sales")
+  move_boundary("bob")
+  write_file("bob/new.parcel", island)
+}
+
+const island = "owner Di\ncorner p 0 50\ncorner q 9 50\ncorner r 0 59\n"
+
+fn texts_in(folder: Str) -> List<Text> {
+  ["west", "east", "far", "new"].filter_map(name => read_file("{folder}/{name}.parcel"))
+}
+
+test "however a merge is cut off, and whatever comes next, both sides' work is saved whole"
+    with scenarios {
+  set_time_limit(300s)
+  first_command = each("merge bob", "commit bob -m fence", "checkout bob")
+  with_office(() => {
+    make_bob_stale()
+    sales = texts_in("office/parcels")
+    both: List<Text> = [sold(moved(west)), sold(moved(east)), sold(far), island]
+    is_finished = simulate(() => run_command("merge bob")).exit_code == 0
+    if is_finished {
+      power_loss()
+      expect texts_in("bob") == both
+    }
+
+    result = run_command(first_command)
+    expect result.exit_code == 0
+      or (not is_finished and result.stderr.starts_with("parcels: refused: changed in the office"))
+    expect texts_in("office/parcels")
+      == if result.stdout.starts_with("saved") { both } else { sales }
+
+    expect output("merge bob").contains("up to date")
+    expect texts_in("bob") == both
+    _ = output("commit bob -m fence")
+    expect texts_in("office/parcels") == both
+  })
+}
+
+// Merging the merged text again from its old base would bring the sale back.
+test "a cut-off merge doesn't take a colleague's change for the desk's own" with scenarios {
+  set_time_limit(300s)
+  with_office(() => {
+    make_bob_stale()
+    _ = simulate(() => run_command("merge bob"))
+    write_file("ann/west.parcel", west)
+    _ = output("commit ann -m undo")
+    _ = output("merge bob")
+    expect texts_in("bob") == [moved(west), sold(moved(east)), sold(far), island]
+  })
+}
+
+test "a copy that's saved during a merge is kept" with scenarios {
+  set_time_limit(300s)
+  (name, opened) = each(("west", moved(west)), ("far", "{far}"))
+  with_office(() => {
+    make_bob_stale()
+    file = "bob/{name}.parcel"
+
+    // Bob adds to the copy that he finds on his desk, or else the one that he had open.
+    result = run_while_saving("merge bob", 300, () => {
+      write_file(file, "# Checked.\n{read_file(file) else opened}")
+    }) else return
+
+    expected = "# Checked.\n{sold(opened)}"
+    if read_file(file) == expected {
+      expect result.exit_code == 0
+    } else {
+      expect read_file(file) == "# Checked.\n{opened}"
+      expect result.exit_code == 3 and not result.stdout.contains(name)
+      expect result.stderr == "parcels: a copy was saved during the merge, so merge again\n"
+      _ = output("merge bob")
+    }
+
+    expect output("commit bob -m fence") == "saved change 3\n"
+    expect read_file("office/parcels/{name}.parcel") == expected
+  })
+}
+
+test "a merge and another command at once act as if one ran after the other" with scenarios {
+  set_time_limit(300s)
+  other = each("merge bob", "checkout bob", "commit bob -m fence", "commit ann -m undo")
+  with_office(() => {
+    make_bob_stale()
+    write_file("ann/west.parcel", west)
+    check_concurrent("merge bob", other, reads: ["report"])
+  })
+}
+
 // A plain model of an office and two desks, in which a version is an owner and the easting of
 // corner e. Only far is ever retired, so a change is refused if it's stale or moves half of e.
 type Surveyor = ann | bob
 type Lot = west | east | far
-type Act = sell(Lot) | move(Lot) | move_both | retire_far | delete(Lot) | checkout | commit
+type Act = sell(Lot) | move(Lot) | move_both | retire_far | delete(Lot) | checkout | merge | commit
 type Acts = List<(Surveyor, Act)> where it.size <= 24
 type ModelCopy = marker | version(Version)
 data Version { is_sold: Bool = false, east_of_e: Int = 10 }
@@ -907,6 +1006,34 @@ fn ModelDesk.stale(self, current: Versions) -> List<Text> {
     .sorted()
 }
 
+// Returns what the command prints before its last line, or none for a clash. A part has only two
+// values, so the sides can't change it differently.
+fn ModelDesk.merge(edit self, current: Versions) -> Text? {
+  var after = copy self, lines = List<(Text, Text)>()
+  stale = @stale(current)
+  after.check_out(current)
+  for lot in Lot.all {
+    if stale.has(lot.name) {
+      (base, desk) = (try @bases.get(lot), try @copies[lot].wish())
+      var merged = try current.get(lot)
+      after.bases[lot] = merged
+      if desk.is_sold != base.is_sold { merged.is_sold = desk.is_sold }
+      if desk.east_of_e != base.east_of_e { merged.east_of_e = desk.east_of_e }
+      after.copies[lot] = :version(merged)
+      lines.push((lot.name, "merged"))
+    } else if not @bases.has(lot) {
+      // The model's checkout asks for every parcel, and a merge asks for none.
+      set(edit after.bases, lot, none)
+      if not @copies.has(lot) { _ = after.copies.swap_remove(lot) }
+    } else if @copies.has(lot) and after.copies.get(lot) != @copies.get(lot) {
+      lines.push((lot.name, if after.copies.has(lot) { "replaced" } else { "removed" }))
+    }
+  }
+
+  self = after
+  lines.sorted().map(((name, verb)) => "{verb} {name}\n").join("")
+}
+
 // Returns how what the command prints should begin.
 fn ModelDesk.commit(edit self, edit current: Versions) -> Text {
   edited = Lot.all.filter(lot => @is_edited(lot))
@@ -942,6 +1069,12 @@ fn compare_with_model(acts: [(Surveyor, Act)]) {
           warnings = checkout_warnings(who.name, "--all").map(line => "{line.cut(' ').0}")
           expect warnings == model.stale(current)
         }
+        :merge => if model.merge(current) is some(lines) {
+          expect output("merge {who.name}").starts_with("{lines}up to date at change ")
+        } else {
+          result = run_command("merge {who.name}")
+          expect result.exit_code == 1 and result.stdout == "" and result.stderr.contains("clash")
+        }
         :commit => {
           result = run_command("commit {who.name} -m work")
           expect (result.stdout + result.stderr).starts_with(model.commit(edit current))
@@ -950,7 +1083,7 @@ fn compare_with_model(acts: [(Surveyor, Act)]) {
 
       for lot in Lot.all {
         file = "{who.name}/{lot.name}.parcel"
-        if act is :checkout | :commit {
+        if act is :checkout | :merge | :commit {
           expect read_file(file) == model.copy_text(lot)
           expect read_file("office/parcels/{lot.name}.parcel")
             == current.get(lot).map(version => text_of(lot, version))
@@ -970,5 +1103,15 @@ test "two surveyors' work goes as a plain model says" (acts: Acts) with scenario
   set_time_limit(120s)
   compare_with_model(
     acts + [(:ann, :commit), (:bob, :commit), (:ann, :checkout), (:bob, :checkout)]
+  )
+}
+
+// Each surveyor in turn commits, and the other merges, so that there are often stale copies.
+test "merges go as that model says" (acts: Acts) with scenarios {
+  set_time_limit(120s)
+  compare_with_model(
+    [(Surveyor.ann, Act.sell(:west)), (:bob, :move_both)]
+      + acts
+      + [(:ann, :commit), (:bob, :merge), (:bob, :merge), (:bob, :commit), (:ann, :merge)]
   )
 }
