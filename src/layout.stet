@@ -46,6 +46,8 @@ fn follow<T: Equal + Copy>(base: T, desk: T, office: T) -> T {
 }
 
 pub fn write(combined: Combined, base: Parcel, desk: Parcel, office: Parcel) -> Parcel {
+  claim result.owner == combined.owner and result.corners == combined.corners
+
   (was, ours, theirs) = (layout_of(base), layout_of(desk), layout_of(office))
 
   // Each place comes with whether the desk, and the office, has the value that it's to give.
@@ -68,6 +70,10 @@ pub fn write(combined: Combined, base: Parcel, desk: Parcel, office: Parcel) -> 
   remarks = merge_remarks(was, ours, theirs, lines)
   text = follow(was.mark, ours.mark, theirs.mark) + join_lines(lines, remarks)
   merged = Parcel.read(text) else panic("parts that don't clash make a parcel")
+  if merged.owner != combined.owner or merged.corners != combined.corners {
+    panic("each line was taken from a side that has its value")
+  }
+
   is_as_office = merged.owner == office.owner
     and merged.corners == office.corners
     and layout_of(merged).comments() == theirs.comments()

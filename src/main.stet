@@ -203,6 +203,30 @@ fn check_out(office_path: Path, desk_path: Path, named: [Name], options: Checkou
 }
 
 fn merge_desk(office_path: Path, desk_path: Path, options: Merge) {
+  // It commits nothing, and changes no copy until it has a plan with no clash.
+  claim never uses files except [
+    files.read,
+    require_separate,
+    desk.open,
+    catch_up,
+    office.open,
+    desk.Desk.check_out,
+    desk.Desk.merge,
+  ]
+  claim before desk.Desk.edits(_) { catch_up returned _ }
+  claim before desk.Desk.check_out(_, _, _) { merge.plan returned _ }
+  claim before merge.plan(current, proposed, prefer) {
+    prefer == options.prefer
+      and last desk.Desk.edits returned edits
+      and identical(edits, proposed)
+      and last read_office returned found
+      and identical(found.1, current)
+  }
+
+  claim before desk.Desk.merge(_, replacements) {
+    last merge.plan returned plan and identical(plan.replacements, replacements)
+  }
+
   require_separate(office_path, desk_path)
   var copies = desk.open(desk_path)
   markers = catch_up(office_path, edit copies)

@@ -43,6 +43,21 @@ pub fn side_to_take<T: Equal>(base: T, desk: T, office: T) -> Side? {
 
 // Fails with every clash that `prefer` doesn't settle.
 pub fn combine(base: Parcel, desk: Parcel, office: Parcel, prefer: Side?) -> Combined {
+  // Every owner and position comes from one of the two sides.
+  claim if succeeds { result.owner == desk.owner or result.owner == office.owner }
+  claim if succeeds {
+    every corner in result.corners { desk.corners.has(corner) or office.corners.has(corner) }
+  }
+
+  // A sale is kept, unless the other side is preferred and it's reported as dropped.
+  claim if succeeds and desk.owner != base.owner {
+    result.owner == desk.owner or (prefer == :office and result.dropped.owner == desk.owner)
+  }
+
+  claim if succeeds and office.owner != base.owner {
+    result.owner == office.owner or (prefer == :desk and result.dropped.owner == office.owner)
+  }
+
   var clashes = List<Clash>(), dropped = Dropped {}
   changer = side_to_take(base.owner, desk.owner, office.owner)
   (owner, other_owner) = if (changer else prefer) == :desk {
@@ -74,6 +89,8 @@ pub fn combine(base: Parcel, desk: Parcel, office: Parcel, prefer: Side?) -> Com
 type Positions = Map<Name, Point>
 
 fn positions_of(version: Parcel) -> Positions {
+  claim every name, at in result { version.corners.has(Corner { name, at }) }
+
   Map.of(version.corners, corner => (corner.name, corner.at))
 }
 
@@ -83,6 +100,8 @@ data Placed { positions: Positions = Map(), dropped: List<Corner> = [], clashes:
 
 // Places each corner that either side has. The stretches decide which of those stay.
 fn combine_positions(base: Positions, desk: Positions, office: Positions, prefer: Side?) -> Placed {
+  claim every name, at in result.positions { desk.get(name) == at or office.get(name) == at }
+
   var placed = Placed {}
   for name in Set.of(desk.keys() + office.keys()).keys().sorted() {
     (ours, theirs) = (desk.get(name), office.get(name))
@@ -105,6 +124,26 @@ data Choice { kept: Point, dropped: Point? = none }
 
 // A version that doesn't have the corner has none for its position. Returns none for a clash.
 fn choose_position(base: Point?, desk: Point?, office: Point?, prefer: Side?) -> Choice? {
+  claim if result is some(choice) { choice.kept == desk or choice.kept == office }
+
+  // A new position is kept, unless the other side is preferred and it's reported as dropped.
+  claim if result is some(choice) and desk is not none and desk != base {
+    choice.kept == desk or (prefer == :office and choice.dropped == desk)
+  }
+
+  claim if result is some(choice) and office is not none and office != base {
+    choice.kept == office or (prefer == :desk and choice.dropped == office)
+  }
+
+  // Only different changes clash, and a preference only settles one between two positions.
+  claim if desk is not none or office is not none {
+    (result is none)
+      == (desk != base
+        and office != base
+        and desk != office
+        and (prefer is none or desk is none or office is none))
+  }
+
   match side_to_take(base, desk, office) {
     some(:desk) => Choice { kept: try (desk else office) }
     some(:office) => Choice { kept: try (office else desk) }
