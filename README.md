@@ -29,7 +29,7 @@ Build it with `stet build -o parcels`, and put that on your PATH.
 
 The office is the folder in `--office` or `$PARCELS_OFFICE`, or else ./office. To share one between users, make its folder setgid to their group, and have them use `umask 002`.
 
-The exit code is 1 for a refused change, 2 for a wrong command line and 3 for any other trouble. `run` passes on its program's. If a commit is cut off, run it again before you edit more. That never makes the change twice. If it had taken effect, the second run says "nothing to commit" and exits with 0, whatever colleagues have done since.
+The exit code is 1 for a refused change or merge, 2 for a wrong command line and 3 for any other trouble. `run` passes on its program's. If a commit is cut off, run it again before you edit more. That never makes the change twice. If it had taken effect, the second run says "nothing to commit" and exits with 0, whatever colleagues have done since.
 
 ## Parcels and desks
 
@@ -41,7 +41,24 @@ A *desk*, such as bob above, is any folder of copies outside the office. To add 
 
 A checkout also brings the desk's unedited copies up to date. It prints `replaced NAME` for each copy whose text it changed, and `removed NAME` for each that it took away.
 
-**The engine can't see an editor.** If yours saves its old text over a copy that a checkout has replaced, that counts as an edit of the new version, and committing it undoes your colleague's work. What it writes through a descriptor to a copy that has been removed is lost. So save your copies before a checkout, and afterward reload those that it names. One that fails or is cut off names none, so then reload them all.
+**The engine can't see an editor.** If yours saves its old text over a copy that a checkout or a merge has replaced, that counts as an edit of the new version, and committing it undoes your colleague's work. What it writes through a descriptor to a copy that has been removed or replaced is lost. So save your copies before a checkout or a merge, and afterward reload those that it names. One that fails or is cut off may name none, so then reload them all.
+
+## Merging
+
+A copy is *stale* if you've edited it and a colleague has since committed another version. `parcels merge DESK` updates the desk as a checkout does, and combines each stale copy with the office's version. The result is an edit of that version, for you to look over and commit.
+
+    $ parcels merge ann --prefer office
+    merged east
+    replaced far
+    merged west
+      dropped owner Di
+    up to date at change 2
+
+Both sides are compared with the version that the copy started from, part by part. The parts are the owner, each corner's position, and each *stretch*: the names between two consecutive corners that all three versions have. If fewer than three corners are common, or their order differs, the whole list of names is one part. A part takes the change that one side made, or that both made alike. Comments that either side added stay, and those that either removed go.
+
+It's a *clash* if the sides change a part differently, one drops a corner that the other moved, one retires a parcel that the other edited, both add a parcel with different text, or the result would repeat a name or a position or have fewer than three corners. The merge then changes no copy, and lists every clash with what each side has. `--prefer desk` or `--prefer office` settles those between two owners or two positions. For the others, edit your copy and merge again. Overlaps, crossed outlines and disagreeing neighbors are left for `status` and `commit` to refuse.
+
+If a merge is cut off, run it again. Until then a copy may be under a hidden name, and the desk's next command puts it back.
 
 ## How it works
 
@@ -54,9 +71,11 @@ A commit holds an flock on the office's folder and on office.lock, and checks th
 
 Every command that opens the office first makes staging/, snapshots/ and office.lock again if they're missing. Then it finishes any change that has an intent, and clears staging/. `report`, `plot` and `run` hold the lock only while they hard-link a snapshot, which is cleared when its last reader is gone. Each record has a digest of the whole office, so files that were altered by hand are refused and not shown. `verify --repair` puts them right.
 
+A merge writes each merged text to a hidden draft on the desk, flushes them, and notes them in .merge.json. Then it renames each draft into its copy's place, and records the version that the copy now starts from. If it's cut off, the desk's next command knows the merged copies by their drafts being gone, and records those. The rest are still stale, so a commit is refused whole.
+
 `drill` starts real commits in a scratch office, and sends SIGKILL at each step. For each of those, it kills the recovery at each of its steps too. It doesn't cut the power.
 
-Each commit reads the whole office. With 100,000 parcels that took 0.7 s, and a report took 2.5 s. Importing them all took 6 to 9 s. Checking the ground added at most 1.5 s, in trials with that many thin or nested parcels, and with two outlines of 20,000 corners.
+Each commit reads the whole office. With 100,000 parcels that took 0.7 s, and a report took 2.5 s. Importing them all took 6 to 9 s. Checking the ground added at most 1.5 s, in trials with that many thin or nested parcels, and with two outlines of 20,000 corners. Merging 10,000 stale copies on a desk that had all 100,000 took 9 s, and merging an outline of 20,000 corners took 0.4 s.
 
 ## What's proved, and what's tested
 
@@ -93,14 +112,27 @@ These proofs are about which file operations are asked for, and in what order. *
 
 **Proved:**
 - Each edit has the text that was read from its copy, and the desk's record of the version that it started from. No copy that differs from that version is left out.
-- A checkout only discards a copy that's just as it was checked out, and the only other file that's discarded is the `retired` marker of a retirement that was committed. The file is moved to a hidden name and compared there before it's removed. One that differs is only removed if the surveyor has saved over its name since.
-- A checkout writes a copy only if its name is free. Apart from finishing a cut-off commit, it takes a copy to have started from a newer version only if it found the copy missing or equal to that version, or discarded it.
+- A checkout only discards a copy that's just as it was checked out, and the only other file that's discarded is the `retired` marker of a retirement that was committed. (Merges are below.) The file is moved to a hidden name and compared there before it's removed. One that differs is only removed if the surveyor has saved over its name since.
+- A checkout writes a copy only if its name is free. Apart from finishing a cut-off commit or merge, it takes a copy to have started from a newer version only if it found the copy missing or equal to that version, or discarded it.
 - A copy is flushed before the desk records that it starts from another version, or that it's being committed.
 - Before a commit looks for edits, it looks up any commit that the desk has noted, and takes that one's edits as committed just if it's found to have taken effect.
 
 **Only tested:** that a checkout writes the right copies and names those that it changed, that the desk's record reads back, that a hidden copy is put back, that one that's saved during a checkout is still found to be stale, and that a power cut doesn't turn a copy into a false edit. The tests save a copy before each file operation, and compare two surveyors' work with a plain model.
 
 **It's also only tested** that a commit is noted before it's made and recognized afterward, so that it's never made twice. A simulation cuts one off at each file operation, and has a colleague undo it before it's run again.
+
+### Merges
+
+**Proved:**
+- When two edits are combined, the owner and every corner's position come from one of the two sides. A side's new owner is kept, unless the other side is preferred and that owner is noted as dropped.
+- The rule that chooses one corner's position does the same for a new position, and only finds a clash where the sides changed it differently.
+- A merge plans a new text for every stale copy and no other, from that copy and the office's version of it. Apart from finishing cut-off commands, it commits nothing, and changes no file unless that plan was made with no clash found.
+- Every draft is written and flushed, and the merge noted, before a stale copy is touched. A draft only takes the place of a copy that was moved to a hidden name and found there to be the text that was merged, and only if its name is still free.
+- The step that replaces stale copies only changes the starting version of one that it replaced, and to the version that it was merged with.
+
+**Checked on every merge:** the merged text reads back as the combined owner and corners.
+
+**Only tested:** that the right corners stay, in the right order and each with its chosen position, and that exactly the right clashes are found. Those are compared with a slow model on random edits. So "no edit is lost" is only tested as a whole, as are comments, spelling, the output, and that a second merge changes nothing. So is recovery: simulations cut a merge off at each file operation, cut off its recovery too, follow it with a commit or a checkout, and save a copy while it runs.
 
 ### Snapshots and the rest
 
