@@ -126,7 +126,7 @@ These proofs are about which file operations are asked for, and in what order. *
 **Proved:**
 - When two edits are combined, the owner and every corner's position come from one of the two sides. A side's new owner is kept, unless the other side is preferred and that owner is noted as dropped.
 - The rule that chooses one corner's position does the same for a new position, and only finds a clash where the sides changed it differently.
-- A merge plans a new text for every stale copy and no other, from that copy and the office's version of it. Apart from finishing cut-off commands, it commits nothing, and changes no file unless that plan was made with no clash found.
+- A merge plans a new text for every stale copy and no other, from that copy and the office's version of it. Apart from finishing cut-off commands, it commits nothing, and changes no copy unless that plan was made with no clash found.
 - Every draft is written and flushed, and the merge noted, before a stale copy is touched. A draft only takes the place of a copy that was moved to a hidden name and found there to be the text that was merged, and only if its name is still free.
 - The step that replaces stale copies only changes the starting version of one that it replaced, and to the version that it was merged with.
 
