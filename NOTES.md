@@ -1,8 +1,9 @@
 # Notes
 
 ## Open questions
-- Does retiring a parcel clash with an edit of just its comments or spelling? The ticket says both that comments never clash and that a retirement clashes with an edit. Here it clashes, since the edit would be lost.
-- If one side drops a corner, and the other lists it in another stretch at the same position, was it "moved"? Here only a new position is a move, so the stretches combine and the corner stays in its new one.
+- What should an undo do with a parcel that a later change has altered? The ticket says that the change needn't be the latest, but putting that parcel back would overwrite the later work unseen (rule 3). Here the whole undo is refused, and those parcels are named.
+- May an undo leave a shared line with one side, if that's how the line was before the change? Here it's refused as a commit would be (rule 4), even for the latest change. That happens if the change added a parcel along a neighbor's line and also edited or retired another, or if it redrew a parcel to share a line.
+- Does rule 9 cover an undo? Here it doesn't. An undo has no desk to note its attempt on, so a second run can't be told from a new request. It finds nothing to undo, unless a colleague has made the change again meanwhile, and then it undoes that.
 
 ## Rules that must always hold
 1. Nobody reading through the engine sees half a change, even after a crash during a commit or during its recovery.
@@ -18,6 +19,8 @@
 11. Every owner and position in a merged copy comes from one of the two sides.
 12. Merging again straight away changes nothing.
 13. A merge commits nothing, and one with an unsettled clash changes no copy.
+14. When an undo is reported as saved, every parcel in that change is exactly as it was before the change, and no other parcel is touched.
+15. An undo removes nothing from the history: `show` and `report --at` give the same answers for every earlier change.
 
 ## Other rules
 - A line that two parcels share has to stay shared or go from both, so a bend in one side of it is refused. Only a change that does nothing but retire parcels may leave a hole.
@@ -35,10 +38,13 @@
 - A desk's .merge.json, and files that begin with `.merge~`, are a merge that was cut off. The desk's next command takes the copies that it had replaced as merged, and leaves the others stale. A second merge names only what's left for it to do, so it doesn't repeat the first one's `dropped` lines.
 - A copy that's saved while a merge runs is kept. If that leaves it stale, the merge exits with 3 and asks to be run again, in place of saying `up to date`.
 - In a merge, a `retired` marker for a parcel that the desk never checked out clashes with the office's parcel. A corner that both sides add at different positions is a clash that `--prefer` settles.
+- In a merge, a retirement clashes with any edit, even one of just comments. Only a new position counts as moving a corner, so one that's listed in another stretch doesn't clash with the other side's dropping it.
 - Starting an outline at another corner changes no stretch, but reversing it changes the order. Where the whole list of names is one part, it's compared as it's written.
 - A merged copy follows the side that changed a line's spelling or ending, the first corner, or where the owner's line is. If both did, it follows the office.
 - A comment's line is the next `owner` or `corner` line, or the end of the file. If that line goes, it's above the next that remains. Comments are compared without the space around them, and moving one past a line that stays counts as removing it and adding another.
 - Where both sides add comments above one line, the desk's come after all of the office's. Blank lines are merged as comments are, but don't keep a result from getting the office's exact text.
+- An undo is checked as a commit from a fresh checkout would be. So it can't bring back an outline that crosses itself or an overlap, even one that the office used to have. But it may bring a parcel back beside a neighbor that has since been bent away from it, which leaves a gap.
+- An undo compares parcels by their text. A later change of just comments stops it, and one that was itself taken back doesn't.
 - A checkout doesn't reserve anything. The first to commit wins.
 - Commands take turns at the office, and wait for as long as it takes. But a snapshot that's being read can't be any office's desk, or become an office: that exits with 2 at once. Copy the files out first.
 - `run` starts its program in the user's own folder, with `$PARCELS_SNAPSHOT` and `$PARCELS_CHANGE` set. The snapshot stays while any process keeps descriptor 3 open. One that's left over is cleared by the next `report`, `plot` or `run`.
