@@ -41,6 +41,12 @@ pub fn apply(edit parcels: Parcels, edits: Edits) {
   }
 }
 
+// Returns the edits that take these back. They start from the versions that these made, so they're
+// stale for any parcel that has been altered since.
+pub fn reversed(edits: Edits) -> Edits {
+  Map.of_pairs(edits.map((name, made) => (name, Edit { before: made.after, after: made.before })))
+}
+
 pub fn digest(parcels: Parcels) -> Text {
   var hash = sha256.Sha256.new()
   for name in parcels.keys().sorted() {

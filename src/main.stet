@@ -59,6 +59,7 @@ type Command =
   | merge(desk: cli.File, Merge)  // update a folder, and combine its stale copies with the office's
   | status(desk: cli.File)  // show a folder's edits, and whether they'd be refused
   | commit(desk: cli.File, Commit)  // save a folder's edits as one change
+  | undo(change: Number, Commit)  // save a change that takes back an earlier one
   | log(parcel: Name?)  // list the changes, or those to one parcel
   | show(change: Number)  // print what a change did
   | report(View)  // list each parcel's owner and area
@@ -122,6 +123,15 @@ data SavedDuringMerge {}
 
 SavedDuringMerge is Shown {
   fn text(self) -> Text { "a copy was saved during the merge, so merge again" }
+}
+
+// Undoing change `number` would overwrite later work on these parcels.
+data ChangedSince { number: Number, names: List<Name> }
+
+ChangedSince is Shown {
+  fn text(self) -> Text {
+    "changed in the office since change {@number}: {@names.sorted().join(", ")}"
+  }
 }
 
 // Locking a snapshot would wait for its reader, which may be the `run` that started this command.
@@ -304,9 +314,12 @@ fn commit_desk(office_path: Path, edit copies: desk.Desk, options: Commit) {
   }
 }
 
+fn author_of(options: Commit) -> Text {
+  options.author else Env.get("USER").map(user => "{user}") else "user {Process.user()}"
+}
+
 fn commit_edits(office_path: Path, copies: desk.Desk, edits: Edits, options: Commit) -> Number? {
-  author: Text =
-    options.author else Env.get("USER").map(user => "{user}") else "user {Process.user()}"
+  author = author_of(options)
   var opened = office.open(office_path)
   (message, time) = (options.message, Clock.now())
   opened.commit(edits, copies.bases(), office.Note { author, message, time }, number => {
@@ -320,6 +333,26 @@ fn print_saved(saved: Number?) {
   } else {
     Console.print("nothing to commit: the office has all of the desk's edits")
   }
+}
+
+fn undo(office_path: Path, number: Number, options: Commit) {
+  record = office.open(office_path).into_history().record(number)
+  saved = commit_without_desk(office_path, change.reversed(record.edits), options) catch e {
+    match e {
+      approval.Refusal(:stale(names)) => fail ChangedSince { number, names }
+      office.Problem(:interrupted(attempted, cause)) =>
+        fail error.other("change {attempted} may or may not be saved, so check the log: {cause}")
+      else => fail e
+    }
+  }
+
+  Console.print(if saved is some(added) { "saved change {added}" } else { "nothing to undo" })
+}
+
+fn commit_without_desk(office_path: Path, edits: Edits, options: Commit) -> Number? {
+  var opened = office.open(office_path)
+  note = office.Note { author: author_of(options), message: options.message, time: Clock.now() }
+  opened.commit(edits, Map(), note, _ => {})
 }
 
 fn print_log(office_path: Path, only: Name?) {
@@ -371,6 +404,7 @@ fn run(options: Options) -> u8 {
     :merge(folder, details) => merge_desk(office_path, folder.path(), details)
     :status(folder) => print_status(office_path, folder.path())
     :commit(folder, details) => commit(office_path, folder.path(), details)
+    :undo(number, details) => undo(office_path, number, details)
     :log(only) => print_log(office_path, only)
     :show(number) => print_change(office_path, number)
     :report(view) => print_view(office_path, view, report.area_table)
@@ -395,7 +429,8 @@ fn main() -> u8 {
   with Steps = Pause { steps_to_pass: options.pause_after } { run(options) } catch failure {
     match failure {
       approval.Refusal(refusal) => give_up(1, "refused: {refusal.explanation()}")
-      desk.Problem(:malformed(_)) | merge.Unsettled(_) => give_up(1, "refused: {failure}")
+      desk.Problem(:malformed(_)) | merge.Unsettled(_) | ChangedSince(_) =>
+        give_up(1, "refused: {failure}")
       Mistake(_) | history.NoSuchChange(_) => give_up(2, "{failure}")
       else => give_up(3, "{failure}")
     }

@@ -934,6 +934,143 @@ test "a merge and another command at once act as if one ran after the other" wit
   })
 }
 
+test "a wrong survey is undone, and a later sale stays" with scenarios {
+  scenarios.run(main, autostart: false, () => {
+    west_lot =
+      "# Deed 12/88\nowner Ada\ncorner a 0 0\ncorner b 40 0\ncorner e 40.0 30\ncorner d 0 30\n"
+    east_lot = "owner Bo\ncorner b 40 0\ncorner c 80 0\ncorner f 80 30\ncorner e 40 30\n"
+    hill = "owner Flo\ncorner s 200 0\ncorner t 220 0\ncorner u 200 10\n"
+    expect output("init") == ""
+    write_file("ann/west.parcel", west_lot)
+    write_file("ann/east.parcel", east_lot)
+    write_file("ann/far.parcel", "owner Ed\ncorner p 100 0\ncorner q 140 0\ncorner r 100 30\n")
+    write_file("ann/hill.parcel", hill)
+    expect output("commit ann -m 'First survey'") == "saved change 1\n"
+
+    write_file("ann/west.parcel", west_lot.trim_prefix("# Deed 12/88\n").replace("e 40.0", "e 44"))
+    write_file("ann/east.parcel", east_lot.replace("e 40", "e 44"))
+    write_file("ann/far.parcel", "retired\n")
+    write_file("ann/shed.parcel", "owner Di\ncorner x 300 0\ncorner y 310 0\ncorner z 300 10\n")
+    expect output("commit ann -m 'From the wrong field book'") == "saved change 2\n"
+    write_file("ann/hill.parcel", hill.replace("Flo", "Gus"))
+    expect output("commit ann -m 'Sell hill'") == "saved change 3\n"
+
+    expect output("undo 2 -m 'Take back the wrong survey'") == "saved change 4\n"
+    expect output("report") == """
+      parcel             owner  corners  area (m2)
+      east               Bo           4    1200.00
+      far                Ed           3     600.00
+      hill               Gus          3     100.00
+      west               Ada          4    1200.00
+      total at change 4                    3100.00\n
+      """
+    expect read_file("office/parcels/west.parcel") == west_lot
+    expect output("undo 2 -m 'Take it back again'") == "nothing to undo\n"
+    expect run_command("undo 5 -m 'No such change'")
+      == failure(2, "there's no change 5. The latest is 4")
+  })
+}
+
+test "an undo needs a change's number and a message" with scenarios {
+  with_office(() => {
+    for arguments in ["0 -m x", "-1 -m x", "one -m x", "99999999999999999999 -m x", "-m x", "1"] {
+      result = run_command("undo {arguments}")
+      expect result.exit_code == 2 and result.stdout == ""
+    }
+
+    expect run_command("--office bob undo 1 -m x").exit_code == 3
+    expect output("report").contains("total at change 1")
+  })
+}
+
+test "an undo is listed like any other change, and can be undone" with scenarios {
+  with_office(() => {
+    make_mixed_edits("ann")
+    _ = output("commit ann -m fence")
+    expect output("undo 2 -m wrong --author Ann") == "saved change 3\n"
+    expect undated("log").starts_with(
+      "change 3 by Ann\n  wrong\n  edits east\n  adds far\n  retires new\n  edits west\nchange 2 "
+    )
+    expect output("show 3").contains("-corner e 12 10\n+corner e 10 10\n")
+
+    expect output("undo 3 -m fence") == "saved change 4\n"
+    expect undated("show 4") == undated("show 2").replace("change 2", "change 4")
+  })
+}
+
+test "desks get an undo at their next checkout or merge" with scenarios {
+  with_office(() => {
+    make_mixed_edits("ann")
+    _ = output("commit ann -m fence")
+    _ = output("checkout bob --all")
+    write_file("bob/east.parcel", sold(moved(east)))
+    _ = output("undo 2 -m wrong")
+
+    _ = output("checkout ann --all")
+    expect texts_in("ann") == [west, east, far]
+    expect run_command("commit bob -m sale").exit_code == 1
+    expect output("merge bob")
+      == "merged east\nremoved new\nreplaced west\nup to date at change 3\n"
+    expect texts_in("bob") == [west, sold(east)]
+  })
+}
+
+test "an undo doesn't overwrite later work, until that's undone too" with scenarios {
+  with_office(() => {
+    make_mixed_edits("ann")
+    _ = output("commit ann -m fence")
+    write_file("ann/west.parcel", "# Checked.\n{moved(west)}")
+    write_file("ann/new.parcel", sold(sold(far)))
+    write_file("ann/far.parcel", island)
+    _ = output("commit ann -m later")
+    expect run_command("undo 2 -m wrong")
+      == failure(1, "refused: changed in the office since change 2: far, new, west")
+
+    expect output("undo 3 -m wrong") == "saved change 4\n"
+    expect output("undo 2 -m wrong") == "saved change 5\n"
+    expect texts_in("office/parcels") == [west, east, far]
+  })
+}
+
+test "an undo can't take a corner or ground from a later parcel" with scenarios {
+  (text, refusal) = each(
+    (moved(north), "neighbors disagree about a shared corner"),
+    ("owner Di\ncorner p 51 1\ncorner q 52 1\ncorner r 51 2\n", "far and later overlap"),
+  )
+  with_office(() => {
+    move_boundary("ann")
+    write_file("ann/far.parcel", "retired")
+    _ = output("commit ann -m fence")
+    write_file("ann/later.parcel", text)
+    _ = output("commit ann -m later")
+
+    result = run_command("undo 2 -m wrong")
+    expect result.exit_code == 1 and result.stderr.contains(refusal)
+    expect result.stderr.contains("later") and output("report").contains("total at change 3")
+  })
+}
+
+test "an undo only leaves a hole if it does nothing but retire parcels" with scenarios {
+  with_office(() => {
+    write_file("ann/north.parcel", north)
+    write_file("ann/far.parcel", sold(far))
+    _ = output("commit ann -m both")
+    expect run_command("undo 2 -m wrong") == failure(1, """
+      refused: neighbors disagree about a shared line:
+        west has the line from d to e, but north no longer does
+      """)
+
+    // Once north is retired by itself, the undo leaves it out.
+    write_file("ann/north.parcel", "retired")
+    _ = output("commit ann -m gone")
+    expect output("undo 2 -m wrong") == "saved change 4\n"
+    expect undated("log").starts_with("change 4 by sam\n  wrong\n  edits far\nchange 3 ")
+
+    expect output("undo 3 -m back") == "saved change 5\n"
+    expect output("undo 5 -m gone") == "saved change 6\n"
+  })
+}
+
 // A plain model of an office and two desks, in which a version is an owner and the easting of
 // corner e. Only far is ever retired, so a change is refused if it's stale or moves half of e.
 type Surveyor = ann | bob
