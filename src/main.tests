@@ -1071,6 +1071,136 @@ test "an undo only leaves a hole if it does nothing but retire parcels" with sce
   })
 }
 
+test "whatever fails in an undo or its recovery, readers see all of it or none" with scenarios {
+  set_time_limit(300s)
+  with_office(() => {
+    make_mixed_edits("ann")
+    _ = output("commit ann -m fence")
+
+    // The record has the time of whichever run made the undo.
+    check_all_or_nothing("undo 2 -m wrong", reads: ["report", "report --at 2"], ignored_files: [
+      "office/history/000003.json",
+    ])
+  })
+}
+
+test "an undo that the disk fails says so if it may have been saved" with scenarios {
+  set_time_limit(120s)
+  with_office(() => {
+    failing = each(0..=30)
+    scenarios.main_host().edit_disk(disk => { disk.failing_changes = [failing] })
+    result = run_command("undo 1 -m wrong")
+    scenarios.main_host().edit_disk(disk => { disk.failing_changes = [] })
+
+    if failing == 30 { expect result.exit_code == 0 }  // So no step was left out.
+    if result.exit_code != 0 and output("report").contains("total at change 2") {
+      expect result.exit_code == 3
+      expect result.stderr.contains("change 2 may or may not be saved, so check the log")
+    }
+  })
+}
+
+test "an undo and another command at once act as if one ran after the other" with scenarios {
+  set_time_limit(300s)
+  other = each("undo 2 -m wrong", "commit ann -m further", "commit bob -m sale", "report")
+  (first, second) = each(("undo 2 -m wrong", other), (other, "undo 2 -m wrong"))
+  with_office(() => {
+    move_boundary("ann")
+    _ = output("commit ann -m fence")
+    move_boundary("ann", 13)
+    write_file("bob/far.parcel", sold(far))
+    check_concurrent(first, second, reads: ["report"])
+  })
+}
+
+// A plain model of undoing, which keeps the whole office as it was after each change. Its parcels
+// lie apart, so only later work can stop an undo.
+type Wording = absent | plain | respelled | sold
+type Wordings = [Wording; 3]
+type Pick = Int where 0 <= it <= 11
+type UndoStep = write(Spare, Wording) | write_all(Wordings) | undo(Pick)
+type UndoSteps = List<UndoStep> where it.size <= 12
+
+fn spare_text(spare: Spare, wording: Wording) -> Text? {
+  (name, row) = (spare.name, 10 * Int(spare))
+  text = "owner Di\ncorner {name}1 0 {row}\ncorner {name}2 5 {row}\ncorner {name}3 0 {row + 5}\n"
+  match wording {
+    :absent => none
+    :plain => text
+    :respelled => "# Déjà vu\t\r\n\r\n{text.replace(" 5 ", "  5.0\t").replace("\n", "\r\n").trim()}"
+    :sold => sold(text)
+  }
+}
+
+fn commit_wordings(current: Wordings, wanted: Wordings) {
+  _ = output("checkout ann --all")
+  for index, spare in Spare.all {
+    if wanted[index] != current[index] {
+      write_file("ann/{spare.name}.parcel", spare_text(spare, wanted[index]) else "retired")
+    }
+  }
+
+  _ = output("commit ann -m work")
+}
+
+// Returns what the command should do, and the office that it should leave.
+fn model_undo(states: [Wordings], number: Int) -> (CommandResult, Wordings) {
+  current = states[states.size - 1]
+  var after = copy current, later = List<Text>()
+  for index, spare in Spare.all {
+    (earlier, made) = (states[number - 1][index], states[number][index])
+    if earlier == made { continue }
+    if current[index] != earlier and current[index] != made { later.push(spare.name) }
+    after[index] = earlier
+  }
+
+  if not later.is_empty() {
+    refusal = "refused: changed in the office since change {number}: {later.join(", ")}"
+    return (failure(1, refusal), current)
+  }
+
+  stdout = if after == current { "nothing to undo\n" } else { "saved change {states.size}\n" }
+  (CommandResult { exit_code: 0, stdout }, after)
+}
+
+fn history_of(number: Int) -> Text { output("show {number}") + output("report --at {number}") }
+
+test "undos go as a plain model says, and leave the history as it was" (steps: UndoSteps)
+    with scenarios {
+  set_time_limit(120s)
+  scenarios.run(main, autostart: false, () => {
+    _ = output("init")
+    var states: List<Wordings> = [[Wording.absent; 3]], answers = List<Text>()
+    for step in [UndoStep.write_all([:respelled, :plain, :absent])] + steps {
+      current = states[states.size - 1]
+      var after = copy current
+      match step {
+        :write(spare, wording) => after[Int(spare)] = wording
+        :write_all(wordings) => after = wordings
+        :undo(pick) => {
+          number = 1 + pick % (states.size - 1)
+          (expected, undone) = model_undo(states, number)
+          expect run_command("undo {number} -m wrong") == expected
+          after = undone
+        }
+      }
+
+      if step is not :undo(_) { commit_wordings(current, after) }
+      for index, spare in Spare.all {
+        expect read_file("office/parcels/{spare.name}.parcel") == spare_text(spare, after[index])
+      }
+
+      if after != current {
+        answers.push(history_of(states.size))
+        states.push(after)
+      }
+    }
+
+    for index, answer in answers { expect history_of(index + 1) == answer }
+    expect output("verify").ends_with("up to change {answers.size}\n")
+  })
+}
+
 // A plain model of an office and two desks, in which a version is an owner and the easting of
 // corner e. Only far is ever retired, so a change is refused if it's stale or moves half of e.
 type Surveyor = ann | bob

@@ -40,3 +40,10 @@ code=0
 test "$code" = 1
 test "$(grep -c '^  \(lot[0-9-]*\) and twin-\1 overlap$' err)" = "$(ls twins | wc -l)"
 test "$(grep -c overlap err)" = "$(ls twins | wc -l)"
+
+# Undoing the fence move, and then the whole import and its undo, leaves the town as it was written.
+test "$("$PROGRAM" undo 2 -m wrong)" = "saved change 3"
+test "$("$PROGRAM" undo 1 -m clear)" = "saved change 4"
+test -z "$(ls office/parcels)"
+test "$("$PROGRAM" undo 4 -m restore)" = "saved change 5"
+diff -r -x '.*' town office/parcels
