@@ -378,3 +378,24 @@ pub proof fn a_sale_goes_through(office: Parcels, proposed: Edits, bases: Parcel
     }
   }
 }
+
+// `edits` are an earlier change's, and `office` is whatever has come of it since.
+pub proof fn an_undo_only_takes_back_its_change(office: Parcels, edits: Edits, never_had: [Name]) {
+  require approve(office, change.reversed(edits), Map(), never_had) succeeds
+
+  spec undo = approve(office, change.reversed(edits), Map(), never_had)
+
+  // Every parcel in the change is as it was before, and every other is as it is now.
+  claim every name: Name {
+    undo.parcels.get(name)
+      == if edits.get(name) is some(made) { made.before } else { office.get(name) }
+  }
+
+  // No later work is lost, since the only versions that it replaces are those that the change made.
+  // A parcel that's already as it was isn't written at all.
+  claim every name, _ in undo.edits {
+    edits.get(name) is some(made)
+      and office.get(name) == made.after
+      and office.get(name) != made.before
+  }
+}

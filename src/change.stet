@@ -44,6 +44,11 @@ pub fn apply(edit parcels: Parcels, edits: Edits) {
 // Returns the edits that take these back. They start from the versions that these made, so they're
 // stale for any parcel that has been altered since.
 pub fn reversed(edits: Edits) -> Edits {
+  claim every name: Name { result.has(name) == edits.has(name) }
+  claim every name, made in edits {
+    result.get(name) == Edit { before: made.after, after: made.before }
+  }
+
   Map.of_pairs(edits.map((name, made) => (name, Edit { before: made.after, after: made.before })))
 }
 

@@ -336,6 +336,23 @@ fn print_saved(saved: Number?) {
 }
 
 fn undo(office_path: Path, number: Number, options: Commit) {
+  // All that it writes is one new change, which is the reverse of the one that was asked for.
+  claim never uses files except [files.read, office.open, office.Office.commit]
+  claim office.Office.commit.calls.size <= 1
+  claim before history.History.record(_, wanted) { wanted == number }
+  claim before office.Office.commit(_, proposed, bases, _, _) {
+    bases.is_empty()
+      and last history.History.record returned record
+      and last change.reversed(given) returned edits
+      and identical(given, record.edits)
+      and identical(edits, proposed)
+  }
+
+  // It only reports what the office did.
+  claim before print_undone(reported) {
+    last office.Office.commit returned saved and saved == reported
+  }
+
   record = office.open(office_path).into_history().record(number)
   saved = commit_without_desk(office_path, change.reversed(record.edits), options) catch e {
     match e {
@@ -346,13 +363,17 @@ fn undo(office_path: Path, number: Number, options: Commit) {
     }
   }
 
-  Console.print(if saved is some(added) { "saved change {added}" } else { "nothing to undo" })
+  print_undone(saved)
 }
 
 fn commit_without_desk(office_path: Path, edits: Edits, options: Commit) -> Number? {
   var opened = office.open(office_path)
   note = office.Note { author: author_of(options), message: options.message, time: Clock.now() }
   opened.commit(edits, Map(), note, _ => {})
+}
+
+fn print_undone(saved: Number?) {
+  Console.print(if saved is some(number) { "saved change {number}" } else { "nothing to undo" })
 }
 
 fn print_log(office_path: Path, only: Name?) {
