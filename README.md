@@ -24,6 +24,7 @@ Build it with `stet build -o parcels`, and put that on your PATH.
     parcels report --at 1                     # owners and areas, as they were after change 1
     parcels plot > map.svg
     parcels run sh -c 'grep "corner c" "$PARCELS_SNAPSHOT"/*.parcel'
+    parcels undo 2 -m "Wrong field book"      # saved change 3
     parcels verify
     parcels drill .
 
@@ -60,6 +61,16 @@ It's a *clash* if the sides change a part differently, one drops a corner that t
 
 If a merge is cut off, run it again. Until then a copy may be under a hidden name, and the desk's next command puts it back.
 
+## Undoing a change
+
+`parcels undo CHANGE -m MESSAGE` saves one new change, which gives each parcel in CHANGE the exact text that it had just before. One that CHANGE added is retired, and one that it retired comes back. It needs no desk, takes `--author` as `commit` does, and removes nothing from the history. CHANGE needn't be the latest, and may itself be an undo. A parcel that's already as it was is left out, and if they all are, it prints `nothing to undo` and exits with 0.
+
+An undo is refused whole, with exit code 1 and the parcels named:
+- if a later change has altered one of its parcels, since that work would be lost. `log PARCEL` lists those changes. Undo them first, newest first, or make the edit on a desk.
+- if a commit of the same edits would be, because neighbors would disagree or the ground would be miscounted. That includes retiring a parcel that shares a line while editing or adding others. Retire that one in a commit of its own, and then undo the rest.
+
+If an undo is cut off, look at `log` before you run it again. A second run finds nothing to undo if the first took effect, but if a colleague has since made the change again, it undoes that too.
+
 ## How it works
 
 A commit holds an flock on the office's folder and on office.lock, and checks the change against the office. It notes on the desk which change it's about to make, so that the desk's next command can look that up in the history if this one is cut off. Then it:
@@ -75,7 +86,7 @@ A merge writes each merged text to a hidden draft on the desk, flushes them, and
 
 `drill` starts real commits in a scratch office, and sends SIGKILL at each step. For each of those, it kills the recovery at each of its steps too. It doesn't cut the power.
 
-Each commit reads the whole office. With 100,000 parcels that took 0.7 s, and a report took 2.5 s. Importing them all took 6 to 9 s. Checking the ground added at most 1.5 s, in trials with that many thin or nested parcels, and with two outlines of 20,000 corners. Merging 10,000 stale copies on a desk that had all 100,000 took 9 s, and merging an outline of 20,000 corners took 0.4 s.
+Each commit reads the whole office. With 100,000 parcels that took 0.7 s, and a report took 2.5 s. Importing them all took 6 to 9 s. Checking the ground added at most 1.5 s, in trials with that many thin or nested parcels, and with two outlines of 20,000 corners. Merging 10,000 stale copies on a desk that had all 100,000 took 9 s, and merging an outline of 20,000 corners took 0.4 s. Undoing a fence move took as long as committing it, and undoing the whole import took 9 s.
 
 ## What's proved, and what's tested
 
@@ -133,6 +144,15 @@ These proofs are about which file operations are asked for, and in what order. *
 **Checked on every merge:** the merged text reads back as the combined owner and corners.
 
 **Only tested:** that the right corners stay, in the right order and each with its chosen position, and that exactly the right clashes are found. Those are compared with a slow model on random edits. So "no edit is lost" is only tested as a whole, as are comments, spelling, the output, and that a second merge changes nothing. So is recovery: simulations cut a merge off at each file operation, cut off its recovery too, follow it with a commit or a checkout, and save a copy while it runs.
+
+### Undos
+
+**Proved:**
+- An undo commits at most one change, which is the reverse of the edits in CHANGE's record, and reports what that commit returned. Apart from opening the office, it writes nothing else. So what's proved above of approving and writing a change holds for it too.
+- If it's approved, each parcel in that record has the version that the record says it had before, and every other parcel is left alone.
+- It only replaces versions that CHANGE made, and doesn't write a parcel that's already as it was.
+
+**Only tested:** that the record reads back with its exact text, that `show` and `report --at` answer as they did, the output, and that an undo survives faults and other commands at once. Random commits and undos are compared with a plain model. The digest doesn't cover a record's earlier texts, so one that was altered by hand would be believed.
 
 ### Snapshots and the rest
 
