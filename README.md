@@ -102,7 +102,7 @@ Each commit reads the whole office. With 100,000 parcels that took 0.7 s, and a 
   6. The check of the ground finds no fault. It's given the whole office as the change would leave it, and just the parcels that are added or whose corners are altered.
 - So a change of owner from a current copy is always approved, in an office whose corners agree. Rule 6 never stops a change that only sells or retires.
 - An approved change only replaces versions that its surveyor started from. It makes every edit, and leaves other parcels alone.
-- A refusal is for one of those rules. For the first four, it names exactly the copies, or the corners or lines and their parcels, that break it. For the last two, it has just what was found.
+- A refusal is for one of those rules. For the first four, it names exactly the copies, or the corners or lines and their parcels, that break it. For the last two, it names just what the search or the check found.
 - The check of the ground never overflows, for any allowed coordinates.
 
 **It's only tested** that this check finds exactly the outlines that cross or touch themselves, and the pairs that overlap. It's compared with slow, plain geometry on every small outline and on random offices, at scales from a millimeter to the whole map. The search of the history is only tested too.
@@ -114,7 +114,7 @@ The proofs start from parcels that have been read, and end at the verdict. Readi
 **Proved:**
 - The edits that are found on the desk are the ones that are checked. The approved edits are the ones that are put in the record, staged and installed. A refused change isn't written, and `saved` is only reported once the commit has succeeded.
 - Each new version is written under its own name in staging/ and flushed before the intent is named. The intent is flushed, named, and that name flushed, before any parcel is touched.
-- Step 3 renames each staged file over its own parcel and removes each retired parcel. It leaves out none, touches no other, and then flushes parcels/. Only then is the record marked finished.
+- Installing a change renames each staged file over its own parcel and removes each retired parcel. It leaves out none, touches no other, and then flushes parcels/. Only then is the record marked finished.
 - Recovery starts only once the exclusive lock has been taken. It redoes every intent that it finds, in the same order of steps. It installs only that record's edits, and all of them except those that it finds in place.
 
 These proofs are about which file operations are asked for, and in what order. **It's only tested** that this order survives crashes, so that readers see all of a change or none and a saved one stays saved. A simulated disk tries kills, power cuts and errors at each file operation, during recovery too, and with several commands at once. The drill and the scripts in test/ use real processes. It's also only tested that the lock keeps others out, that intents are found, and that a record reads back as it was written.
@@ -124,41 +124,42 @@ These proofs are about which file operations are asked for, and in what order. *
 **Proved:**
 - Each edit has the text that was read from its copy, and the desk's record of the version that it started from. No copy that differs from that version is left out.
 - A checkout only discards a copy that's just as it was checked out, and the only other file that's discarded is the `retired` marker of a retirement that was committed. (Merges are below.) The file is moved to a hidden name and compared there before it's removed. One that differs is only removed if the surveyor has saved over its name since.
-- A checkout writes a copy only if its name is free. Apart from finishing a cut-off commit or merge, it takes a copy to have started from a newer version only if it found the copy missing or equal to that version, or discarded it.
+- A checkout writes a copy only if its name is free. It only gives a copy a newer starting version if the copy was missing, already had that text, or was discarded. (Finishing a cut-off commit or merge can give it one too.)
 - A copy is flushed before the desk records that it starts from another version, or that it's being committed.
-- Before a commit looks for edits, it looks up any commit that the desk has noted, and takes that one's edits as committed just if it's found to have taken effect.
+- A commit first looks up any cut-off commit that the desk has noted. Those edits count as committed if that one is found to have taken effect, and otherwise they don't.
 
-**Only tested:** that a checkout writes the right copies and names those that it changed, that the desk's record reads back, that a hidden copy is put back, that one that's saved during a checkout is still found to be stale, and that a power cut doesn't turn a copy into a false edit. The tests save a copy before each file operation, and compare two surveyors' work with a plain model.
+**Only tested:** which files count as copies, that a checkout writes the right copies and names those that it changed, that the desk's record reads back, that a hidden copy is put back, that one that's saved during a checkout is still found to be stale, and that a power cut doesn't turn a copy into a false edit. The tests save a copy before each file operation, and compare two surveyors' work with a plain model.
 
 **It's also only tested** that a commit is noted before it's made and recognized afterward, so that it's never made twice. A simulation cuts one off at each file operation, and has a colleague undo it before it's run again.
 
 ### Merges
 
 **Proved:**
-- When two edits are combined, the owner and every corner's position come from one of the two sides. A side's new owner is kept, unless the other side is preferred and that owner is noted as dropped.
-- The rule that chooses one corner's position does the same for a new position, and only finds a clash where the sides changed it differently.
-- A merge plans a new text for every stale copy and no other, from that copy and the office's version of it. Apart from finishing cut-off commands, it commits nothing, and changes no copy unless that plan was made with no clash found.
+- A merge plans a new text for every stale copy and no other. Its owner and every corner's position come from that copy or from the office's version.
+- The rules that choose an owner and a position keep either side's new value, unless the other side is preferred and the value is noted as dropped. A position only clashes if the sides changed it differently.
+- Apart from finishing cut-off commands, a merge commits nothing, and changes no copy unless it has a plan for all the stale ones.
 - Every draft is written and flushed, and the merge noted, before a stale copy is touched. A draft only takes the place of a copy that was moved to a hidden name and found there to be the text that was merged, and only if its name is still free.
-- The step that replaces stale copies only changes the starting version of one that it replaced, and to the version that it was merged with.
+- Putting the drafts in place only changes the starting versions of the copies that they replace, each to the version that it was merged with.
 
 **Checked on every merge:** the merged text reads back as the combined owner and corners.
 
-**Only tested:** that the right corners stay, in the right order and each with its chosen position, and that exactly the right clashes are found. Those are compared with a slow model on random edits. So "no edit is lost" is only tested as a whole, as are comments, spelling, the output, and that a second merge changes nothing. So is recovery: simulations cut a merge off at each file operation, cut off its recovery too, follow it with a commit or a checkout, and save a copy while it runs.
+**It's only tested** that a merge loses no edit, even a sale. The proofs don't show that those rules are given the right versions, that the right corners stay in the right order with their chosen positions, or that exactly the right clashes are found. The combining is compared with a slow model on random edits. Comments, spelling, the output, and that a second merge changes nothing are only tested too. So is recovery: simulations cut a merge off at each file operation, cut off its recovery too, follow it with a commit or a checkout, and save a copy while it runs.
 
 ### Undos
 
 **Proved:**
-- An undo commits at most one change, which is the reverse of the edits in CHANGE's record, and reports what that commit returned. Apart from opening the office, it writes nothing else. So what's proved above of approving and writing a change holds for it too.
+- An undo commits at most one change, which is the reverse of the record that it read from the history. It reports that commit's result, and writes nothing else, apart from opening the office.
+- That change is approved and written as any other is, except that rule 2 doesn't apply, since there's no desk.
 - If it's approved, each parcel in that record has the version that the record says it had before, and every other parcel is left alone.
-- It only replaces versions that CHANGE made, and doesn't write a parcel that's already as it was.
+- It only replaces versions that the recorded change made, and doesn't write a parcel that's already as it was.
 
-**Only tested:** that the record reads back with its exact text, that `show` and `report --at` answer as they did, the output, and that an undo survives faults and other commands at once. Random commits and undos are compared with a plain model. The digest doesn't cover a record's earlier texts, so one that was altered by hand would be believed.
+**Only tested:** that the record is CHANGE's and reads back with its exact text, that an undo which breaks no rule goes through, that `show` and `report --at` answer as they did, the output, and that an undo survives faults and other commands at once. Random commits and undos are compared with a plain model. The digest doesn't cover a record's earlier texts, so if one is damaged or altered by hand, `verify` can pass it and an undo can put it on record.
 
 ### Snapshots and the rest
 
 **Proved:**
 - Making a snapshot only adds files. It's pinned, and any links are made, before the office is released. One is only cleared after its lock has been taken.
-- A repair copies each file that it will replace or remove to set-aside/ first.
+- A repair copies each file that it will replace or remove to set-aside/ first. It isn't proved that one of those copies can't overwrite another.
 - No command writes files except by way of the code above, apart from making an office or its missing parts, a desk's folder and the drill's scratch office, and whatever a `run` program does.
 
 **Only tested:** that snapshots hold still, don't hold up commits, are cleared and are turned down as desks. Also which parts of an office are made again, the history, what a repair finds, the digest, areas and maps.
