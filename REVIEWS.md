@@ -68,3 +68,68 @@ In a scratch copy, `stet prove` still passed with these five slips, so README.md
 - A merge takes the desk's copy as the starting version, and so drops its sale.
 - A repair sets every file aside as west.parcel, each over the last.
 - A file whose name begins with 9 isn't recognized as a parcel's.
+
+## 2027-01-06, at 64faf9f
+
+This review looked where the one above didn't. The code is the same, so that one's bugs are still open. Each case starts from the same new office as above, unless it says otherwise.
+
+### Bugs
+
+**1. A commit says that the office has an edit that it has never had, and the desk then loses it.**
+
+    cp -a office trial                                  # a copy to practice on
+    sed -i s/Ada/Flo/ ann/west.parcel
+    parcels --office trial commit ann -m "Sell west"    # saved change 2
+    parcels commit ann -m "Sell west"
+
+- Right answer: the second commit saves the sale, or else is refused and names west. The copy isn't any version that this office has had, and a change is either refused or goes through (rules 3 and 6).
+- What it did: it printed "nothing to commit: the office has all of the desk's edits" and exited with 0, and `report` still gave west to Ada. `status` said "nothing to commit" too. `merge ann` then put Ada back in the copy, with just `replaced west`.
+- The same happens with one office that's restored from a backup. Copy the office, commit the sale, put the copy in its place, and commit again: the answer is that the office has it all. `checkout ann` then overwrites the only text of the sale that's left.
+- It also happens if a new parcel is first committed to an unrelated office by mistake. The right office "has" it, and the next checkout removes it.
+
+**2. `plot` puts a parcel's name on its neighbor's land, or hides it.** Here yard is an L around two sides of house.
+
+    printf 'owner Di\ncorner g 0 100\ncorner h 40 100\ncorner i 40 110\ncorner j 10 110\ncorner k 10 140\ncorner l 0 140\n' > ann/yard.parcel
+    printf 'owner Flo\ncorner j 10 110\ncorner i 40 110\ncorner m 40 140\ncorner k 10 140\n' > ann/house.parcel
+    parcels commit ann -m "Two lots"; parcels plot
+
+- Right answer: each name is on its own parcel, since nothing else on the map says which is which.
+- What it did: "yard" is at x 139, y 193, well inside house, which covers x 91 to 306 and y 20 to 234. So house has two names, and yard has none. If the L is named farm, house is painted over that name, and it can't be seen at all.
+
+**3. Reports can keep a commit waiting for minutes.** Import a grid of 316 by 316 square parcels, which is 99,856. Run `while :; do parcels report > /dev/null; done` in two shells, as a batch of reports might. Then commit one new comment, several times, a few seconds apart.
+
+- Right answer: each commit takes seconds. Commands "take turns at the office" (NOTES.md), and snapshots don't hold up commits (rule 7). Alone, a report takes 3 s and this commit takes 1 s.
+- What it did: five commits took 74, 2, 7, 92 and 6 s, and 42 reports finished during the slowest. With three shells, seven commits took at most 3 s each. The eighth waited for 154 s and 74 reports, until the shells stopped. All were saved in the end.
+
+**4. A large checkout or merge hangs if its reader uses the same desk.**
+
+    for i in $(seq 10000); do
+      printf "owner Di\ncorner x$i $i 100\ncorner y$i $i 110\ncorner z$i $i.5 100\n" > ann/lot$i.parcel
+    done
+    parcels commit ann -m Lots; parcels checkout bob --all
+    sed -i s/Di/Flo/ ann/lot*; parcels commit ann -m Sales
+    parcels checkout bob | { read first; parcels status bob; cat; }
+
+- Right answer: it ends in seconds. The copies are all replaced by the time they're named, and one after the other, the two commands take 2 s.
+- What it did: `status` said that it was waiting for the lock on bob, and neither had ended when they were killed after 90 s. `merge bob` in place of the checkout hangs too. So does a reader that checks out the neighbors of the first copy that's named.
+
+### For the owner to decide
+
+Each of these was seen. Neither README.md nor NOTES.md names them.
+
+1. **A report deletes a folder that a user has put in snapshots/.** After `cp -a office/parcels office/snapshots/year-end`, the next `report` removes that folder and any notes in it, and says nothing.
+2. **Checked-out copies have mode 0600, even with `umask 002`.** A copy that was opened up by `chmod` goes back to 0600 when a checkout replaces it. That would keep a colleague out of a shared desk. The office's own files and folders do follow the umask.
+3. **Some strays stop an office, and `verify --repair` fails on them too,** with exit 3: a folder in staging/ that has anything in it, and a parcel file that was replaced by a symbolic link. The error does name the stray.
+4. **`log` of a misspelled name prints nothing and exits with 0,** as in `log wset` or `log west.parcel`.
+5. **A message can pass for an edit in `log`.** A comment in far, committed with `-m "retires west"`, is listed as `retires west` and `edits far`, with the same indent.
+
+### What else was tried, with no bug found
+
+- About 3,600 runs of `commit`, `undo`, `checkout`, `merge`, `report` and `verify --repair` under strace, with an I/O error, a full disk or a kill at each real file call. No reader saw half a change, no failed flush went unreported, and running the command again always ended as a clean run does. A failed write to standard output exits with 101, and not 3.
+- The order of a real commit's flushes and renames, which is as README.md says.
+- 15,000 random pairs of winding outlines on a small grid, against exact geometry that was written for this review. Both found the same 9,444 faults.
+- Comments in about 2,500 merged copies, where either side may also have turned or reversed the file. None was lost or doubled. A removed one only came back where the other side had moved it, as NOTES.md allows.
+- Names that aren't UTF-8, for files, folders and `$USER`; desk paths that reach the office by `..` or a dangling link; an old intent put back in history/; a lost middle record; and a `run` that leaves a process behind.
+- 99,856 parcels with only 256 file descriptors, `status` and `show` where all 20,000 corners differ, and two crossed combs of that size. The slowest took 9 s.
+
+Real power cuts, network disks and running as a second Unix user still haven't been tried. What's called proved wasn't checked again.
