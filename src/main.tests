@@ -1382,3 +1382,41 @@ test "merges go as that model says" (acts: Acts) with scenarios {
       + [(:ann, :commit), (:bob, :merge), (:bob, :merge), (:bob, :commit), (:ann, :merge)]
   )
 }
+
+// Makes one office just like another, as a practice copy or a restored backup is.
+fn copy_office(from: Str, to: Str) {
+  io.remove_tree("./{to}")
+  write_file("{to}/office.lock", "")
+  for part in ["history", "parcels"] {
+    for file in io.list_names("./{from}/{part}") {
+      write_file("{to}/{part}/{file}", io.read("./{from}/{part}/{file}"))
+    }
+  }
+}
+
+fn foreign_refusal(names: Str) -> CommandResult {
+  failure(1, """
+    refused: these copies start from a text that this office has never had: {names}
+      Move them aside, check out again, and put them back
+    """)
+}
+
+test "a sale that went to a practice copy is refused, until the advice is followed" with scenarios {
+  with_office(() => {
+    copy_office("office", "trial")
+    write_file("ann/west.parcel", sold(west))
+    write_file("ann/new.parcel", island)
+    expect output("--office trial commit ann -m sale") == "saved change 2\n"
+
+    before = files_on("ann")
+    expect run_command(each("commit ann -m sale", "status ann", "checkout ann far", "merge ann"))
+      == foreign_refusal("new, west")
+    expect files_on("ann") == before
+
+    for name in ["new", "west"] { io.rename("ann/{name}.parcel", "ann/{name}.aside") }
+    expect output("checkout ann") == "checked out 1 parcel at change 1\n"
+    for name in ["new", "west"] { io.rename("ann/{name}.aside", "ann/{name}.parcel") }
+    expect output("commit ann -m sale") == "saved change 2\n"
+    expect texts_in("office/parcels") == [sold(west), east, far, island]
+  })
+}
