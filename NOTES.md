@@ -21,6 +21,7 @@
 13. A merge commits nothing, and one with an unsettled clash changes no copy.
 14. When an undo is reported as saved, every parcel in that change is exactly as it was before the change, and no other parcel is touched.
 15. An undo removes nothing from the history: `show` and `report --at` give the same answers for every earlier change.
+16. No command erases a copy whose text the office never had, or says that the office has it. A merge may still replace a stale copy with one that has its edits.
 
 ## Other rules
 - A line that two parcels share has to stay shared or go from both, so a bend in one side of it is refused. Only a change that does nothing but retire parcels may leave a hole.
@@ -30,6 +31,8 @@
 - A name is ASCII letters, digits, `.`, `_` and `-`, and begins with a letter or a digit. Coordinates are within 100,000 km of the origin, and are refused rather than rounded.
 - A change only rests on an unedited copy if an edited one shares a line with it, and the office no longer has that line. That's refused until the desk is checked out again.
 - Copies are compared by their text, so one isn't stale if the office's version changed and then changed back. An edit that the office already has is left out, and not refused.
+- A copy that starts from a text that the office has never had is refused whatever it holds now, and before any stale copy or clash. A deleted copy isn't.
+- If a record can't be read, the next one's earlier text is enough to show that a copy came from this office. If no record that can be read has its starting text, the command exits with 3.
 - A commit takes all of a desk's edits. It ignores hidden files, files that don't end in .parcel, and deleted copies.
 - A checkout also updates the desk's unedited copies, restores deleted ones and removes those of retired parcels. If it's cut off, copies may be missing until the next one.
 - A copy that's saved while a checkout or a commit runs is kept. If it takes a name that the checkout was about to write, the checkout exits with 3 and asks to be run again, and the copy counts as an edit of the older version.

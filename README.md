@@ -42,6 +42,10 @@ A *desk*, such as bob above, is any folder of copies outside the office. To add 
 
 A checkout also brings the desk's unedited copies up to date. It prints `replaced NAME` for each copy whose text it changed, and `removed NAME` for each that it took away.
 
+If a copy starts from a text that this office has never had for that parcel, `commit`, `status`, `checkout` and `merge` exit with 1, name those parcels, and change no copy. That happens once a desk has committed to another office, such as a practice copy, or the office is restored from a backup. Move those copies aside, check out again, and put them back. They then count as edits of the office's versions, so see by `status` that they undo nobody's work.
+
+**That check can't notice** a retirement that went to the other office, since it leaves no copy. Nor can it notice an edit that went there if this office once had that very text, as with a sale back to an earlier owner. That copy passes for an old one, and the next checkout replaces it. Make such edits again.
+
 **The engine can't see an editor.** If yours saves its old text over a copy that a checkout or a merge has replaced, that counts as an edit of the new version, and committing it undoes your colleague's work. What it writes through a descriptor to a copy that has been removed or replaced is lost. So save your copies before a checkout or a merge, and afterward reload those that it names. One that fails or is cut off may name none, so then reload them all.
 
 ## Merging

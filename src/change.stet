@@ -52,10 +52,17 @@ pub fn reversed(edits: Edits) -> Edits {
   Map.of_pairs(edits.map((name, made) => (name, Edit { before: made.after, after: made.before })))
 }
 
-pub fn digest(parcels: Parcels) -> Text {
+pub fn digest(parcels: Parcels) -> Text { digest_of(parcels.keys(), name => parcels[name].text) }
+
+// An office's parcels, unparsed.
+pub type Texts = Map<Name, Text>
+
+pub fn digest_of_texts(texts: Texts) -> Text { digest_of(texts.keys(), name => texts[name]) }
+
+fn digest_of(names: [Name], text_of: fn(Name) -> Text) -> Text {
   var hash = sha256.Sha256.new()
-  for name in parcels.keys().sorted() {
-    text = parcels[name].text
+  for name in names.sorted() {
+    text = text_of(name)
     hash.add("{name} {text.size}\n")
     hash.add(text)
   }

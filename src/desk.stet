@@ -111,6 +111,11 @@ fn read_checkout(folder: io.Folder) -> Checkout {
 
 pub fn Desk.bases(self) -> read Parcels { @checkout.bases }
 
+// Returns the names of the parcels that have a copy here.
+pub fn Desk.copied(self) -> List<Name> {
+  @folder.list_names().filter_map(file => parcel.name_of_file(file))
+}
+
 fn Desk.read_copy(self, name: Str) -> List<u8>? {
   claim before io.Folder.read(_, path, _) { path == file_name(name) }
   claim if succeeds {
@@ -374,12 +379,18 @@ spec fn was_clear(name: Name, version: Parcel?) -> Bool {
 }
 
 // Adds copies of the named parcels. It also brings the desk's unedited copies up to date, since
-// otherwise old and new ones could show half of a boundary move.
-pub fn Desk.check_out(edit self, office: Parcels, names: [Name]) -> Outcome {
+// otherwise old and new ones could show half of a boundary move. `superseded` has the old bases
+// that the office is known to have had.
+pub fn Desk.check_out(edit self, office: Parcels, superseded: Parcels, names: [Name]) -> Outcome {
   // The only copies that it removes are just as they were checked out.
   claim never uses files except [files.read, Desk.rebase, discard, add_copies]
   claim before discard(_, name, expected) {
     (old @checkout.bases).get(name) is some(base) and expected == base.text.bytes
+  }
+
+  // The office has had their text.
+  claim before discard(_, name, expected) {
+    superseded.get(name) is some(version) and expected == version.text.bytes
   }
 
   // Its removals are flushed before the bases change, and the new copies come after that.
@@ -406,8 +417,12 @@ pub fn Desk.check_out(edit self, office: Parcels, names: [Name]) -> Outcome {
     current: read Parcel? = office.get(name)
     contents = @read_copy(name)
     state = copy_state(contents, base, current)
+
+    // A copy may have been put here since the bases were looked up, and then it's left alone.
     is_edited = state == :edited
-      or (state == :replaceable and contents is some(found) and not discard(@folder, name, found))
+      or (state == :replaceable
+        and contents is some(found)
+        and (superseded.get(name) != base or not discard(@folder, name, found)))
     if is_edited {
       is_done = current is none and contents is some(marker) and is_retirement(marker)
       if base != current and not is_done { outcome.stale.push(name) }

@@ -6,7 +6,7 @@ with Fs, Disk, FileInfo, FileControl = FakeDisk.new()
 fn check_out(office: Parcels, names: [Name]) -> Outcome {
   io.make_folders("desk")
   var desk = open("desk")
-  desk.check_out(office, names)
+  desk.check_out(office, desk.bases(), names)
 }
 
 fn write(file: Str, text: [u8]) { io.save("desk/{file}", text) }
@@ -195,7 +195,7 @@ test "wherever the power is cut, a base doesn't change unless its copy has" {
     if each(true, false) {
       _ = desk.note_committed(edits)
     } else {
-      _ = desk.check_out(office, [name])
+      _ = desk.check_out(office, desk.bases(), [name])
     }
   } catch _ {
     expect cut < 30

@@ -136,11 +136,11 @@ fn set_up(office_path: Path, desk_path: Path, before: Parcels) {
   var opened = office.open(office_path), additions: Edits = Map()
   for name, version in before { additions[name] = Edit { before: none, after: version } }
   note = office.Note { author: "drill", message: "the sample", time: Clock.now() }
-  _ = opened.commit(additions, Map(), note, _ => {})
+  _ = opened.commit(additions, Map(), [], note, _ => {})
 
   io.make_folders(desk_path, durable: false)
   var copies = desk.open(desk_path)
-  _ = copies.check_out(before, before.keys())
+  _ = copies.check_out(before, Map(), before.keys())
   for lot in Lot.all {
     text = if lot.after.is_empty() { desk.retired_marker } else { lot.after }
     io.save("{desk_path}/{parcel.file_name(lot.name)}", text, durable: false)

@@ -1,8 +1,8 @@
 // The folder of change records. A record is never rewritten, so reading one needs no lock.
 import io
-import json
+import json { Json }
 import ./change { Change, Number }
-import ./parcel { Parcels }
+import ./parcel { Name, Parcels }
 
 // A change is committed once its record is there as an intent, and the record is renamed as
 // finished once the parcel files match it.
@@ -31,9 +31,30 @@ pub fn numbers(office: io.Folder, status: Status) -> List<Number> {
 pub fn record_text(record: Change) -> Text { json.pretty(json.encode(record)) + "\n" }
 
 pub fn read_record(office: io.Folder, number: Number, status: Status = :finished) -> Change {
+  read_as<Change>(office, number, status)
+}
+
+// A record whose parcels are left as text, which is much quicker to read.
+pub data RawChange {
+  author: Text,
+  message: Text,
+  time: Moment,
+  edits: Map<Name, RawEdit>,
+  digest: Text,
+}
+
+pub data RawEdit { before: Text?, after: Text? }
+
+RawChange is Json { is_saved = true }
+
+pub fn read_raw(office: io.Folder, number: Number) -> RawChange {
+  read_as<RawChange>(office, number, :finished)
+}
+
+fn read_as<T: Json + Owned>(office: io.Folder, number: Number, status: Status) -> T {
   path = record_path(number, status)
   saved = office.read(path)
-  json.decode_saved<Change>(saved) catch e {
+  json.decode_saved<T>(saved) catch e {
     fail DamagedRecord { file: office.name_of(path), why: "{e}" }
   }
 }

@@ -19,6 +19,7 @@ import ./office
 import ./parcel { Name, Parcels }
 import ./parts { Side }
 import ./plot
+import ./provenance
 import ./reader
 import ./report
 import ./snapshot
@@ -165,13 +166,30 @@ fn catch_up(office_path: Path, edit copies: desk.Desk) -> List<Name> {
   }
 
   attempt = copies.attempt() else return []
-  past = office.open(office_path).into_history()
+  opened = office.open(office_path)
+  _ = opened.superseded(opened.parcels(), copies.bases(), copies.copied())
+  past = opened.into_history()
   if attempt.took_effect(past) { copies.note_committed(attempt.edits) } else { [] }
 }
 
-fn read_office(office_path: Path) -> (Number, Parcels) {
+// The office at one moment. `superseded` has its earlier versions that a desk's copies start from.
+data Reading { number: Number, parcels: Parcels, superseded: Parcels }
+
+// Fails if one of the desk's copies didn't come from this office.
+fn read_office(office_path: Path, copies: desk.Desk) -> Reading {
+  claim if succeeds {
+    last provenance.superseded(_, _, current, bases, copied) returned known
+      and identical(known, result.superseded)
+      and identical(current, result.parcels)
+      and identical(bases, copies.bases())
+      and last desk.Desk.copied returned names
+      and names == copied
+  }
+
   opened = office.open(office_path)
-  (opened.latest, opened.parcels())
+  parcels = opened.parcels()
+  superseded = opened.superseded(parcels, copies.bases(), copies.copied())
+  Reading { number: opened.latest, parcels, superseded }
 }
 
 // Returns a line for each copy that a checkout changed, since an editor may still have its old text
@@ -184,12 +202,17 @@ fn changed_copies(markers: [Name], outcome: desk.Outcome) -> List<(Name, Text)> 
 }
 
 fn check_out(office_path: Path, desk_path: Path, named: [Name], options: Checkout) {
+  // It only takes old copies away on the word of this office's history.
+  claim before desk.Desk.check_out(_, _, known, _) {
+    last read_office returned found and identical(found.superseded, known)
+  }
+
   require_separate(office_path, desk_path)
   io.make_folders(desk_path)
 
   // A desk is always locked before the office.
   var copies = desk.open(desk_path)
-  (number, parcels) = read_office(office_path)
+  Reading { number, parcels, superseded } = read_office(office_path, copies)
   unknown = named.filter(name => not parcels.has(name))
   if not unknown.is_empty() { fail Mistake.unknown_parcels(unknown) }
   names = if options.all {
@@ -201,7 +224,7 @@ fn check_out(office_path: Path, desk_path: Path, named: [Name], options: Checkou
   }
 
   markers = catch_up(office_path, edit copies)
-  outcome = copies.check_out(parcels, names)
+  outcome = copies.check_out(parcels, superseded, names)
   for (_, line) in changed_copies(markers, outcome).sorted() { Console.print(line) }
 
   Console.print(
@@ -224,13 +247,17 @@ fn merge_desk(office_path: Path, desk_path: Path, options: Merge) {
     desk.Desk.merge,
   ]
   claim before desk.Desk.edits(_) { catch_up returned _ }
-  claim before desk.Desk.check_out(_, _, _) { merge.plan returned _ }
+  claim before desk.Desk.check_out(_, _, _, _) { merge.plan returned _ }
   claim before merge.plan(current, proposed, prefer) {
     prefer == options.prefer
       and last desk.Desk.edits returned edits
       and identical(edits, proposed)
       and last read_office returned found
-      and identical(found.1, current)
+      and identical(found.parcels, current)
+  }
+
+  claim before desk.Desk.check_out(_, _, known, _) {
+    last read_office returned found and identical(found.superseded, known)
   }
 
   claim before desk.Desk.merge(_, replacements) {
@@ -241,11 +268,11 @@ fn merge_desk(office_path: Path, desk_path: Path, options: Merge) {
   var copies = desk.open(desk_path)
   markers = catch_up(office_path, edit copies)
   edits = copies.edits()
-  (number, parcels) = read_office(office_path)
+  Reading { number, parcels, superseded } = read_office(office_path, copies)
   plan = merge.plan(parcels, edits, options.prefer)
 
   // The checkout comes first, so that its failure can't leave a dropped value unreported.
-  outcome = copies.check_out(parcels, []) catch desk.Problem.saved_meanwhile {
+  outcome = copies.check_out(parcels, superseded, []) catch desk.Problem.saved_meanwhile {
     fail SavedDuringMerge {}
   }
 
@@ -260,15 +287,16 @@ fn merge_desk(office_path: Path, desk_path: Path, options: Merge) {
 
 fn print_status(office_path: Path, desk_path: Path) {
   require_separate(office_path, desk_path)
-  (edits, bases) = {
+  (edits, bases, copied) = {
     var copies = desk.open(desk_path)
     _ = catch_up(office_path, edit copies)
-    (copies.edits(), copy copies.bases())
+    (copies.edits(), copy copies.bases(), copies.copied())
   }
 
   (parcels, never_had) = {
     opened = office.open(office_path)
     current = opened.parcels()
+    _ = opened.superseded(current, bases, copied)
     unknown = opened.never_had(current, edits)
     (current, unknown)
   }
@@ -290,12 +318,15 @@ fn commit(office_path: Path, desk_path: Path, options: Commit) {
 
 fn commit_desk(office_path: Path, edit copies: desk.Desk, options: Commit) {
   // The office gets the desk's edits, and nothing is reported until it has them.
-  claim before office.Office.commit(_, proposed, _, _, _) {
+  claim before office.Office.commit(_, proposed, _, _, _, _) {
     last desk.Desk.edits returned edits and identical(edits, proposed)
   }
 
-  claim before office.Office.commit(_, _, seen, _, _) {
-    last desk.Desk.bases returned bases and identical(bases, seen)
+  claim before office.Office.commit(_, _, seen, copied, _, _) {
+    last desk.Desk.bases returned bases
+      and identical(bases, seen)
+      and last desk.Desk.copied returned names
+      and names == copied
   }
 
   claim before print_saved(number) { last office.Office.commit returned saved and saved == number }
@@ -319,10 +350,10 @@ fn author_of(options: Commit) -> Text {
 }
 
 fn commit_edits(office_path: Path, copies: desk.Desk, edits: Edits, options: Commit) -> Number? {
-  author = author_of(options)
+  (author, copied) = (author_of(options), copies.copied())
   var opened = office.open(office_path)
   (message, time) = (options.message, Clock.now())
-  opened.commit(edits, copies.bases(), office.Note { author, message, time }, number => {
+  opened.commit(edits, copies.bases(), copied, office.Note { author, message, time }, number => {
     copies.note_attempt(desk.Attempt { number, author, message, time, edits })
   })
 }
@@ -340,7 +371,7 @@ fn undo(office_path: Path, number: Number, options: Commit) {
   claim never uses files except [files.read, office.open, office.Office.commit]
   claim office.Office.commit.calls.size <= 1
   claim before history.History.record(_, wanted) { wanted == number }
-  claim before office.Office.commit(_, proposed, bases, _, _) {
+  claim before office.Office.commit(_, proposed, bases, _, _, _) {
     bases.is_empty()
       and last history.History.record returned record
       and last change.reversed(given) returned edits
@@ -369,7 +400,7 @@ fn undo(office_path: Path, number: Number, options: Commit) {
 fn commit_without_desk(office_path: Path, edits: Edits, options: Commit) -> Number? {
   var opened = office.open(office_path)
   note = office.Note { author: author_of(options), message: options.message, time: Clock.now() }
-  opened.commit(edits, Map(), note, _ => {})
+  opened.commit(edits, Map(), [], note, _ => {})
 }
 
 fn print_undone(saved: Number?) {
@@ -450,7 +481,7 @@ fn main() -> u8 {
   with Steps = Pause { steps_to_pass: options.pause_after } { run(options) } catch failure {
     match failure {
       approval.Refusal(refusal) => give_up(1, "refused: {refusal.explanation()}")
-      desk.Problem(:malformed(_)) | merge.Unsettled(_) | ChangedSince(_) =>
+      desk.Problem(:malformed(_)) | merge.Unsettled(_) | provenance.Foreign(_) | ChangedSince(_) =>
         give_up(1, "refused: {failure}")
       Mistake(_) | history.NoSuchChange(_) => give_up(2, "{failure}")
       else => give_up(3, "{failure}")

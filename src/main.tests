@@ -1422,6 +1422,58 @@ test "a sale that went to a practice copy is refused, until the advice is follow
   })
 }
 
+test "a copy from another office that's put back during a checkout is kept" with scenarios {
+  set_time_limit(120s)
+  with_office(() => {
+    copy_office("office", "trial")
+    write_file("ann/west.parcel", sold(west))
+    _ = output("--office trial commit ann -m sale")
+    io.remove("ann/west.parcel")
+    _ = run_while_saving("checkout ann", 200, () => write_file("ann/west.parcel", sold(west)))
+      else return
+    expect read_file("ann/west.parcel") == sold(west)
+  })
+}
+
+// Replaces the first match in a change's record, which has each earlier text before the new one.
+fn damage_record(number: Int, from: Str, to: Str) {
+  path = "office/history/{number.zero_pad(6)}.json"
+  text = read_file(path) else panic("the change was made")
+  (start, some(rest)) = text.cut_text(from) else panic("the record has that text")
+  write_file(path, "{start}{to}{rest}")
+}
+
+test "a damaged earlier text neither vouches for a copy nor disowns one" with scenarios {
+  with_office(() => {
+    copy_office("office", "trial")
+    _ = output("checkout cy far")
+    write_file("cy/far.parcel", far.replace("Cy", "Flo"))
+    _ = output("--office trial commit cy -m sale")
+    write_file("ann/far.parcel", sold(far))
+    _ = output("commit ann -m sale")
+
+    damage_record(2, "owner Cy", "owner Flo")
+    expect run_command("checkout cy") == foreign_refusal("far")
+    expect output("checkout bob") == "replaced far\nchecked out 1 parcel at change 2\n"
+  })
+}
+
+test "a lost record only stops a desk whose copy no other record accounts for" with scenarios {
+  with_office(() => {
+    for text in [sold(far), sold(sold(far))] {
+      write_file("ann/far.parcel", text)
+      _ = output("commit ann -m sale")
+    }
+
+    io.remove("office/history/000001.json")
+    expect output("status bob") == "nothing to commit\n"
+    io.remove("office/history/000002.json")
+    result = run_command("checkout bob")
+    expect result.exit_code == 3 and result.stderr.contains("can't tell whether the copies of far ")
+    expect read_file("bob/far.parcel") == far
+  })
+}
+
 type Branch = office | trial
 type Visit = commit | status | checkout | merge
 type Errand = write(Spare, Wording) | delete(Spare) | visit(Branch, Visit) | overwrite(Branch)

@@ -11,6 +11,7 @@ import ./approval { Approved }
 import ./change { Change, Edit, Edits, Number }
 import ./history { History }
 import ./parcel { Name, Parcels }
+import ./provenance
 import ./steps { Steps }
 
 const lock_file = "office.lock"
@@ -170,11 +171,17 @@ pub fn Office.never_had(self, current: Parcels, proposed: Edits) -> List<Name> {
     proposed.keys().filter(name => proposed[name].after is none and not current.has(name))
   for number in reverse 1..@latest + 1 {
     if unknown.is_empty() { break }
-    edits = history.read_record(@folder, number).edits
+    edits = history.read_raw(@folder, number).edits
     unknown.retain(name => not edits.has(name))
   }
 
   unknown
+}
+
+// Returns the bases of the `copied` parcels that aren't `current`, or fails if the office has never
+// had one of them.
+pub fn Office.superseded(self, current: Parcels, bases: Parcels, copied: [Name]) -> Parcels {
+  provenance.superseded(@folder, @latest, current, bases, copied)
 }
 
 // Who is committing, and why.
@@ -186,6 +193,7 @@ pub fn Office.commit<E>(
   edit self,
   proposed: Edits,
   bases: Parcels,
+  copied: [Name],
   note: Note,
   announce: fn(Number) fails E,
 ) -> Number? {
@@ -213,11 +221,20 @@ pub fn Office.commit<E>(
       and identical(approved, written)
   }
 
+  // There's no verdict on a desk whose copies came from somewhere else.
+  claim before approval.approve(current, _, _, _) {
+    last Office.superseded(_, found, checked, names) returned _
+      and identical(found, current)
+      and identical(checked, bases)
+      and names == copied
+  }
+
   // Nothing else refuses a change, and one that's refused writes nothing.
   claim (fails approval.Refusal(_)) == approval.approve failed _
   claim if fails approval.Refusal(_) { write_change never called }
 
   parcels = @parcels()
+  _ = @superseded(parcels, bases, copied)
   never_had = @never_had(parcels, proposed)
   approved = approval.approve(parcels, proposed, bases, never_had)
   if approved.edits.is_empty() { return none }
