@@ -1546,3 +1546,31 @@ test "no command erases a text that its office never had, or says that it has it
     }
   })
 }
+
+test "a retirement and an addition that the office had at a merge stay undone" with scenarios {
+  command = each("merge ann", "checkout ann", "checkout ann west")
+  with_office(() => {
+    for desk in ["ann", "bob"] {
+      write_file("{desk}/far.parcel", "retired\n")
+      write_file("{desk}/new.parcel", island)
+    }
+
+    _ = output("commit bob -m both")
+    expect output(command).lines() is ["removed far", _]
+    _ = output("undo 2 -m wrong")
+    expect output(command).lines() is ["removed new", _]
+    write_file("ann/west.parcel", sold(west))
+    expect output("commit ann -m sale") == "saved change 4\n"
+    expect texts_in("office/parcels") == [sold(west), east, far]
+  })
+}
+
+test "a parcel that both sides added alike can be edited after a merge" with scenarios {
+  with_office(() => {
+    for desk in ["ann", "bob"] { write_file("{desk}/new.parcel", island) }
+    _ = output("commit bob -m new")
+    expect output("merge ann") == "up to date at change 2\n"
+    write_file("ann/new.parcel", sold(island))
+    expect output("commit ann -m sale") == "saved change 3\n"
+  })
+}
