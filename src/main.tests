@@ -1133,14 +1133,17 @@ fn spare_text(spare: Spare, wording: Wording) -> Text? {
   }
 }
 
-fn commit_wordings(current: Wordings, wanted: Wordings) {
-  _ = output("checkout ann --all")
+fn write_wordings(desk: Str, current: Wordings, wanted: Wordings) {
   for index, spare in Spare.all {
     if wanted[index] != current[index] {
-      write_file("ann/{spare.name}.parcel", spare_text(spare, wanted[index]) else "retired")
+      write_file("{desk}/{spare.name}.parcel", spare_text(spare, wanted[index]) else "retired")
     }
   }
+}
 
+fn commit_wordings(current: Wordings, wanted: Wordings) {
+  _ = output("checkout ann --all")
+  write_wordings("ann", current, wanted)
   _ = output("commit ann -m work")
 }
 
@@ -1572,5 +1575,43 @@ test "a parcel that both sides added alike can be edited after a merge" with sce
     expect output("merge ann") == "up to date at change 2\n"
     write_file("ann/new.parcel", sold(island))
     expect output("commit ann -m sale") == "saved change 3\n"
+  })
+}
+
+// Ann and Bob make the same edits, and Bob commits first. Her merge may clash over another parcel.
+test "once a checkout or merge finds an edit done, the desk never makes it again" (
+  first: Wordings,
+  second: Wordings,
+  has_checked_out: Bool,
+  is_merge: Bool,
+  has_clash: Bool,
+) with scenarios {
+  set_time_limit(120s)
+  scenarios.run(main, autostart: false, () => {
+    _ = output("init")
+    write_file("bob/far.parcel", far)
+    write_wordings("bob", [Wording.absent; 3], first)
+    _ = output("commit bob -m import")
+    _ = output(if has_checked_out { "checkout ann --all" } else { "checkout ann far" })
+
+    for desk in ["ann", "bob"] { write_wordings(desk, first, second) }
+    write_file("bob/new.parcel", island)
+    if has_clash { write_file("ann/new.parcel", sold(island)) }
+    _ = output("commit bob -m work")
+    before = spares_in("ann")
+    result = run_command(if is_merge { "merge ann" } else { "checkout ann far" })
+    if is_merge and has_clash {
+      expect result.exit_code == 1 and spares_in("ann") == before
+    } else {
+      markers = before.keys().filter(spare => before[spare] == "retired")
+      lines = result.stdout.lines().map(line => "{line}")
+      expect result.exit_code == 0 and not spares_in("ann").values().has("retired")
+      expect lines[..lines.size - 1] == markers.map(spare => "removed {spare.name}")
+    }
+
+    scenarios.remove_file("ann/new.parcel")
+    expect output("undo 2 -m wrong") == "saved change 3\n"
+    _ = run_command("commit ann -m work")
+    expect output("report").contains("total at change 3")
   })
 }
