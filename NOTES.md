@@ -22,6 +22,7 @@
 14. When an undo is reported as saved, every parcel in that change is exactly as it was before the change, and no other parcel is touched.
 15. An undo removes nothing from the history: `show` and `report --at` give the same answers for every earlier change.
 16. No command erases a copy whose text the office never had, or says that the office has it. A merge may still replace a stale copy with one that has its edits.
+17. Once a checkout or merge finds that the office has an edit, that desk never makes it again unasked.
 
 ## Other rules
 - A line that two parcels share has to stay shared or go from both, so a bend in one side of it is refused. Only a change that does nothing but retire parcels may leave a hole.
@@ -40,6 +41,7 @@
 - A desk's .commit.json is a commit that was cut off. If that took effect, the desk's next `commit`, `status`, `checkout` or `merge` first leaves the desk as the finished commit would have, so whatever was saved since counts as an edit of the committed version. A checkout or a merge names the `retired` markers that this takes away. A commit that an earlier release left cut off has no such file, and is only recognized by its text.
 - A desk's .merge.json, and files that begin with `.merge~`, are a merge that was cut off. The desk's next command takes the copies that it had replaced as merged, and leaves the others stale. A second merge names only what's left for it to do, so it doesn't repeat the first one's `dropped` lines.
 - A copy that's saved while a merge runs is kept. If that leaves it stale, the merge exits with 3 and asks to be run again, in place of saying `up to date`.
+- A merge that clashes still takes the edits that the office has as done, but leaves their `retired` markers for the next checkout or merge (rule 13). If such a parcel comes back first, its marker is stale, and has to be deleted by hand.
 - In a merge, a `retired` marker for a parcel that the desk never checked out clashes with the office's parcel. A corner that both sides add at different positions is a clash that `--prefer` settles.
 - In a merge, a retirement clashes with any edit, even one of just comments. Only a new position counts as moving a corner, so one that's listed in another stretch doesn't clash with the other side's dropping it.
 - Starting an outline at another corner changes no stretch, but reversing it changes the order. Where the whole list of names is one part, it's compared as it's written.

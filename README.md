@@ -40,7 +40,7 @@ A parcel that's added, or whose corners are altered, is refused if its outline c
 
 A *desk*, such as bob above, is any folder of copies outside the office. To add a parcel, put a new file there. To retire one, replace its copy's text with the word `retired`. That's refused if the office has never had the name, and taken as done if the parcel is already retired. To start over from the office's version, move your copy aside and check out again.
 
-A checkout also brings the desk's unedited copies up to date. It prints `replaced NAME` for each copy whose text it changed, and `removed NAME` for each that it took away.
+A checkout also brings the desk's unedited copies up to date. It prints `replaced NAME` for each copy whose text it changed, and `removed NAME` for each that it took away. An edit that the office already has is taken as done, whichever parcels you asked for. Its copy then counts as unedited, and a `retired` marker is removed, unless the office has never had that name.
 
 If a copy starts from a text that this office has never had for that parcel, `commit`, `status`, `checkout` and `merge` exit with 1, name those parcels, and change no copy. That happens once a desk has committed to another office, such as a practice copy, or the office is restored from a backup. Move those copies aside, check out again, and put them back. They then count as edits of the office's versions, so see by `status` that they undo nobody's work.
 

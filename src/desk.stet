@@ -333,6 +333,19 @@ pub fn Desk.note_committed(edit self, edits: Edits) -> List<Name> {
   claim before discard(_, _, _) { not forget_attempt called }
 
   @rebase(edits)
+  markers = @remove_markers(edits)
+  forget_attempt(@folder)
+  markers
+}
+
+// Takes away the `retired` markers of edits that the office has, and returns their names.
+pub fn Desk.remove_markers(self, edits: Edits) -> List<Name> {
+  claim never uses files except [files.read, discard, io.Folder.sync]
+  claim before discard(_, name, expected) {
+    expected.trim() == "retired".bytes
+      and any retired, made in edits { retired == name and made.after is none }
+  }
+
   var markers = List<Name>()
   for name, made in edits {
     if made.after is none and @read_copy(name) is some(contents) and is_retirement(contents) {
@@ -341,11 +354,50 @@ pub fn Desk.note_committed(edit self, edits: Edits) -> List<Name> {
   }
 
   if edits.any((_, made) => made.after is none) { @folder.sync() }
-  forget_attempt(@folder)
   markers
 }
 
 fn forget_attempt(folder: io.Folder) { folder.remove(attempt_file) }
+
+// Returns the edits to the `copied` parcels that ask for just what the office has. Unlike `edits`,
+// it doesn't mind a copy that's half written.
+pub fn Desk.done_edits(self, office: Parcels, copied: [Name]) -> Edits {
+  claim never uses files except [files.read]
+  claim if succeeds {
+    every name, made in result { made.after == office.get(name) }
+  }
+
+  var done: Edits = Map()
+  for name in copied {
+    base: read Parcel? = @checkout.bases.get(name)
+    current: read Parcel? = office.get(name)
+    if current is not none and base == current { continue }
+
+    // A stray that only has a copy's name is left for `edits` to report.
+    found = @read_copy(name) catch io.Error {
+      reason: :is_folder | :not_file | :link | :denied,
+      ..,
+    } {
+      continue
+    }
+
+    contents = found else continue
+    if is_copy_of(contents, current) or (current is none and is_retirement(contents)) {
+      done[name] = Edit { before: base, after: current }
+    }
+  }
+
+  done
+}
+
+// Has these copies start from the office's versions, and changes none of them. If the office then
+// undoes an edit, its copy is merely old, or its marker is stale, so a commit can't make it again.
+pub fn Desk.note_done(edit self, done: Edits) {
+  claim never uses files except [Desk.rebase]
+  claim change.leads_to(old @checkout.bases, done, @checkout.bases)
+
+  if not done.is_empty() { @rebase(done) }
+}
 
 type CopyState = up_to_date | replaceable | edited
 
@@ -424,8 +476,7 @@ pub fn Desk.check_out(edit self, office: Parcels, superseded: Parcels, names: [N
         and contents is some(found)
         and (superseded.get(name) != base or not discard(@folder, name, found)))
     if is_edited {
-      is_done = current is none and contents is some(marker) and is_retirement(marker)
-      if base != current and not is_done { outcome.stale.push(name) }
+      if base != current { outcome.stale.push(name) }
       continue
     }
 

@@ -124,7 +124,7 @@ test "a power cut or a failing disk in a checkout loses no edit, and leaves it s
   Fs.failing_changes = []
   Disk.restart(each(0..4))
 
-  expect check_out(office, []).stale == if office.has("far") { ["far", "west"] } else { ["west"] }
+  expect check_out(office, []).stale == ["far", "west"]
   expect open("desk").edits() == edits_of([("west", west, sold(west)), ("far", far, "")])
   expect copy_of("east") == moved(east)
 }

@@ -39,6 +39,8 @@ claim never uses files except [
   desk.Desk.merge,
   desk.Desk.note_attempt,
   desk.Desk.note_committed,
+  desk.Desk.note_done,
+  desk.Desk.remove_markers,
   snapshot.capture,
   snapshot.clear_if_unused,
   snapshot.is_being_read,
@@ -172,24 +174,33 @@ fn catch_up(office_path: Path, edit copies: desk.Desk) -> List<Name> {
   if attempt.took_effect(past) { copies.note_committed(attempt.edits) } else { [] }
 }
 
-// The office at one moment. `superseded` has its earlier versions that a desk's copies start from.
-data Reading { number: Number, parcels: Parcels, superseded: Parcels }
+// The office at one moment. `superseded` has its earlier versions that a desk's copies start from,
+// and `done` has the desk's edits that it has already.
+data Reading { number: Number, parcels: Parcels, superseded: Parcels, done: Edits }
 
 // Fails if one of the desk's copies didn't come from this office.
 fn read_office(office_path: Path, copies: desk.Desk) -> Reading {
   claim if succeeds {
-    last provenance.superseded(_, _, current, bases, copied) returned known
+    last provenance.superseded(_, _, current, bases, checked) returned known
       and identical(known, result.superseded)
       and identical(current, result.parcels)
       and identical(bases, copies.bases())
       and last desk.Desk.copied returned names
-      and names == copied
+      and names == checked
   }
 
   opened = office.open(office_path)
-  parcels = opened.parcels()
-  superseded = opened.superseded(parcels, copies.bases(), copies.copied())
-  Reading { number: opened.latest, parcels, superseded }
+  (parcels, copied) = (opened.parcels(), copies.copied())
+  superseded = opened.superseded(parcels, copies.bases(), copied)
+  var done = copies.done_edits(parcels, copied)
+  for misspelled in opened.never_had(parcels, done) { _ = done.swap_remove(misspelled) }
+  Reading { number: opened.latest, parcels, superseded, done }
+}
+
+spec fn has_noted_done() -> Bool {
+  last read_office returned found
+    and last desk.Desk.note_done(_, noted) returned _
+    and identical(noted, found.done)
 }
 
 // Returns a line for each copy that a checkout changed, since an editor may still have its old text
@@ -207,12 +218,15 @@ fn check_out(office_path: Path, desk_path: Path, named: [Name], options: Checkou
     last read_office returned found and identical(found.superseded, known)
   }
 
+  claim if succeeds { has_noted_done() }
+
   require_separate(office_path, desk_path)
   io.make_folders(desk_path)
 
   // A desk is always locked before the office.
   var copies = desk.open(desk_path)
-  Reading { number, parcels, superseded } = read_office(office_path, copies)
+  var markers = catch_up(office_path, edit copies)
+  Reading { number, parcels, superseded, done } = read_office(office_path, copies)
   unknown = named.filter(name => not parcels.has(name))
   if not unknown.is_empty() { fail Mistake.unknown_parcels(unknown) }
   names = if options.all {
@@ -223,7 +237,8 @@ fn check_out(office_path: Path, desk_path: Path, named: [Name], options: Checkou
     copy named
   }
 
-  markers = catch_up(office_path, edit copies)
+  copies.note_done(done)
+  markers += copies.remove_markers(done)
   outcome = copies.check_out(parcels, superseded, names)
   for (_, line) in changed_copies(markers, outcome).sorted() { Console.print(line) }
 
@@ -243,11 +258,14 @@ fn merge_desk(office_path: Path, desk_path: Path, options: Merge) {
     desk.open,
     catch_up,
     office.open,
+    desk.Desk.note_done,
+    desk.Desk.remove_markers,
     desk.Desk.check_out,
     desk.Desk.merge,
   ]
   claim before desk.Desk.edits(_) { catch_up returned _ }
   claim before desk.Desk.check_out(_, _, _, _) { merge.plan returned _ }
+  claim before desk.Desk.remove_markers(_, _) { merge.plan returned _ or not catch_up returned _ }
   claim before merge.plan(current, proposed, prefer) {
     prefer == options.prefer
       and last desk.Desk.edits returned edits
@@ -264,12 +282,17 @@ fn merge_desk(office_path: Path, desk_path: Path, options: Merge) {
     last merge.plan returned plan and identical(plan.replacements, replacements)
   }
 
+  // Even one that clashes takes the edits that the office has as done.
+  claim before merge.plan(_, _, _) { has_noted_done() }
+
   require_separate(office_path, desk_path)
   var copies = desk.open(desk_path)
-  markers = catch_up(office_path, edit copies)
+  var markers = catch_up(office_path, edit copies)
   edits = copies.edits()
-  Reading { number, parcels, superseded } = read_office(office_path, copies)
+  Reading { number, parcels, superseded, done } = read_office(office_path, copies)
+  copies.note_done(done)
   plan = merge.plan(parcels, edits, options.prefer)
+  markers += copies.remove_markers(done)
 
   // The checkout comes first, so that its failure can't leave a dropped value unreported.
   outcome = copies.check_out(parcels, superseded, []) catch desk.Problem.saved_meanwhile {

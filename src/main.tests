@@ -118,7 +118,7 @@ test "a checkout doesn't call a retirement stale if the office has it" with scen
   with_office(() => {
     for desk in ["ann", "bob"] { write_file("{desk}/far.parcel", "retired") }
     expect output("commit ann -m gone") == "saved change 2\n"
-    expect output("checkout bob") == "checked out 0 parcels at change 2\n"
+    expect output("checkout bob") == "removed far\nchecked out 0 parcels at change 2\n"
   })
 }
 
@@ -126,6 +126,7 @@ test "a misspelled retirement is refused, and its marker is kept" with scenarios
   with_office(() => {
     write_file("ann/wset.parcel", "retired\n")
     write_file("ann/far.parcel", sold(far))
+    expect not output(each("checkout ann", "merge ann")).contains("wset")
     result = run_command(each("status ann", "commit ann -m gone"))
     expect result.exit_code == 1
     expect result.stderr
@@ -355,6 +356,7 @@ test "however a commit is cut off, running it again makes its change just once" 
       expect said.ends_with("up to date at change 4\n") and not said.contains("merged")
     } else {
       expect first_command == "checkout ann" or said.starts_with("nothing to commit")
+      expect not said.contains("stale")
     }
 
     expect output("commit ann -m fence").starts_with("nothing to commit")
@@ -1257,11 +1259,21 @@ fn ModelDesk.flip(edit self, lot: Lot, is_sale: Bool) {
   @copies[lot] = :version(version)
 }
 
+// An edit that the office has is taken as done, even by a merge that clashes.
+fn ModelDesk.note_done(edit self, current: Versions) {
+  for lot in Lot.all {
+    if @is_edited(lot) and @copies[lot].wish() == current.get(lot) {
+      set(edit @bases, lot, current.get(lot))
+    }
+  }
+}
+
 fn ModelDesk.check_out(edit self, current: Versions) {
+  @note_done(current)
+  @copies.retain((lot, found) => found != :marker or current.has(lot))
   for lot in Lot.all {
     if not current.has(lot) and not @bases.has(lot) { continue }
-    is_current = current.has(lot) and @copies.get(lot)?.wish() == current.get(lot)
-    if @is_edited(lot) and not is_current { continue }
+    if @is_edited(lot) { continue }
     set(edit @bases, lot, current.get(lot))
     _ = @copies.swap_remove(lot)
     if current.get(lot) is some(version) { @copies[lot] = :version(version) }
@@ -1280,6 +1292,7 @@ fn ModelDesk.stale(self, current: Versions) -> List<Text> {
 // Returns what the command prints before its last line, or none for a clash. A part has only two
 // values, so the sides can't change it differently.
 fn ModelDesk.merge(edit self, current: Versions) -> Text? {
+  @note_done(current)
   var after = copy self, lines = List<(Text, Text)>()
   stale = @stale(current)
   after.check_out(current)
@@ -1292,7 +1305,7 @@ fn ModelDesk.merge(edit self, current: Versions) -> Text? {
       if desk.east_of_e != base.east_of_e { merged.east_of_e = desk.east_of_e }
       after.copies[lot] = :version(merged)
       lines.push((lot.name, "merged"))
-    } else if not @bases.has(lot) {
+    } else if not @bases.has(lot) and @copies.get(lot) != :marker {
       // The model's checkout asks for every parcel, and a merge asks for none.
       set(edit after.bases, lot, none)
       if not @copies.has(lot) { _ = after.copies.swap_remove(lot) }
@@ -1575,6 +1588,27 @@ test "a parcel that both sides added alike can be edited after a merge" with sce
     expect output("merge ann") == "up to date at change 2\n"
     write_file("ann/new.parcel", sold(island))
     expect output("commit ann -m sale") == "saved change 3\n"
+  })
+}
+
+test "a checkout passes over strays and half-written copies that it wasn't asked for"
+    with scenarios {
+  with_office(() => {
+    write_file("ann/old.parcel/notes", "mine")
+    write_file("ann/draft.parcel", "owner")
+    expect output("checkout ann") == "checked out 0 parcels at change 1\n"
+  })
+}
+
+test "a merge that's cut off while it takes edits as done can be run again" with scenarios {
+  set_time_limit(300s)
+  with_office(() => {
+    for desk in ["ann", "bob"] { make_mixed_edits(desk) }
+    _ = output("commit bob -m fence")
+    if simulate(() => run_command("merge ann")).exit_code != 0 { _ = output("merge ann") }
+    power_loss()
+    _ = output("undo 2 -m wrong")
+    expect output("status ann") == "nothing to commit\n"
   })
 }
 
