@@ -1649,3 +1649,18 @@ test "once a checkout or merge finds an edit done, the desk never makes it again
     expect output("report").contains("total at change 3")
   })
 }
+
+fn false_record(number: Int) -> Text {
+  "the earlier text in change {number} disagrees with the history before it, so restore the damaged record from a backup"
+}
+
+test "a damaged earlier text is reported, and isn't saved by an undo" with scenarios {
+  with_office(() => {
+    write_file("ann/far.parcel", sold(far))
+    _ = output("commit ann -m sale")
+    damage_record(2, "y 60", each("y 69", "y 6?"))
+    expect run_command(each("undo 2 -m wrong", "verify")) == failure(3, false_record(2))
+    expect output("report").contains("total at change 2")
+    expect read_file("office/parcels/far.parcel") == sold(far)
+  })
+}
