@@ -1,5 +1,6 @@
 // These tests run the real main on a simulated machine.
 import io
+import json
 import sim
 import tasks
 import server/scenarios { CommandResult, check_all_or_nothing, check_concurrent, power_loss }
@@ -1662,5 +1663,87 @@ test "a damaged earlier text is reported, and isn't saved by an undo" with scena
     expect run_command(each("undo 2 -m wrong", "verify")) == failure(3, false_record(2))
     expect output("report").contains("total at change 2")
     expect read_file("office/parcels/far.parcel") == sold(far)
+  })
+}
+
+// Commits each of these in turn, and returns the office as it was after every change from 0 on.
+fn commit_states(wanted: [Wordings]) -> List<Wordings> {
+  _ = output("init")
+  var states: List<Wordings> = [[Wording.absent; 3]]
+  for state in wanted {
+    current = states[states.size - 1]
+    commit_wordings(current, state)
+    if state != current { states.push(state) }
+  }
+
+  states
+}
+
+type Damage = reworded(Wording) | garbled
+
+// Alters one of a record's earlier texts, and returns whether that made any difference.
+fn damage_earlier_text(number: Int, pick: Pick, damage: Damage) -> Bool {
+  var record = history.read_raw(io.Folder.open_to_read("office"), number)
+  name = record.edits.keys()[pick % record.edits.size]
+  spare = Spare.from_name(name) else panic("the office only has spares")
+  text: Text? = if damage is :reworded(wording) { spare_text(spare, wording) } else { "own" }
+  was = replace(edit record.edits[name].before, text)
+  write_file("office/{history.record_path(number, :finished)}", json.encode(record))
+  was != text
+}
+
+test "whichever earlier text is damaged, it stops just verify and the undo of its change" (
+  later: [Wordings; 3],
+  picks: [Pick; 3],
+  damage: Damage,
+) with scenarios {
+  set_time_limit(120s)
+  scenarios.run(main, autostart: false, () => {
+    states = commit_states([[:respelled, :plain, :absent], later[0], later[1], later[2]])
+    (damaged, undone) = (1 + picks[0] % (states.size - 1), 1 + picks[1] % (states.size - 1))
+    views = ["report", "report --at {undone}", "status ann"]
+    answers = views.map(view => output(view))
+    if not damage_earlier_text(damaged, picks[2], damage) { return }
+
+    expect views.map(view => output(view)) == answers
+    for view in ["log", "show {damaged}", "checkout bob --all"] { _ = output(view) }
+    expect run_command("verify") == failure(3, false_record(damaged))
+
+    write_file("office/parcels/p.parcel", "nonsense")
+    expect run_command("verify").stderr.contains(false_record(damaged))
+    repair = run_command("verify --repair")
+    expect repair.stdout.starts_with("repaired p. ") and repair.exit_code == 3
+
+    (expected, after) = if undone == damaged {
+      (failure(3, false_record(damaged)), states[states.size - 1])
+    } else {
+      model_undo(states, undone)
+    }
+
+    expect run_command("undo {undone} -m wrong") == expected
+    for index, spare in Spare.all {
+      expect read_file("office/parcels/{spare.name}.parcel") == spare_text(spare, after[index])
+    }
+
+    write_file("ann/far.parcel", far)
+    expect output("commit ann -m more").starts_with("saved")
+  })
+}
+
+test "an undo isn't fooled by an older record that's damaged alike, or lost" with scenarios {
+  with_office(() => {
+    for text in [sold(far), "retired"] {
+      write_file("ann/far.parcel", text)
+      _ = output("commit ann -m work")
+    }
+
+    if each(true, false) { io.remove("office/history/000001.json") }
+    if each(true, false) {
+      for number in [2, 2, 3] { damage_record(number, "y 60", "y 69") }
+      expect run_command("undo 3 -m back") == failure(3, false_record(3))
+    } else {
+      expect output("undo 3 -m back") == "saved change 4\n"
+      expect read_file("office/parcels/far.parcel") == sold(far)
+    }
   })
 }
