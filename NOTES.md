@@ -23,6 +23,7 @@
 15. An undo removes nothing from the history: `show` and `report --at` give the same answers for every earlier change.
 16. No command erases a copy whose text the office never had, or says that the office has it. A merge may still replace a stale copy with one that has its edits.
 17. Once a checkout or merge finds that the office has an edit, that desk never makes it again unasked.
+18. An undo only saves text that the parcel really had.
 
 ## Other rules
 - A line that two parcels share has to stay shared or go from both, so a bend in one side of it is refused. Only a change that does nothing but retire parcels may leave a hole.
@@ -50,6 +51,8 @@
 - Where both sides add comments above one line, the desk's come after all of the office's. Blank lines are merged as comments are, but don't keep a result from getting the office's exact text.
 - An undo is checked as a commit from a fresh checkout would be. So it can't bring back an outline that crosses itself or an overlap, even one that the office used to have. But it may bring a parcel back beside a neighbor that has since been bent away from it, which leaves a gap.
 - An undo compares parcels by their text. A later change of just comments stops it, and one that was itself taken back doesn't.
+- An undo also exits with 3 if the office before its change doesn't have the previous record's digest. If an older record can't be read, it works that office out from the parcel files and the later records.
+- `verify --repair` still exits with 3 if an earlier text disagrees with the history, after it has repaired the files. `log` and `show` print such a record as it stands.
 - A checkout doesn't reserve anything. The first to commit wins.
 - Commands take turns at the office, and wait for as long as it takes. But a snapshot that's being read can't be any office's desk, or become an office: that exits with 2 at once. Copy the files out first.
 - `run` starts its program in the user's own folder, with `$PARCELS_SNAPSHOT` and `$PARCELS_CHANGE` set. The snapshot stays while any process keeps descriptor 3 open. One that's left over is cleared by the next `report`, `plot` or `run`.

@@ -73,6 +73,8 @@ An undo is refused whole, with exit code 1 and the parcels named:
 - if a later change has altered one of its parcels, since that work would be lost. `log PARCEL` lists those changes. Undo them first, newest first, or make the edit on a desk.
 - if a commit of the same edits would be, because neighbors would disagree or the ground would be miscounted. That includes retiring a parcel that shares a line while editing or adding others. Retire that one in a commit of its own, and then undo the rest.
 
+If an earlier text in CHANGE's record disagrees with the history before it, the undo exits with 3, names the change and saves nothing. `verify` reports that too. That record or an older one is damaged, so restore it from a backup. Other work goes on meanwhile, including repairs.
+
 If an undo is cut off, look at `log` before you run it again. A second run finds nothing to undo if the first took effect, but if a colleague has since made the change again, it undoes that too.
 
 ## How it works
@@ -157,7 +159,9 @@ These proofs are about which file operations are asked for, and in what order. *
 - If it's approved, each parcel in that record has the version that the record says it had before, and every other parcel is left alone.
 - It only replaces versions that the recorded change made, and doesn't write a parcel that's already as it was.
 
-**Only tested:** that the record is CHANGE's and reads back with its exact text, that an undo which breaks no rule goes through, that `show` and `report --at` answer as they did, the output, and that an undo survives faults and other commands at once. Random commits and undos are compared with a plain model. The digest doesn't cover a record's earlier texts, so if one is damaged or altered by hand, `verify` can pass it and an undo can put it on record.
+**Checked on every undo:** the record's earlier texts belong to an office that has the digest of the change before.
+
+**Only tested:** that the record is CHANGE's and reads back with its exact text, that an undo which breaks no rule goes through, that `show` and `report --at` answer as they did, the output, and that an undo survives faults and other commands at once. Random commits and undos are compared with a plain model. `verify`'s check of the earlier texts is only tested too, by damaging them at random. It passes two records that are damaged alike, since it only checks the latest digest. An undo doesn't.
 
 ### Snapshots and the rest
 

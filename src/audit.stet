@@ -1,14 +1,19 @@
-// Compares the parcel files with the history, to find what was changed outside the engine.
+// Compares the parcel files with the history, and the records with each other, to find what was
+// changed outside the engine.
 import codec
 import io
-import ./change { Edit, Edits }
+import ./change { Edit, Edits, Number, Texts }
 import ./history
 import ./office { Office }
 import ./parcel
 
-// Returns an edit for each parcel whose file is wrong, missing or extra, that would put it right.
-pub fn corrections(opened: Office) -> Edits {
-  recorded = history.replay(opened.folder, opened.latest)
+// `corrections` has an edit for each parcel whose file is wrong, missing or extra, that would put
+// it right. `misquoting` has the changes whose earlier texts disagree with the history before them.
+pub data Findings { corrections: Edits = Map(), misquoting: List<Number> = [] }
+
+pub fn examine(opened: Office) -> Findings {
+  history.Replay { texts, misquoting } = history.replay(opened.folder, opened.latest)
+  recorded = history.parse_all(texts)
   var names = Set.of(recorded.keys()), edits: Edits = Map()
   names.extend(opened.folder.list_names("parcels").filter_map(file => parcel.name_of_file(file)))
   for name in names.keys().sorted() {
@@ -16,7 +21,47 @@ pub fn corrections(opened: Office) -> Edits {
     if not office.is_installed(opened.folder, name, correction) { edits[name] = correction }
   }
 
-  edits
+  Findings { corrections: edits, misquoting }
+}
+
+pub data Misquoted { numbers: List<Number> }
+
+pub Misquoted is Shown {
+  fn text(self) -> Text {
+    changes = @numbers.map(number => "change {number}").join(" and in ")
+    "the earlier text in {changes} disagrees with the history before it, so restore the damaged record from a backup"
+  }
+}
+
+// Returns the office as it was just before a change, and fails unless that change's earlier texts
+// are true. If an older record can't be read, it works back from the parcel files instead.
+pub fn texts_before(opened: Office, number: Number) -> Texts {
+  // The answer has the previous change's digest, and every earlier text in the record is from it.
+  claim if succeeds {
+    last change.digest_of_texts(hashed) returned actual
+      and identical(hashed, result)
+      and last history.digest_at(_, previous) returned recorded
+      and previous == number - 1
+      and actual == recorded
+  }
+
+  claim if succeeds {
+    any history.read_raw(_, wanted) returned record {
+      wanted == number and every name, made in record.edits { result.get(name) == made.before }
+    }
+  }
+
+  history.require_change(number, opened.latest)
+  texts = history.add_up(opened.folder, number - 1).texts catch _ {
+    history.rewind(opened.folder, number, opened.latest, opened.parcels())
+  }
+
+  if history.misquotes(history.read_raw(opened.folder, number), texts)
+      or change.digest_of_texts(texts) != history.digest_at(opened.folder, number - 1) {
+    fail Misquoted { numbers: [number] }
+  }
+
+  texts
 }
 
 // The wrong files may be somebody's work, so they're copied to a folder, whose path this returns.

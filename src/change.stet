@@ -57,6 +57,14 @@ pub fn digest(parcels: Parcels) -> Text { digest_of(parcels.keys(), name => parc
 // An office's parcels, unparsed.
 pub type Texts = Map<Name, Text>
 
+pub fn texts_of(parcels: Parcels) -> Texts {
+  Map.of_pairs(parcels.map((name, version) => (name, version.text)))
+}
+
+pub fn set_text(edit texts: Texts, name: Name, text: Text?) {
+  if text is some(known) { texts[name] = known } else { _ = texts.swap_remove(name) }
+}
+
 pub fn digest_of_texts(texts: Texts) -> Text { digest_of(texts.keys(), name => texts[name]) }
 
 fn digest_of(names: [Name], text_of: fn(Name) -> Text) -> Text {

@@ -39,11 +39,13 @@ Attempt is Json { is_saved = true }
 // the time is read under the office's lock, so it won't have that too.
 pub fn Attempt.took_effect(self, past: History) -> Bool {
   if not 1 <= @number <= past.latest { return false }
-  record = past.record(@number)
+  record = past.raw_record(@number)
   record.time == @time
     and record.author == @author
     and record.message == @message
-    and record.edits.all((name, made) => @edits.get(name) == made)
+    and record.edits.all(
+      (name, made) => @edits.get(name).map(ours => history.raw_edit(ours)) == made
+    )
 }
 
 // A merge that the desk hasn't seen the end of. Every draft is written before this is, and none is

@@ -107,7 +107,7 @@ fn trial(scratch: Path, commit_steps: Size, recovery_steps: Size) -> Outcome {
     confirm(read_office(office_path) == after, "committing again didn't make the change")
     opened = office.open(office_path)
     confirm(opened.latest == 2, "the change wasn't made exactly once")
-    confirm(audit.corrections(opened).is_empty(), "the files don't match the history")
+    confirm(audit.examine(opened) == audit.Findings {}, "the files don't match the history")
     confirm(held.parcels() == before, "a snapshot didn't hold still")
     Outcome { commit_killed_at: commit.killed_at, was_recovery_killed, is_committed }
   })

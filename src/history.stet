@@ -1,7 +1,7 @@
 // The folder of change records. A record is never rewritten, so reading one needs no lock.
 import io
 import json { Json }
-import ./change { Change, Number }
+import ./change { Change, Edit, Edits, Number, Texts }
 import ./parcel { Name, Parcels }
 
 // A change is committed once its record is there as an intent, and the record is renamed as
@@ -34,16 +34,21 @@ pub fn read_record(office: io.Folder, number: Number, status: Status = :finished
   read_as<Change>(office, number, status)
 }
 
-// A record whose parcels are left as text, which is much quicker to read.
-pub data RawChange {
-  author: Text,
-  message: Text,
-  time: Moment,
-  edits: Map<Name, RawEdit>,
-  digest: Text,
-}
+// A record whose parcels are left as text. That's much quicker to read, and a damaged earlier text
+// doesn't stop it.
+pub data RawChange { author: Text, message: Text, time: Moment, edits: RawEdits, digest: Text }
 
 pub data RawEdit { before: Text?, after: Text? }
+
+pub type RawEdits = Map<Name, RawEdit>
+
+pub fn raw_edit(made: Edit) -> RawEdit {
+  RawEdit { before: made.before?.text, after: made.after?.text }
+}
+
+pub fn raw_edits(edits: Edits) -> RawEdits {
+  Map.of_pairs(edits.map((name, made) => (name, raw_edit(made))))
+}
 
 RawChange is Json { is_saved = true }
 
@@ -61,7 +66,7 @@ fn read_as<T: Json + Owned>(office: io.Folder, number: Number, status: Status) -
 
 // Returns the digest that the office's parcels had after this change.
 pub fn digest_at(office: io.Folder, number: Number) -> Text {
-  if number == 0 { change.digest(Map()) } else { read_record(office, number).digest }
+  if number == 0 { change.digest(Map()) } else { read_raw(office, number).digest }
 }
 
 // The changes up to `latest`, which are all finished.
@@ -73,26 +78,75 @@ pub NoSuchChange is Shown {
   fn text(self) -> Text { "there's no change {@number}. The latest is {@latest}" }
 }
 
+pub fn require_change(number: Number, latest: Number) {
+  if not 1 <= number <= latest { fail NoSuchChange { number, latest } }
+}
+
 pub fn History.record(self, number: Number) -> Change {
-  if not 1 <= number <= @latest { fail NoSuchChange { number, latest: @latest } }
+  require_change(number, @latest)
   read_record(@office, number)
 }
 
-pub fn History.parcels_at(self, number: Number) -> Parcels {
+pub fn History.raw_record(self, number: Number) -> RawChange {
+  require_change(number, @latest)
+  read_raw(@office, number)
+}
+
+pub fn History.texts_at(self, number: Number) -> Texts {
   if number > @latest { fail NoSuchChange { number, latest: @latest } }
-  replay(@office, number)
+  replay(@office, number).texts
+}
+
+// The office after some change. `misquoting` has the changes up to there that have an earlier text
+// which disagrees with the records before them.
+pub data Replay { texts: Texts = Map(), misquoting: List<Number> = [] }
+
+pub fn misquotes(record: RawChange, earlier: Texts) -> Bool {
+  record.edits.any((name, made) => earlier.get(name) != made.before)
+}
+
+// Makes the changes up to this one, on their own word.
+pub fn add_up(office: io.Folder, number: Number) -> Replay {
+  var sum = Replay {}
+  for earlier in 1..=number {
+    record = read_raw(office, earlier)
+    if misquotes(record, sum.texts) { sum.misquoting.push(earlier) }
+    for name, made in record.edits { change.set_text(edit sum.texts, name, made.after) }
+  }
+
+  sum
 }
 
 // Rebuilds the office as it was after a change, from the records alone.
-pub fn replay(office: io.Folder, number: Number) -> Parcels {
-  var parcels: Parcels = Map()
-  for earlier in 1..=number {
-    change.apply(edit parcels, read_record(office, earlier).edits)
-  }
-
-  if change.digest(parcels) != digest_at(office, number) {
+pub fn replay(office: io.Folder, number: Number) -> Replay {
+  sum = add_up(office, number)
+  if change.digest_of_texts(sum.texts) != digest_at(office, number) {
     why = "the records up to change {number} don't add up to its digest"
     fail DamagedRecord { file: office.name_of("history"), why }
+  }
+
+  sum
+}
+
+// Takes back the changes from `first` to `latest`, on their own word.
+pub fn rewind(office: io.Folder, first: Number, latest: Number, current: Parcels) -> Texts {
+  var texts = change.texts_of(current)
+  for number in reverse first..latest + 1 {
+    for name, made in read_raw(office, number).edits {
+      change.set_text(edit texts, name, made.before)
+    }
+  }
+
+  texts
+}
+
+// These texts were parsed before they were committed, so one only fails in a forged history.
+pub fn parse_all(texts: Texts) -> Parcels {
+  var parcels: Parcels = Map()
+  for name, text in texts {
+    parcels[name] = parcel.parse(text) catch e {
+      fail DamagedRecord { file: "the history of {name}", why: e.explanation() }
+    }
   }
 
   parcels

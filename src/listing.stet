@@ -2,8 +2,9 @@
 import diff
 import printf
 import time
-import ./change { Change, Edit, Edits, Number }
-import ./parcel { Corner, Parcel }
+import ./change { Number }
+import ./history { RawChange, RawEdit, RawEdits }
+import ./parcel { Corner }
 import ./parts { Dropped }
 
 pub fn printable(line: Str) -> Text { printf.replace_control_chars(line.replace("\t", " ")) }
@@ -19,30 +20,26 @@ pub fn merged(name: Str, dropped: Dropped) -> Text {
   text
 }
 
-fn verb(made: Edit) -> Str {
+fn verb(made: RawEdit) -> Str {
   if made.after is none { "retires" } else if made.before is none { "adds" } else { "edits" }
 }
 
-pub fn heading(number: Number, record: Change) -> Text {
+pub fn heading(number: Number, record: RawChange) -> Text {
   when = time.format(Moment.from_seconds(record.time.seconds())).replace(".000Z", "Z")
   lines = record.message.lines().map(line => "  {printable(line)}\n")
   "change {number} by {printable(record.author)} at {when}\n{lines.join("")}"
 }
 
-pub fn summary(edits: Edits) -> Text {
+pub fn summary(edits: RawEdits) -> Text {
   edits.keys().sorted().map(name => "  {verb(edits[name])} {name}\n").join("")
 }
 
-fn text_of(version: read Parcel?) -> Str {
-  if version is some(known) { known.text } else { "" }
-}
-
-pub fn differences(edits: Edits) -> Text {
+pub fn differences(edits: RawEdits) -> Text {
   var out = ""
   for name in edits.keys().sorted() {
     made = edits[name]
     out.add("{verb(made)} {name}\n")
-    hunks = diff.unified(text_of(made.before), text_of(made.after), 2).utf8_lossy()
+    hunks = diff.unified(made.before else "", made.after else "", 2).utf8_lossy()
     for line in hunks.lines() { out.add("{printable(line)}\n") }
   }
 

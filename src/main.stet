@@ -324,7 +324,7 @@ fn print_status(office_path: Path, desk_path: Path) {
     (current, unknown)
   }
 
-  print(listing.differences(edits))
+  print(listing.differences(history.raw_edits(edits)))
   approved = approval.approve(parcels, edits, bases, never_had)
   Console.print(if approved.edits.is_empty() { "nothing to commit" } else { "ready to commit" })
 }
@@ -402,12 +402,19 @@ fn undo(office_path: Path, number: Number, options: Commit) {
       and identical(edits, proposed)
   }
 
+  // That change's earlier texts are checked first.
+  claim before office.Office.commit(_, _, _, _, _, _) {
+    last audit.texts_before(_, checked) returned _ and checked == number
+  }
+
   // It only reports what the office did.
   claim before print_undone(reported) {
     last office.Office.commit returned saved and saved == reported
   }
 
-  record = office.open(office_path).into_history().record(number)
+  opened = office.open(office_path)
+  _ = audit.texts_before(opened, number)
+  record = opened.into_history().record(number)
   saved = commit_without_desk(office_path, change.reversed(record.edits), options) catch e {
     match e {
       approval.Refusal(:stale(names)) => fail ChangedSince { number, names }
@@ -434,7 +441,7 @@ fn print_log(office_path: Path, only: Name?) {
   past = office.open(office_path).into_history()
   for newer in 0..past.latest {
     number = past.latest - newer
-    var record = past.record(number)
+    var record = past.raw_record(number)
     if only is some(wanted) { record.edits.retain((name, _) => name == wanted) }
     if not record.edits.is_empty() {
       print(listing.heading(number, record) + listing.summary(record.edits))
@@ -443,7 +450,7 @@ fn print_log(office_path: Path, only: Name?) {
 }
 
 fn print_change(office_path: Path, number: Number) {
-  record = office.open(office_path).into_history().record(number)
+  record = office.open(office_path).into_history().raw_record(number)
   print(listing.heading(number, record) + listing.differences(record.edits))
 }
 
@@ -455,17 +462,22 @@ fn print_view(office_path: Path, view: View, render: fn(Number, Parcels) -> Text
 
 fn verify(office_path: Path, options: Verify) {
   opened = office.open(office_path)
-  corrections = audit.corrections(opened)
+  audit.Findings { corrections, misquoting } = audit.examine(opened)
   aside: Text? = if options.repair { audit.repair(opened, corrections) } else { none }
 
   latest = opened.into_history().latest
 
   if not corrections.is_empty() {
     names = corrections.keys().join(", ")
-    folder = aside else fail NeedsRepair { names }
+    folder = aside else {
+      if not misquoting.is_empty() { complain("{audit.Misquoted { numbers: misquoting }}") }
+      fail NeedsRepair { names }
+    }
+
     Console.print("repaired {names}. The altered files are in {folder}")
   }
 
+  if not misquoting.is_empty() { fail audit.Misquoted { numbers: misquoting } }
   Console.print("the parcel files match the history, up to change {latest}")
 }
 
@@ -494,8 +506,10 @@ fn run(options: Options) -> u8 {
   0
 }
 
+fn complain(message: Str) { io.print_error("parcels: {message}") }
+
 fn give_up(exit_code: u8, message: Str) -> u8 {
-  io.print_error("parcels: {message}")
+  complain(message)
   exit_code
 }
 

@@ -2,7 +2,7 @@
 // another, or if this one was restored from a backup. Such a copy looks unedited, though the office
 // doesn't have its text.
 import io
-import ./change { Number, Texts }
+import ./change { Number }
 import ./history
 import ./parcel { Name, Parcels }
 
@@ -100,10 +100,7 @@ fn unrecorded(
 }
 
 fn digest_with(current: Parcels, replaced: Map<Name, Text?>) -> Text {
-  var texts: Texts = Map.of_pairs(current.map((name, version) => (name, version.text)))
-  for name, earlier in replaced {
-    if earlier is some(text) { texts[name] = text } else { _ = texts.swap_remove(name) }
-  }
-
+  var texts = change.texts_of(current)
+  for name, earlier in replaced { change.set_text(edit texts, name, earlier) }
   change.digest_of_texts(texts)
 }

@@ -96,8 +96,8 @@ fn capture(take opened: Office, root: Str, path: Str, at: Number?) -> Snapshot {
 
   past = opened.into_history()
   if at is some(earlier) {
-    for name, version in past.parcels_at(earlier) {
-      office.write_new(folder, parcel.file_name(name), version.text)
+    for name, text in past.texts_at(earlier) {
+      office.write_new(folder, parcel.file_name(name), text)
     }
   }
 
