@@ -1747,3 +1747,23 @@ test "an undo isn't fooled by an older record that's damaged alike, or lost" wit
     }
   })
 }
+
+test "verify warns of a missing record before it advises a repair" with scenarios {
+  with_office(() => {
+    write_file("ann/far.parcel", sold(far))
+    _ = output("commit ann -m sale")
+    io.rename("office/history/000002.json", "backup.json")
+    expect run_command("verify") == repair_advice("far", 1)
+
+    io.rename("backup.json", "office/history/000002.json")
+    expect output("verify") == "the parcel files match the history, up to change 2\n"
+  })
+}
+
+fn repair_advice(names: Str, latest: Int) -> CommandResult {
+  failure(3, """
+    these parcel files don't match the history: {names}
+      The last recorded change is change {latest}. A later record may be missing, and a repair would take its change back.
+      If so, restore that record from a backup first. Otherwise run verify --repair
+    """)
+}
