@@ -1767,3 +1767,24 @@ fn repair_advice(names: Str, latest: Int) -> CommandResult {
       If so, restore that record from a backup first. Otherwise run verify --repair
     """)
 }
+
+// A repair would put the office back as it was after the last record that's left.
+test "however many of the latest records are lost, verify says where a repair would lead" (
+  later: [Wordings; 3],
+  pick: Pick,
+) with scenarios {
+  set_time_limit(120s)
+  scenarios.run(main, autostart: false, () => {
+    states = commit_states([[:respelled, :plain, :absent], later[0], later[1], later[2]])
+    (latest, left) = (states.size - 1, pick % states.size)
+    for number in left + 1..=latest { io.remove("office/history/{number.zero_pad(6)}.json") }
+
+    at_stake = Spare.all.filter(spare => states[left][Int(spare)] != states[latest][Int(spare)])
+    if at_stake.is_empty() {
+      expect output("verify").ends_with("up to change {left}\n")
+    } else {
+      expect run_command("verify")
+        == repair_advice(at_stake.map(spare => spare.name).join(", "), left)
+    }
+  })
+}
