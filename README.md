@@ -88,6 +88,8 @@ A commit holds an flock on the office's folder and on office.lock, and checks th
 
 Every command that opens the office first makes staging/, snapshots/ and office.lock again if they're missing. Then it finishes any change that has an intent, and clears staging/. `report`, `plot` and `run` hold the lock only while they hard-link a snapshot, which is cleared when its last reader is gone. Each record has a digest of the whole office, so files that were altered by hand are refused and not shown. `verify --repair` puts them right.
 
+**`verify` can't tell altered files from a missing latest record,** as an incomplete backup may leave. A repair then takes that saved change back, and keeps its files only in set-aside/. So `verify` gives the number of the last recorded change. If there was a later one, restore its record to history/ before you repair. If its parcel files were lost with it, nothing shows that it was ever made.
+
 A merge writes each merged text to a hidden draft on the desk, flushes them, and notes them in .merge.json. Then it renames each draft into its copy's place, and records the version that the copy now starts from. If it's cut off, the desk's next command knows the merged copies by their drafts being gone, and records those. The rest are still stale, so a commit is refused whole.
 
 `drill` starts real commits in a scratch office, and sends SIGKILL at each step. For each of those, it kills the recovery at each of its steps too. It doesn't cut the power.

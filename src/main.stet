@@ -116,10 +116,17 @@ Mistake is Shown {
   }
 }
 
-data NeedsRepair { names: Text }
+// Files that were altered by hand look just like those of a change whose record is lost.
+data NeedsRepair { names: Text, latest: Number }
 
 NeedsRepair is Shown {
-  fn text(self) -> Text { "altered outside the engine: {@names}. Run verify --repair" }
+  fn text(self) -> Text {
+    """
+      these parcel files don't match the history: {@names}
+        The last recorded change is change {@latest}. A later record may be missing, and a repair would take its change back.
+        If so, restore that record from a backup first. Otherwise run verify --repair
+      """
+  }
 }
 
 data SavedDuringMerge {}
@@ -471,7 +478,7 @@ fn verify(office_path: Path, options: Verify) {
     names = corrections.keys().join(", ")
     folder = aside else {
       if not misquoting.is_empty() { complain("{audit.Misquoted { numbers: misquoting }}") }
-      fail NeedsRepair { names }
+      fail NeedsRepair { names, latest }
     }
 
     Console.print("repaired {names}. The altered files are in {folder}")

@@ -695,8 +695,7 @@ test "files that were altered by hand are named, and kept when they're repaired"
     alter_office()
     expect run_command(each("report", "checkout cy east", "run true"))
       == failure(3, "the office's parcel files were altered outside the engine. Run verify")
-    expect run_command("verify")
-      == failure(3, "altered outside the engine: extra, far, west. Run verify --repair")
+    expect run_command("verify") == repair_advice("extra, far, west", 1)
 
     aside = output("verify --repair").lines()[0].words().last() else panic("it names the folder")
     expect read_file("{aside}/west.parcel") == moved(west)
