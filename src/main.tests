@@ -1787,3 +1787,18 @@ test "however many of the latest records are lost, verify says where a repair wo
     }
   })
 }
+
+test "the latest change can be undone, though it gave a line its second side" with scenarios {
+  with_office(() => {
+    if each(true, false) {
+      write_file("ann/north.parcel", north)
+      write_file("ann/far.parcel", sold(far))
+    } else {
+      write_file("ann/far.parcel", "owner Cy\ncorner c 20 0\ncorner y 60 0\ncorner f 20 10\n")
+    }
+
+    _ = output("commit ann -m along")
+    expect output("undo 2 -m wrong") == "saved change 3\n"
+    expect output("report") == output("report --at 1").replace("change 1", "change 3")
+  })
+}
