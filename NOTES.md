@@ -1,20 +1,18 @@
 # Notes
 
 ## Open questions
-- What should an undo do with a parcel that a later change has altered? The ticket says that the change needn't be the latest, but putting that parcel back would overwrite the later work unseen (rule 3). Here the whole undo is refused, and those parcels are named.
-- May an undo leave a shared line with one side, if that's how the line was before the change? Here it's refused as a commit would be (rule 4), even for the latest change. That happens if the change added a parcel along a neighbor's line and also edited or retired another, or if it redrew a parcel to share a line.
-- Does rule 9 cover an undo? Here it doesn't. An undo has no desk to note its attempt on, so a second run can't be told from a new request. It finds nothing to undo, unless a colleague has made the change again meanwhile, and then it undoes that.
+None.
 
 ## Rules that must always hold
 1. Nobody reading through the engine sees half a change, even after a crash during a commit or during its recovery.
 2. A commit reported as saved stays saved, through a kill or a power cut.
 3. A change that rests on a stale copy is refused, and the parcels are named. Nobody's saved work is overwritten unseen.
-4. A change that leaves neighbors disagreeing about a shared corner or line is refused, and the parcels are named.
+4. A change that leaves neighbors disagreeing about a shared corner or line is refused, and the parcels are named. But an undo may leave a line with one side if it had only one just before the change.
 5. No saved change makes two parcels claim the same ground, even when two surveyors commit at once. An old outline that crosses or touches itself claims none.
 6. Any other well-formed change goes through, whatever others have committed meanwhile.
 7. A snapshot holds still for as long as its reader runs, and doesn't hold up commits.
 8. The engine never overwrites or removes a surveyor's uncommitted edits, except that a merge replaces a stale copy with one that has them.
-9. Running a cut-off commit again never makes its change twice.
+9. Running a cut-off commit again never makes its change twice. That doesn't cover an undo.
 10. A merge, even one that's cut off, loses neither side's edits, except values that `--prefer` drops. Running it again finishes it, and a commit that comes first saves all of the desk's edits or none.
 11. Every owner and position in a merged copy comes from one of the two sides.
 12. Merging again straight away changes nothing.
@@ -26,7 +24,7 @@
 18. An undo only saves text that the parcel really had.
 
 ## Other rules
-- A line that two parcels share has to stay shared or go from both, so a bend in one side of it is refused. Only a change that does nothing but retire parcels may leave a hole.
+- A line that two parcels share has to stay shared or go from both, so a bend in one side of it is refused. Only a change that does nothing but retire parcels may leave a hole, apart from an undo under rule 4. There the side that's left needn't be the parcel that had the line before.
 - Two corners with different names can't be at the same position.
 - A parcel's corners count as altered if the list differs in any name, position or order. So a parcel with an old fault can't have a corner renamed or moved until the fault is mended.
 - One refusal has both the outlines that cross or touch themselves and the pairs that overlap. Such an outline, old or new, is in no pair. Every other refusal comes before this one, and a misspelled retirement's is the last of those.
@@ -49,7 +47,7 @@
 - A merged copy follows the side that changed a line's spelling or ending, the first corner, or where the owner's line is. If both did, it follows the office.
 - A comment's line is the next `owner` or `corner` line, or the end of the file. If that line goes, it's above the next that remains. Comments are compared without the space around them, and moving one past a line that stays counts as removing it and adding another.
 - Where both sides add comments above one line, the desk's come after all of the office's. Blank lines are merged as comments are, but don't keep a result from getting the office's exact text.
-- An undo is checked as a commit from a fresh checkout would be. So it can't bring back an outline that crosses itself or an overlap, even one that the office used to have. But it may bring a parcel back beside a neighbor that has since been bent away from it, which leaves a gap.
+- Apart from rule 4's exception, an undo is checked as a commit from a fresh checkout would be. So it can't bring back an outline that crosses itself or an overlap, even one that the office used to have. But it may bring a parcel back beside a neighbor that has since been bent away from it, which leaves a gap.
 - An undo compares parcels by their text. A later change of just comments stops it, and one that was itself taken back doesn't.
 - An undo also exits with 3 if the office before its change doesn't have the previous record's digest. If an older record can't be read, it works that office out from the parcel files and the later records.
 - `verify --repair` still exits with 3 if an earlier text disagrees with the history, after it has repaired the files. `log` and `show` print such a record as it stands.

@@ -71,7 +71,7 @@ If a merge is cut off, run it again. Until then a copy may be under a hidden nam
 
 An undo is refused whole, with exit code 1 and the parcels named:
 - if a later change has altered one of its parcels, since that work would be lost. `log PARCEL` lists those changes. Undo them first, newest first, or make the edit on a desk.
-- if a commit of the same edits would be, because neighbors would disagree or the ground would be miscounted. That includes retiring a parcel that shares a line while editing or adding others. Retire that one in a commit of its own, and then undo the rest.
+- if a commit of the same edits would be, because neighbors would disagree or the ground would be miscounted. But unlike a commit, an undo may leave a line with one side if it had only one just before CHANGE. If it's refused for retiring a parcel along some other line, retire that one in a commit of its own, and then undo the rest.
 
 If an earlier text in CHANGE's record disagrees with the history before it, the undo exits with 3, names the change and saves nothing. `verify` reports that too. That record or an older one is damaged, so restore it from a backup. Other work goes on meanwhile, including repairs.
 
@@ -105,7 +105,7 @@ Each commit reads the whole office. With 100,000 parcels that took 0.7 s, and a 
   1. No edited copy is stale.
   2. No edited copy shares a line with an unedited one, if the office no longer has that line.
   3. No corner is left with two positions, and no position with two names.
-  4. No shared line is left with one side, unless the change only retires parcels.
+  4. No shared line is left with one side, unless the change only retires parcels or the line is excused. A commit from a desk has no excused lines.
   5. The search of the history finds no retirement of a name that the office has never had.
   6. The check of the ground finds no fault. It's given the whole office as the change would leave it, and just the parcels that are added or whose corners are altered.
 - So a change of owner from a current copy is always approved, in an office whose corners agree. Rule 6 never stops a change that only sells or retires.
@@ -157,7 +157,7 @@ These proofs are about which file operations are asked for, and in what order. *
 
 **Proved:**
 - An undo commits at most one change, which is the reverse of the record that it read from the history. It reports that commit's result, and writes nothing else, apart from opening the office.
-- That change is approved and written as any other is, except that rule 2 doesn't apply, since there's no desk.
+- That change is approved and written as any other is, except that rule 2 doesn't apply, since there's no desk. A line is only excused from rule 4 if it had just one side in the office that was rebuilt for the time before the change.
 - If it's approved, each parcel in that record has the version that the record says it had before, and every other parcel is left alone.
 - It only replaces versions that the recorded change made, and doesn't write a parcel that's already as it was.
 

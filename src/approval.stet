@@ -72,9 +72,10 @@ spec fn only_retires(before: Parcels, after: Parcels) -> Bool {
   every name, version in after { before.get(name) == version }
 }
 
-spec fn keeps_lines_shared(before: Parcels, after: Parcels) -> Bool {
-  only_retires(before, after)
-    or every line: Line { not neighbors.is_left_one_sided(before, after, line) }
+spec fn keeps_lines_shared(before: Parcels, after: Parcels, excused: Set<Line>) -> Bool {
+  only_retires(before, after) or every line: Line {
+    excused.has(line) or not neighbors.is_left_one_sided(before, after, line)
+  }
 }
 
 // Whether `names` has just the parcels that a change adds, or whose corners it alters.
@@ -85,7 +86,8 @@ spec fn are_the_redrawn(before: Parcels, after: Parcels, names: Set<Name>) -> Bo
 }
 
 // `bases` has the version that each copy on the desk started from, edited or not. `never_had` has
-// the names that the edits retire and that the office's history doesn't have.
+// the names that the edits retire and that the office's history doesn't have. `excused` has the
+// lines that an undo may leave with one side.
 //
 // An edit that the office already has is left out of the result.
 pub fn approve(
@@ -93,6 +95,7 @@ pub fn approve(
   proposed: Edits,
   bases: Parcels,
   never_had: [Name] = [],
+  excused: Set<Line> = Set(),
 ) -> Approved {
   // Nothing is overwritten unless its surveyor started from that very version.
   claim if succeeds {
@@ -154,16 +157,16 @@ pub fn approve(
     }
   }
 
-  // No shared line is left with one side, unless the change does nothing but retire parcels.
-  claim if succeeds { keeps_lines_shared(old office, result.parcels) }
+  // No shared line is left with one side, unless it's excused or the change only retires parcels.
+  claim if succeeds { keeps_lines_shared(old office, result.parcels, excused) }
 
   // A change is only refused over lines if it would break that rule. The refusal has all the lines
   // that it would leave with one side, and names the parcels on both.
   claim if fails Refusal.one_sided_lines(found) {
     any after: Parcels {
       change.leads_to(old office, proposed, after)
-        and not keeps_lines_shared(old office, after)
-        and neighbors.are_the_one_sided(old office, after, found)
+        and not keeps_lines_shared(old office, after, excused)
+        and neighbors.are_the_one_sided(old office, after, excused, found)
     }
   }
 
@@ -186,7 +189,7 @@ pub fn approve(
     not found.is_empty() and any after: Parcels {
       change.leads_to(old office, proposed, after)
         and neighbors.all_agree(after)
-        and keeps_lines_shared(old office, after)
+        and keeps_lines_shared(old office, after, excused)
         and any checked: Set<Name> {
           are_the_redrawn(old office, after, checked) and found == ground.faults(after, checked)
         }
@@ -222,7 +225,7 @@ pub fn approve(
     sides_before.has(line) or not neighbors.is_left_one_sided(old office, office, line)
   }
 
-  one_sided = neighbors.one_sided_lines(sides_before, office)
+  one_sided = neighbors.one_sided_lines(sides_before, office, excused)
   if not one_sided.is_empty() {
     // A line is only at stake if the change does more than retire parcels.
     prove not only_retires(old office, office)
@@ -242,6 +245,16 @@ pub fn approve(
   }
 
   Approved { edits, parcels: office }
+}
+
+// Returns the lines that an undo's edits may leave with one side. `earlier` is the office just
+// before the change that they take back.
+pub fn excused_lines(earlier: Parcels, undoing: Edits) -> Set<Line> {
+  claim every line in result {
+    any name: Name { neighbors.is_only_side(earlier, name, line) }
+  }
+
+  neighbors.lone_lines(earlier, lines_at_stake(undoing))
 }
 
 fn redrawn(edits: Edits) -> Set<Name> {
@@ -343,13 +356,13 @@ pub proof fn any_other_change_goes_through(
   require change.leads_to(office, proposed, after)
   require every name, made in proposed { not is_stale(office, name, made) }
   require every name: Name { not is_stale_neighbor(office, proposed, bases, name) }
-  require neighbors.all_agree(after), keeps_lines_shared(office, after)
+  require neighbors.all_agree(after), keeps_lines_shared(office, after, Set())
   claim approve(office, proposed, bases) succeeds
     or approve(office, proposed, bases) fails Refusal.miscounted(_)
 
   prove every same: Parcels {
     if change.leads_to(office, proposed, same) {
-      neighbors.all_agree(same) and keeps_lines_shared(office, same)
+      neighbors.all_agree(same) and keeps_lines_shared(office, same, Set())
     }
   } by {
     neighbors.only_outlines_matter(after, same)
@@ -374,16 +387,21 @@ pub proof fn a_sale_goes_through(office: Parcels, proposed: Edits, bases: Parcel
 
   prove every after: Parcels {
     if change.leads_to(office, proposed, after) {
-      neighbors.all_agree(after) and keeps_lines_shared(office, after)
+      neighbors.all_agree(after) and keeps_lines_shared(office, after, Set())
     }
   }
 }
 
 // `edits` are an earlier change's, and `office` is whatever has come of it since.
-pub proof fn an_undo_only_takes_back_its_change(office: Parcels, edits: Edits, never_had: [Name]) {
-  require approve(office, change.reversed(edits), Map(), never_had) succeeds
+pub proof fn an_undo_only_takes_back_its_change(
+  office: Parcels,
+  edits: Edits,
+  never_had: [Name],
+  excused: Set<Line>,
+) {
+  require approve(office, change.reversed(edits), Map(), never_had, excused) succeeds
 
-  spec undo = approve(office, change.reversed(edits), Map(), never_had)
+  spec undo = approve(office, change.reversed(edits), Map(), never_had, excused)
 
   // Every parcel in the change is as it was before, and every other is as it is now.
   claim every name: Name {

@@ -14,7 +14,7 @@ import ./drill
 import ./history
 import ./listing
 import ./merge
-import ./neighbors
+import ./neighbors { Line }
 import ./office
 import ./parcel { Name, Parcels }
 import ./parts { Side }
@@ -348,11 +348,11 @@ fn commit(office_path: Path, desk_path: Path, options: Commit) {
 
 fn commit_desk(office_path: Path, edit copies: desk.Desk, options: Commit) {
   // The office gets the desk's edits, and nothing is reported until it has them.
-  claim before office.Office.commit(_, proposed, _, _, _, _) {
-    last desk.Desk.edits returned edits and identical(edits, proposed)
+  claim before office.Office.commit(_, proposed, _, _, _, _, excused) {
+    last desk.Desk.edits returned edits and identical(edits, proposed) and excused.is_empty()
   }
 
-  claim before office.Office.commit(_, _, seen, copied, _, _) {
+  claim before office.Office.commit(_, _, seen, copied, _, _, _) {
     last desk.Desk.bases returned bases
       and identical(bases, seen)
       and last desk.Desk.copied returned names
@@ -401,7 +401,7 @@ fn undo(office_path: Path, number: Number, options: Commit) {
   claim never uses files except [files.read, office.open, office.Office.commit]
   claim office.Office.commit.calls.size <= 1
   claim before history.History.record(_, wanted) { wanted == number }
-  claim before office.Office.commit(_, proposed, bases, _, _, _) {
+  claim before office.Office.commit(_, proposed, bases, _, _, _, _) {
     bases.is_empty()
       and last history.History.record returned record
       and last change.reversed(given) returned edits
@@ -409,9 +409,15 @@ fn undo(office_path: Path, number: Number, options: Commit) {
       and identical(edits, proposed)
   }
 
-  // That change's earlier texts are checked first.
-  claim before office.Office.commit(_, _, _, _, _, _) {
-    last audit.texts_before(_, checked) returned _ and checked == number
+  // That change's earlier texts are checked first, and the office that it found excuses the lines.
+  claim before office.Office.commit(_, _, _, _, _, _, excused) {
+    last audit.texts_before(_, checked) returned texts
+      and checked == number
+      and last history.parse_all(given) returned earlier
+      and identical(given, texts)
+      and last approval.excused_lines(found) returned lines
+      and identical(found, earlier)
+      and identical(lines, excused)
   }
 
   // It only reports what the office did.
@@ -420,9 +426,10 @@ fn undo(office_path: Path, number: Number, options: Commit) {
   }
 
   opened = office.open(office_path)
-  _ = audit.texts_before(opened, number)
-  record = opened.into_history().record(number)
-  saved = commit_without_desk(office_path, change.reversed(record.edits), options) catch e {
+  earlier = audit.texts_before(opened, number)
+  edits = change.reversed(opened.into_history().record(number).edits)
+  excused = approval.excused_lines(history.parse_all(earlier), edits)
+  saved = commit_without_desk(office_path, edits, excused, options) catch e {
     match e {
       approval.Refusal(:stale(names)) => fail ChangedSince { number, names }
       office.Problem(:interrupted(attempted, cause)) =>
@@ -434,10 +441,15 @@ fn undo(office_path: Path, number: Number, options: Commit) {
   print_undone(saved)
 }
 
-fn commit_without_desk(office_path: Path, edits: Edits, options: Commit) -> Number? {
+fn commit_without_desk(
+  office_path: Path,
+  edits: Edits,
+  excused: Set<Line>,
+  options: Commit,
+) -> Number? {
   var opened = office.open(office_path)
   note = office.Note { author: author_of(options), message: options.message, time: Clock.now() }
-  opened.commit(edits, Map(), [], note, _ => {})
+  opened.commit(edits, Map(), [], note, _ => {}, excused)
 }
 
 fn print_undone(saved: Number?) {

@@ -1055,24 +1055,26 @@ test "an undo can't take a corner or ground from a later parcel" with scenarios 
   })
 }
 
-test "an undo only leaves a hole if it does nothing but retire parcels" with scenarios {
+test "an undo can't take a side from a line that had none before its change" with scenarios {
   with_office(() => {
     write_file("ann/north.parcel", north)
     write_file("ann/far.parcel", sold(far))
     _ = output("commit ann -m both")
+    write_file("ann/later.parcel", "owner Ed\ncorner d 0 10\ncorner g 5 20\ncorner h 0 20\n")
+    _ = output("commit ann -m later")
     expect run_command("undo 2 -m wrong") == failure(1, """
       refused: neighbors disagree about a shared line:
-        west has the line from d to e, but north no longer does
+        later has the line from d to g, but north no longer does
       """)
 
     // Once north is retired by itself, the undo leaves it out.
     write_file("ann/north.parcel", "retired")
     _ = output("commit ann -m gone")
-    expect output("undo 2 -m wrong") == "saved change 4\n"
-    expect undated("log").starts_with("change 4 by sam\n  wrong\n  edits far\nchange 3 ")
+    expect output("undo 2 -m wrong") == "saved change 5\n"
+    expect undated("log").starts_with("change 5 by sam\n  wrong\n  edits far\nchange 4 ")
 
-    expect output("undo 3 -m back") == "saved change 5\n"
-    expect output("undo 5 -m gone") == "saved change 6\n"
+    expect output("undo 4 -m back") == "saved change 6\n"
+    expect output("undo 6 -m gone") == "saved change 7\n"
   })
 }
 

@@ -237,6 +237,30 @@ pub fn sides_of(parcels: Parcels, lines: [Line]) -> Sides {
   sides
 }
 
+// Returns those of the lines that just one parcel has.
+pub fn lone_lines(parcels: Parcels, lines: [Line]) -> Set<Line> {
+  claim every line: Line {
+    result.has(line) == (lines.has(line) and any name: Name { is_only_side(parcels, name, line) })
+  }
+
+  sides = sides_of(parcels, lines)
+  prove every line, holders in sides {
+    every name: Name { is_only_side(parcels, name, line) == (holders == [name]) }
+  } by {
+    count_sides(parcels, line, holders)
+  }
+
+  var lone = Set<Line>()
+  for line, holders in sides {
+    if holders is [only] {
+      prove is_only_side(parcels, only, line)
+      lone.add(line)
+    }
+  }
+
+  lone
+}
+
 pub data OneSidedLine { line: Line, kept_by: Name, dropped_by: List<Name> }
 
 // Whether a line was shared before a change, and just one parcel has it afterward.
@@ -244,18 +268,24 @@ pub spec fn is_left_one_sided(before: Parcels, after: Parcels, line: Line) -> Bo
   is_shared(before, line) and any name: Name { is_only_side(after, name, line) }
 }
 
-// Whether `found` has all such lines and no others, each with the parcel that's left with it and
-// those that gave it up.
-pub spec fn are_the_one_sided(before: Parcels, after: Parcels, found: [OneSidedLine]) -> Bool {
+// Whether `found` has all such lines that aren't `excused`, and no others. Each comes with the
+// parcel that's left with it and those that gave it up.
+pub spec fn are_the_one_sided(
+  before: Parcels,
+  after: Parcels,
+  excused: Set<Line>,
+  found: [OneSidedLine],
+) -> Bool {
   every each in found {
     is_shared(before, each.line)
+      and not excused.has(each.line)
       and is_only_side(after, each.kept_by, each.line)
       and every name: Name {
         each.dropped_by.has(name) == (name != each.kept_by and is_side(before, name, each.line))
       }
   }
     and every line: Line {
-      if is_left_one_sided(before, after, line) {
+      if is_left_one_sided(before, after, line) and not excused.has(line) {
         any each in found { each.line == line }
       }
     }
@@ -263,7 +293,7 @@ pub spec fn are_the_one_sided(before: Parcels, after: Parcels, found: [OneSidedL
 
 // Finds the lines that were shared, and that just one parcel still has. That's how half a move
 // looks if it adds, drops or renames a corner, since the corners that remain all agree.
-pub fn one_sided_lines(before: Sides, parcels: Parcels) -> List<OneSidedLine> {
+pub fn one_sided_lines(before: Sides, parcels: Parcels, excused: Set<Line>) -> List<OneSidedLine> {
   claim every each in result { before.has(each.line) }
 
   // `before` only needs the lines that the change could have left one-sided.
@@ -271,7 +301,7 @@ pub fn one_sided_lines(before: Sides, parcels: Parcels) -> List<OneSidedLine> {
     if are_sides_in(earlier, before) and every line: Line {
       before.has(line) or not is_left_one_sided(earlier, parcels, line)
     } {
-      are_the_one_sided(earlier, parcels, result)
+      are_the_one_sided(earlier, parcels, excused, result)
     }
   }
 
@@ -297,6 +327,7 @@ pub fn one_sided_lines(before: Sides, parcels: Parcels) -> List<OneSidedLine> {
     invariant every each in found {
       before.has(each.line)
         and before[each.line].size > 1
+        and not excused.has(each.line)
         and is_only_side(parcels, each.kept_by, each.line)
         and every name: Name {
           each.dropped_by.has(name) == (name != each.kept_by and before[each.line].has(name))
@@ -304,12 +335,15 @@ pub fn one_sided_lines(before: Sides, parcels: Parcels) -> List<OneSidedLine> {
     }
 
     invariant every done, left in after {
-      if not _rest.has(done) and left.size == 1 and before[done].size > 1 {
+      if not _rest.has(done)
+          and left.size == 1
+          and before[done].size > 1
+          and not excused.has(done) {
         any each in found { each.line == done }
       }
     }
 
-    if holders is [kept_by] and before[line].size > 1 {
+    if holders is [kept_by] and before[line].size > 1 and not excused.has(line) {
       dropped_by = before[line].filter(name => name != kept_by).sorted()
       found.push(OneSidedLine { line, kept_by, dropped_by })
     }

@@ -10,6 +10,7 @@ import io
 import ./approval { Approved }
 import ./change { Change, Edit, Edits, Number }
 import ./history { History }
+import ./neighbors { Line }
 import ./parcel { Name, Parcels }
 import ./provenance
 import ./steps { Steps }
@@ -189,6 +190,7 @@ pub data Note { author: Text, message: Text, time: Moment }
 
 // Returns the number of the change once it's durable, or none if the office has all of it already.
 // `announce` is given that number once the change is approved, and before any of it is written.
+// `excused` has the lines that an undo may leave with one side.
 pub fn Office.commit<E>(
   edit self,
   proposed: Edits,
@@ -196,17 +198,19 @@ pub fn Office.commit<E>(
   copied: [Name],
   note: Note,
   announce: fn(Number) fails E,
+  excused: Set<Line> = Set(),
 ) -> Number? {
   claim if succeeds and result is some(saved) { write_change(number: saved) returned _ }
   claim if succeeds and result is none {
-    any approval.approve(_, _, _, _) returned approved { approved.edits.is_empty() }
+    any approval.approve(_, _, _, _, _) returned approved { approved.edits.is_empty() }
   }
 
   // What's written is the approval of these edits, against the files that the office has now.
   claim never uses files except [files.read, write_change, announce]
   claim write_change.calls.size <= 1
-  claim before approval.approve(current, edits, seen, unknown) {
+  claim before approval.approve(current, edits, seen, unknown, lines) {
     identical(edits, proposed)
+      and identical(lines, excused)
       and identical(seen, bases)
       and last Office.parcels returned found
       and identical(found, current)
@@ -222,7 +226,7 @@ pub fn Office.commit<E>(
   }
 
   // There's no verdict on a desk whose copies came from somewhere else.
-  claim before approval.approve(current, _, _, _) {
+  claim before approval.approve(current, _, _, _, _) {
     last Office.superseded(_, found, checked, names) returned _
       and identical(found, current)
       and identical(checked, bases)
@@ -236,7 +240,7 @@ pub fn Office.commit<E>(
   parcels = @parcels()
   _ = @superseded(parcels, bases, copied)
   never_had = @never_had(parcels, proposed)
-  approved = approval.approve(parcels, proposed, bases, never_had)
+  approved = approval.approve(parcels, proposed, bases, never_had, excused)
   if approved.edits.is_empty() { return none }
 
   number = @latest + 1
