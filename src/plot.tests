@@ -1,4 +1,6 @@
+import random
 import ./samples
+import ./shapes { Layout }
 
 test "the map fills the page, with north at the top" {
   svg = map(3, samples.office())
@@ -61,4 +63,26 @@ test "an L-shaped parcel's name is on its own land, and isn't painted over" {
   svg = map(2, samples.parcels_of([(name, ell), ("house", house)]))
   expect is_named_inside(svg, name, place) and is_named_inside(svg, "house", 1 - place)
   expect not is_any_name_painted_over(svg)
+}
+
+// A parcel that's far away makes the others specks on the page.
+test "every name is centered inside its own parcel, and none is painted over" (
+  seed: u64,
+  has_far_parcel: Bool,
+) {
+  layout = each(Layout.tiny, :tiny_and_far, :huge)
+  var rng = random.new(seed)
+  outlines = List.filled_by(9, _ => shapes.draw(edit rng))
+  var texts: List<(parcel.Name, Text)> = []
+  for index, shape in outlines { texts.push(("lot{index}", layout.parcel_text(shape))) }
+  if has_far_parcel {
+    texts.push(("remote", samples.far.replace("x 50", "x -9000")))
+  }
+
+  svg = map(1, samples.parcels_of(texts))
+  expect not is_any_name_painted_over(svg) and not svg.contains("NaN")
+  for index, shape in outlines {
+    expect svg.contains(">lot{index}</text>")
+    if shapes.is_simple(shape) { expect is_named_inside(svg, "lot{index}", index) }
+  }
 }
