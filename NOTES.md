@@ -56,5 +56,6 @@ None.
 - `run` starts its program in the user's own folder, with `$PARCELS_SNAPSHOT` and `$PARCELS_CHANGE` set. The snapshot stays while any process keeps descriptor 3 open. One that's left over is cleared by the next `report`, `plot` or `run`.
 - If the snapshot's files were altered while the program ran, `run` says so and exits with 3.
 - A snapshot has copies in place of links if it's of an earlier change, or where the system refuses a link. Readers need to be able to write in the office.
+- On a map, a name is at the average of its parcel's corners if it has room there. Otherwise it shrinks, or moves to a broader part. A parcel that's thinner than about a million-millionth of the map's width may be named just outside itself.
 - A missing parcels/ is made again too, and so is a missing history/ if there are no parcels. A folder with no office.lock is an office if it has the record of change 1, or an empty parcels/ and an empty history/.
 - The history is kept forever. So are the files that a repair copies to set-aside/.
