@@ -1897,3 +1897,41 @@ test "only an undo may take a side from a line, and only if it had one before th
     }
   })
 }
+
+// Holds a folder's lock for some seconds, as a slow command would. Meanwhile it starts `count`
+// jobs, half a second apart.
+fn while_locked<T: Owned + Copy>(
+  folder: Path,
+  count: Int,
+  job: concurrent fn(Int) -> T,
+) -> List<T> {
+  tasks
+    .map(List.filled_by(count + 1, index => index), index => {
+      if index == count {
+        _lock = io.lock("{folder}/")
+        _ = tasks.sleep(6s)
+        return none
+      }
+
+      _ = tasks.sleep(500ms * (index + 1))
+      some(job(index))
+    })
+    .filter_map(result => result)
+}
+
+test "loops of reports don't keep a commit waiting" with scenarios {
+  set_time_limit(120s)
+  with_office(() => {
+    move_boundary("ann")
+    overtaking = while_locked("office", 4, index => {
+      if index == 0 {
+        expect output("commit ann -m fence") == "saved change 2\n"
+        return 0
+      }
+
+      [0; 8].count(_ => output("report").contains("total at change 1"))
+    })
+
+    expect overtaking.sum() == 0
+  })
+}
