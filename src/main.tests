@@ -1935,3 +1935,43 @@ test "loops of reports don't keep a commit waiting" with scenarios {
     expect overtaking.sum() == 0
   })
 }
+
+type Caller = commit | checkout | merge | report | verify
+
+// Each command ends by saying which change it made or saw, and that shows when it was let in.
+test "commands get the office, or a desk, in the order that they came" (
+  callers: [Caller; 6],
+  is_one_desk: Bool,
+) with scenarios {
+  set_time_limit(120s)
+  with_office(() => {
+    for index, _ in callers {
+      text =
+        square_text(0).replace("corner c", "corner n{index}-").replace(" 0\n", " {20 + index}\n")
+      write_file("desk{index}/lot{index}.parcel", text.replace(" 1\n", " {20 + index}.5\n"))
+    }
+
+    // On one desk, there's just one edit to commit, and only that desk's commands wait.
+    said = while_locked(if is_one_desk { "desk0" } else { "office" }, callers.size, index => {
+      desk = if is_one_desk { "desk0" } else { "desk{index}" }
+      output(match callers[index] {
+        :commit => "commit {desk} -m add"
+        :merge => "merge {desk}"
+        :report if not is_one_desk => "report"
+        :verify if not is_one_desk => "verify"
+        else => "checkout {desk}"
+      })
+    })
+
+    var latest = 1
+    for index, caller in callers {
+      if caller == :commit and is_one_desk and latest == 2 {
+        expect said[index].starts_with("nothing to commit")
+        continue
+      }
+
+      if caller == :commit { latest += 1 }
+      expect said[index].contains("change {latest}")
+    }
+  })
+}
