@@ -22,6 +22,7 @@ None.
 16. No command erases a copy whose text the office never had, or says that the office has it. A merge may still replace a stale copy with one that has its edits.
 17. Once a checkout or merge finds that the office has an edit, that desk never makes it again unasked.
 18. An undo only saves text that the parcel really had.
+19. No waiting command is overtaken again and again.
 
 ## Other rules
 - A line that two parcels share has to stay shared or go from both, so a bend in one side of it is refused. Only a change that does nothing but retire parcels may leave a hole, apart from an undo under rule 4. There the side that's left needn't be the parcel that had the line before.
@@ -52,7 +53,9 @@ None.
 - An undo also exits with 3 if the office before its change doesn't have the previous record's digest. If an older record can't be read, it works that office out from the parcel files and the later records.
 - `verify --repair` still exits with 3 if an earlier text disagrees with the history, after it has repaired the files. `log` and `show` print such a record as it stands.
 - A checkout doesn't reserve anything. The first to commit wins.
-- Commands take turns at the office, and wait for as long as it takes. But a snapshot that's being read can't be any office's desk, or become an office: that exits with 2 at once. Copy the files out first.
+- A waiting command loses its place while it's suspended for over a second or two, and gets it back when it resumes. One that can't write .queue.lock, an earlier release and a script's own `flock` still take turns, but in no order. Setting the clock back lets later commands go first for that long.
+- An undo waits for the office twice, and so does a command that finds a cut-off commit on its desk.
+- Commands wait for as long as it takes, and say so after 10 seconds. But a snapshot that's being read can't be any office's desk, or become an office: that exits with 2 at once. Copy the files out first.
 - `run` starts its program in the user's own folder, with `$PARCELS_SNAPSHOT` and `$PARCELS_CHANGE` set. The snapshot stays while any process keeps descriptor 3 open. One that's left over is cleared by the next `report`, `plot` or `run`.
 - If the snapshot's files were altered while the program ran, `run` says so and exits with 3.
 - A snapshot has copies in place of links if it's of an earlier change, or where the system refuses a link. Readers need to be able to write in the office.

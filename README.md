@@ -90,6 +90,8 @@ Every command that opens the office first makes staging/, snapshots/ and office.
 
 **`verify` can't tell altered files from a missing latest record,** as an incomplete backup may leave. A repair then takes that saved change back, and keeps its files only in set-aside/. So `verify` gives the number of the last recorded change. If there was a later one, restore its record to history/ before you repair. If its parcel files were lost with it, nothing shows that it was ever made.
 
+Commands get the office, or a desk, in the order that they came. They queue by locking bytes of an empty file there, .queue.lock, which is made the first time that one has to wait. One that's killed or suspended while it waits doesn't hold up the rest.
+
 A merge writes each merged text to a hidden draft on the desk, flushes them, and notes them in .merge.json. Then it renames each draft into its copy's place, and records the version that the copy now starts from. If it's cut off, the desk's next command knows the merged copies by their drafts being gone, and records those. The rest are still stale, so a commit is refused whole.
 
 `drill` starts real commits in a scratch office, and sends SIGKILL at each step. For each of those, it kills the recovery at each of its steps too. It doesn't cut the power.
@@ -172,7 +174,7 @@ These proofs are about which file operations are asked for, and in what order. *
 - A repair copies each file that it will replace or remove to set-aside/ first. It isn't proved that one of those copies can't overwrite another.
 - No command writes files except by way of the code above, apart from making an office or its missing parts, a desk's folder and the drill's scratch office, and whatever a `run` program does.
 
-**Only tested:** that snapshots hold still, don't hold up commits, are cleared and are turned down as desks. Also which parts of an office are made again, the history, what a repair finds, the digest, areas and maps.
+**Only tested:** that snapshots hold still, don't hold up commits, are cleared and are turned down as desks. Also the order in which waiting commands go, which parts of an office are made again, the history, what a repair finds, the digest, areas and maps.
 
 **Checked on every read:** the parcel files match the digest of the change that they're said to show.
 

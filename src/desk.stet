@@ -10,6 +10,7 @@ import ./change { Edit, Edits, Number }
 import ./history { History }
 import ./merge { Replacements }
 import ./parcel { Name, Parcel, Parcels, file_name }
+import ./queue
 
 // A copy with just this word in it asks for its parcel to be retired. Deleting a copy only discards
 // it.
@@ -75,7 +76,7 @@ pub fn open(path: Path) -> Desk {
   claim never uses files except [
     files.read,
     io.Folder.open_to_edit,
-    io.Folder.lock,
+    queue.lock,
     put_back,
     Desk.end_merge,
   ]
@@ -86,7 +87,7 @@ pub fn open(path: Path) -> Desk {
   }
 
   folder = io.Folder.open_to_edit(path)
-  lock = folder.lock()
+  lock = queue.lock(folder)
   files = folder.list_names()
   installed: Replacements = if files.has(merge_file) { find_installed(folder) } else { Map() }
 

@@ -1,6 +1,7 @@
 // The office's folder, and the only code that changes its parcels.
 //
 //     office.lock   marks the folder as an office, and is locked along with the folder
+//     .queue.lock   keeps waiting commands in order, and is only there once one has had to wait
 //     parcels/      the current versions, which are replaced but never written in place
 //     history/      a record of each change
 //     staging/      files that are being written, and mean nothing after a crash
@@ -13,6 +14,7 @@ import ./history { History }
 import ./neighbors { Line }
 import ./parcel { Name, Parcels }
 import ./provenance
+import ./queue
 import ./steps { Steps }
 
 const lock_file = "office.lock"
@@ -51,11 +53,12 @@ pub Problem is Shown {
 // It's harmless to call this again, whether or not the first call finished.
 pub fn create(path: Path) {
   folder = io.Folder.open_or_create(path)
-  _turn = folder.lock()
+  _turn = queue.lock(folder)
   if not is_office(folder) {
     for name in folder.list_names() {
-      is_ours =
-        name == "lost+found" or (subfolders.has(name) and folder.list_names(name).is_empty())
+      is_ours = name == "lost+found"
+        or name == queue.file_name
+        or (subfolders.has(name) and folder.list_names(name).is_empty())
       if not is_ours { fail Problem.folder_in_use(folder.name) }
     }
   }
@@ -106,7 +109,7 @@ pub fn open(path: Path) -> Office {
   claim never uses files except [
     files.read,
     io.Folder.open_to_edit,
-    io.Folder.lock,
+    queue.lock,
     make_missing_parts,
     io.File.lock,
     recover,
@@ -125,7 +128,7 @@ pub fn open(path: Path) -> Office {
 
   // The folder's lock holds even if somebody replaces the file. The file's is for earlier releases,
   // and for scripts that flock it.
-  turn = folder.lock()
+  turn = queue.lock(folder)
   lock = make_missing_parts(folder)
   lock.lock()
   recover(folder)
