@@ -55,6 +55,7 @@ None.
 - A checkout doesn't reserve anything. The first to commit wins.
 - A waiting command loses its place while it's suspended for over a second or two, and gets it back when it resumes. One that can't write .queue.lock, an earlier release and a script's own `flock` still take turns, but in no order. Setting the clock back lets later commands go first for that long.
 - An undo waits for the office twice, and so does a command that finds a cut-off commit on its desk.
+- Output that can't be written exits with 3 even if the command was also refused, but a pipe whose reader has gone ends it quietly. The output of a `run` program is that program's own business.
 - Commands wait for as long as it takes, and say so after 10 seconds. But a snapshot that's being read can't be any office's desk, or become an office: that exits with 2 at once. Copy the files out first.
 - `run` starts its program in the user's own folder, with `$PARCELS_SNAPSHOT` and `$PARCELS_CHANGE` set. The snapshot stays while any process keeps descriptor 3 open. One that's left over is cleared by the next `report`, `plot` or `run`.
 - If the snapshot's files were altered while the program ran, `run` says so and exits with 3.

@@ -30,7 +30,7 @@ Build it with `stet build -o parcels`, and put that on your PATH.
 
 The office is the folder in `--office` or `$PARCELS_OFFICE`, or else ./office. To share one between users, make its folder setgid to their group, and have them use `umask 002`.
 
-The exit code is 1 for a refused change or merge, 2 for a wrong command line and 3 for any other trouble. `run` passes on its program's. If a commit is cut off, run it again before you edit more. That never makes the change twice. If it had taken effect, the second run says "nothing to commit" and exits with 0, whatever colleagues have done since.
+The exit code is 1 for a refused change or merge, 2 for a wrong command line and 3 for any other trouble. That includes output that meets a full disk, and then standard error gives the number of any change that was saved. `run` passes on its program's code. If a commit is cut off, run it again before you edit more. That never makes the change twice. If it had taken effect, the second run says "nothing to commit" and exits with 0, whatever colleagues have done since.
 
 ## Parcels and desks
 

@@ -388,9 +388,14 @@ fn commit_edits(office_path: Path, copies: desk.Desk, edits: Edits, options: Com
   })
 }
 
+fn print_number(saved: Number) {
+  Console.print("saved change {saved}")
+  if lost_output() is not none { complain("change {saved} is saved") }
+}
+
 fn print_saved(saved: Number?) {
   if saved is some(number) {
-    Console.print("saved change {number}")
+    print_number(number)
   } else {
     Console.print("nothing to commit: the office has all of the desk's edits")
   }
@@ -453,7 +458,7 @@ fn commit_without_desk(
 }
 
 fn print_undone(saved: Number?) {
-  Console.print(if saved is some(number) { "saved change {number}" } else { "nothing to undo" })
+  if saved is some(number) { print_number(number) } else { Console.print("nothing to undo") }
 }
 
 fn print_log(office_path: Path, only: Name?) {
@@ -500,7 +505,8 @@ fn verify(office_path: Path, options: Verify) {
   Console.print("the parcel files match the history, up to change {latest}")
 }
 
-fn print(text: Str) { io.with_stdout(add => add(text)) }
+// If this is lost, `main` reports that.
+fn print(text: Str) { Stdout.write(text) }
 
 fn run(options: Options) -> u8 {
   office_path = options.office?.path() else settings.path("PARCELS_OFFICE") else "office"
@@ -532,8 +538,21 @@ fn give_up(exit_code: u8, message: Str) -> u8 {
   exit_code
 }
 
+// Writes out what has been printed, and returns the reason if any of it was ever lost.
+fn lost_output() -> system.FsError? {
+  :failed(reason) = Stdout.flush() else return none
+  if reason is :busy { none } else { reason }
+}
+
 fn main() -> u8 {
-  options = cli.read<Options>("parcels") catch e { return cli.report(e) }
+  exit_code = run_command_line()
+  reason = lost_output() else return exit_code
+  give_up(3, "the output couldn't be written: {reason}")
+}
+
+fn run_command_line() -> u8 {
+  // The help is left to `cli.report`, since `cli.read` would end the program without `main`.
+  options = cli.read<Options>("parcels", prints_help: false) catch e { return cli.report(e) }
   with Steps = Pause { steps_to_pass: options.pause_after } { run(options) } catch failure {
     match failure {
       approval.Refusal(refusal) => give_up(1, "refused: {refusal.explanation()}")
