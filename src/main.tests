@@ -1975,3 +1975,15 @@ test "commands get the office, or a desk, in the order that they came" (
     }
   })
 }
+
+test "a checkout that asks for a parcel that's gone still takes its retirement as done"
+    with scenarios {
+  with_office(() => {
+    for desk in ["ann", "bob"] { write_file("{desk}/far.parcel", "retired") }
+    _ = output("commit bob -m gone")
+    expect run_command("checkout ann far") == failure(2, "the office has no parcel named far")
+    _ = output("undo 2 -m wrong")
+    expect run_command("commit ann -m work")
+      == failure(1, "refused: changed in the office since being checked out: far")
+  })
+}
