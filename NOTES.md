@@ -41,7 +41,7 @@ None.
 - A desk's .commit.json is a commit that was cut off. If that took effect, the desk's next `commit`, `status`, `checkout` or `merge` first leaves the desk as the finished commit would have, so whatever was saved since counts as an edit of the committed version. A checkout or a merge names the `retired` markers that this takes away. A commit that an earlier release left cut off has no such file, and is only recognized by its text.
 - A desk's .merge.json, and files that begin with `.merge~`, are a merge that was cut off. The desk's next command takes the copies that it had replaced as merged, and leaves the others stale. A second merge names only what's left for it to do, so it doesn't repeat the first one's `dropped` lines.
 - A copy that's saved while a merge runs is kept. If that leaves it stale, the merge exits with 3 and asks to be run again, in place of saying `up to date`.
-- A merge that clashes still takes the edits that the office has as done, but leaves their `retired` markers for the next checkout or merge (rule 13). If such a parcel comes back first, its marker is stale, and has to be deleted by hand.
+- A merge that clashes, or a checkout that names an unknown parcel, still takes the edits that the office has as done, but leaves their `retired` markers for the next checkout or merge, since it changes no copy. If such a parcel comes back first, its marker is stale, and has to be deleted by hand.
 - In a merge, a `retired` marker for a parcel that the desk never checked out clashes with the office's parcel. A corner that both sides add at different positions is a clash that `--prefer` settles.
 - In a merge, a retirement clashes with any edit, even one of just comments. Only a new position counts as moving a corner, so one that's listed in another stretch doesn't clash with the other side's dropping it.
 - Starting an outline at another corner changes no stretch, but reversing it changes the order. Where the whole list of names is one part, it's compared as it's written.

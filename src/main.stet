@@ -225,7 +225,8 @@ fn check_out(office_path: Path, desk_path: Path, named: [Name], options: Checkou
     last read_office returned found and identical(found.superseded, known)
   }
 
-  claim if succeeds { has_noted_done() }
+  // Even one that names an unknown parcel takes the edits that the office has as done.
+  claim if succeeds or fails Mistake.unknown_parcels(_) { has_noted_done() }
 
   require_separate(office_path, desk_path)
   io.make_folders(desk_path)
@@ -234,6 +235,7 @@ fn check_out(office_path: Path, desk_path: Path, named: [Name], options: Checkou
   var copies = desk.open(desk_path)
   var markers = catch_up(office_path, edit copies)
   Reading { number, parcels, superseded, done } = read_office(office_path, copies)
+  copies.note_done(done)
   unknown = named.filter(name => not parcels.has(name))
   if not unknown.is_empty() { fail Mistake.unknown_parcels(unknown) }
   names = if options.all {
@@ -244,7 +246,6 @@ fn check_out(office_path: Path, desk_path: Path, named: [Name], options: Checkou
     copy named
   }
 
-  copies.note_done(done)
   markers += copies.remove_markers(done)
   outcome = copies.check_out(parcels, superseded, names)
   for (_, line) in changed_copies(markers, outcome).sorted() { Console.print(line) }
