@@ -1987,3 +1987,30 @@ test "a checkout that asks for a parcel that's gone still takes its retirement a
       == failure(1, "refused: changed in the office since being checked out: far")
   })
 }
+
+test "an undo of what two desks did alike reaches both, and another office takes neither"
+    with scenarios {
+  scenarios.run(main, autostart: false, () => {
+    expect output("init") == ""
+    write_file(
+      "ann/west.parcel",
+      "owner Ada\ncorner a 0 0\ncorner b 40 0\ncorner e 40 30\ncorner d 0 30\n",
+    )
+    write_file("ann/far.parcel", "owner Ed\ncorner p 100 0\ncorner q 140 0\ncorner r 100 30\n")
+    expect output("commit ann -m 'First survey'") == "saved change 1\n"
+    expect output("checkout bob --all") == "checked out 2 parcels at change 1\n"
+
+    for desk in ["ann", "bob"] {
+      write_file("{desk}/far.parcel", "retired\n")
+      write_file("{desk}/north.parcel", "owner Di\ncorner d 0 30\ncorner e 40 30\ncorner n 20 50\n")
+    }
+
+    expect output("commit bob -m 'Retire far, and add north along west'") == "saved change 2\n"
+    expect output("merge ann") == "removed far\nup to date at change 2\n"
+    expect output("undo 2 -m 'Neither was agreed'") == "saved change 3\n"
+    expect output("merge ann") == "removed north\nup to date at change 3\n"
+
+    write_file("other/office.lock", "")
+    expect run_command("--office other commit ann -m 'First survey'") == foreign_refusal("west")
+  })
+}
