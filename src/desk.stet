@@ -367,7 +367,17 @@ fn forget_attempt(folder: io.Folder) { folder.remove(attempt_file) }
 pub fn Desk.done_edits(self, office: Parcels, copied: [Name]) -> Edits {
   claim never uses files except [files.read]
   claim if succeeds {
-    every name, made in result { made.after == office.get(name) }
+    every name, made in result {
+      made.after == office.get(name)
+        and any Desk.read_copy(_, wanted) returned some(contents) {
+          wanted == name
+            and if made.after is some(version) {
+              contents == version.text.bytes
+            } else {
+              contents.trim() == "retired".bytes
+            }
+        }
+    }
   }
 
   var done: Edits = Map()
