@@ -96,7 +96,7 @@ A merge writes each merged text to a hidden draft on the desk, flushes them, and
 
 `drill` starts real commits in a scratch office, and sends SIGKILL at each step. For each of those, it kills the recovery at each of its steps too. It doesn't cut the power.
 
-Each commit reads the whole office. With 100,000 parcels that took 0.7 s, and a report took 2.5 s. Importing them all took 6 to 9 s. Checking the ground added at most 1.5 s, in trials with that many thin or nested parcels, and with two outlines of 20,000 corners. Merging 10,000 stale copies on a desk that had all 100,000 took 9 s, and merging an outline of 20,000 corners took 0.4 s. Undoing a fence move took as long as committing it, and undoing the whole import took 9 s.
+Each commit reads the whole office. With 100,000 parcels that took 0.7 s, and a report took 2.5 s. Importing them all took 6 to 9 s. Checking the ground added at most 1.5 s, in trials with that many thin or nested parcels, and with two outlines of 20,000 corners. Merging 10,000 stale copies on a desk that had all 100,000 took 9 s, and merging an outline of 20,000 corners took 0.4 s. An undo reads the history before its change too. Undoing a fence move took 1 to 1.5 s, and undoing the whole import took 8 s. With three loops of `report` running, two reports finished ahead of each commit.
 
 ## What's proved, and what's tested
 
@@ -133,12 +133,14 @@ These proofs are about which file operations are asked for, and in what order. *
 
 **Proved:**
 - Each edit has the text that was read from its copy, and the desk's record of the version that it started from. No copy that differs from that version is left out.
-- A checkout only discards a copy that's just as it was checked out, and the only other file that's discarded is the `retired` marker of a retirement that was committed. (Merges are below.) The file is moved to a hidden name and compared there before it's removed. One that differs is only removed if the surveyor has saved over its name since.
-- A checkout writes a copy only if its name is free. It only gives a copy a newer starting version if the copy was missing, already had that text, or was discarded. (Finishing a cut-off commit or merge can give it one too.)
+- A checkout only discards a copy that's just as it was checked out, and the only other file that's discarded is the `retired` marker of a retirement that was committed or found done. (Merges are below.) The file is moved to a hidden name and compared there before it's removed. One that differs is only removed if the surveyor has saved over its name since.
+- A checkout writes a copy only if its name is free. It only gives a copy a newer starting version if the copy was missing, already had that text, or was discarded. (Finishing a cut-off commit or merge can give it one too, and so can taking an edit as done.)
+- An edit is only found done if its copy has the office's text, or is a `retired` marker for a parcel that the office doesn't have. A checkout that succeeds, and a merge that gets as far as its plan, have given those copies the office's versions to start from.
+- A commit gets no verdict, and a checkout or merge discards no old copy, unless the copy starts from the office's version or from one that the search of the history accepted.
 - A copy is flushed before the desk records that it starts from another version, or that it's being committed.
 - A commit first looks up any cut-off commit that the desk has noted. Those edits count as committed if that one is found to have taken effect, and otherwise they don't.
 
-**Only tested:** which files count as copies, that a checkout writes the right copies and names those that it changed, that the desk's record reads back, that a hidden copy is put back, that one that's saved during a checkout is still found to be stale, and that a power cut doesn't turn a copy into a false edit. The tests save a copy before each file operation, and compare two surveyors' work with a plain model.
+**Only tested:** that this search accepts just the texts that the office has had, that every done edit is found, and so that an undone one isn't made again. Also which files count as copies, that a checkout writes the right copies and names those that it changed, that the desk's record reads back, that a hidden copy is put back, that one that's saved during a checkout is still found to be stale, and that a power cut doesn't turn a copy into a false edit. The tests save a copy before each file operation, and compare two surveyors' work with a plain model.
 
 **It's also only tested** that a commit is noted before it's made and recognized afterward, so that it's never made twice. A simulation cuts one off at each file operation, and has a colleague undo it before it's run again.
 
@@ -172,9 +174,9 @@ These proofs are about which file operations are asked for, and in what order. *
 **Proved:**
 - Making a snapshot only adds files. It's pinned, and any links are made, before the office is released. One is only cleared after its lock has been taken.
 - A repair copies each file that it will replace or remove to set-aside/ first. It isn't proved that one of those copies can't overwrite another.
-- No command writes files except by way of the code above, apart from making an office or its missing parts, a desk's folder and the drill's scratch office, and whatever a `run` program does.
+- No command writes files except by way of the code above, apart from making an office or its missing parts, a desk's folder, the empty .queue.lock and the drill's scratch office, and whatever a `run` program does.
 
-**Only tested:** that snapshots hold still, don't hold up commits, are cleared and are turned down as desks. Also the order in which waiting commands go, which parts of an office are made again, the history, what a repair finds, the digest, areas and maps.
+**Only tested:** that snapshots hold still, don't hold up commits, are cleared and are turned down as desks. Also the order in which waiting commands go, which parts of an office are made again, the history, what a repair finds, the digest, areas, maps and the exit code for lost output.
 
 **Checked on every read:** the parcel files match the digest of the change that they're said to show.
 
