@@ -1,5 +1,4 @@
 // These tests run the real main on a simulated machine.
-import arrays
 import io
 import json
 import random
@@ -1817,7 +1816,7 @@ type RowStep = place(Row) | undo(Pick)
 fn draw_row_steps(seed: u64) -> List<RowStep> {
   var rng = random.new(seed), steps: List<RowStep> = [:place([1, none, 3])]
   for _ in 0..16 {
-    row: Row = arrays.map([0; 3], _ => Square.of(rng.below(6)))
+    row: Row = [Square.of(rng.below(6)), Square.of(rng.below(6)), Square.of(rng.below(6))]
     steps.push(if rng.below(3) == 0 { :undo(rng.below(3)) } else { :place(row) })
   }
 
