@@ -135,7 +135,7 @@ These proofs are about which file operations are asked for, and in what order. *
 - Each edit has the text that was read from its copy, and the desk's record of the version that it started from. No copy that differs from that version is left out.
 - A checkout only discards a copy that's just as it was checked out, and the only other file that's discarded is the `retired` marker of a retirement that was committed or found done. (Merges are below.) The file is moved to a hidden name and compared there before it's removed. One that differs is only removed if the surveyor has saved over its name since.
 - A checkout writes a copy only if its name is free. It only gives a copy a newer starting version if the copy was missing, already had that text, or was discarded. (Finishing a cut-off commit or merge can give it one too, and so can taking an edit as done.)
-- An edit is only found done if its copy has the office's text, or is a `retired` marker for a parcel that the office doesn't have. A checkout that succeeds, and a merge that gets as far as its plan, have given those copies the office's versions to start from.
+- An edit is only found done if its copy has the office's text, or is a `retired` marker for a parcel that the office doesn't have. A checkout that succeeds, and a merge that gets as far as its plan, have given the copies that they found done the office's versions to start from.
 - A commit gets no verdict, and a checkout or merge discards no old copy, unless the copy starts from the office's version or from one that the search of the history accepted.
 - A copy is flushed before the desk records that it starts from another version, or that it's being committed.
 - A commit first looks up any cut-off commit that the desk has noted. Those edits count as committed if that one is found to have taken effect, and otherwise they don't.

@@ -196,12 +196,23 @@ fn read_office(office_path: Path, copies: desk.Desk) -> Reading {
       and names == checked
   }
 
+  claim if succeeds {
+    last desk.Desk.done_edits(_, current) returned found
+      and identical(current, result.parcels)
+      and every name, made in result.done { found.get(name) == made }
+  }
+
   opened = office.open(office_path)
   (parcels, copied) = (opened.parcels(), copies.copied())
   superseded = opened.superseded(parcels, copies.bases(), copied)
   var done = copies.done_edits(parcels, copied)
   for misspelled in opened.never_had(parcels, done) { _ = done.swap_remove(misspelled) }
   Reading { number: opened.latest, parcels, superseded, done }
+}
+
+// Once a cut-off commit has been caught up with, markers only go for edits that were found done.
+spec fn may_remove_markers(edits: Edits) -> Bool {
+  not catch_up returned _ or (last read_office returned found and identical(found.done, edits))
 }
 
 spec fn has_noted_done() -> Bool {
@@ -227,6 +238,7 @@ fn check_out(office_path: Path, desk_path: Path, named: [Name], options: Checkou
 
   // Even one that names an unknown parcel takes the edits that the office has as done.
   claim if succeeds or fails Mistake.unknown_parcels(_) { has_noted_done() }
+  claim before desk.Desk.remove_markers(_, removed) { may_remove_markers(removed) }
 
   require_separate(office_path, desk_path)
   io.make_folders(desk_path)
@@ -292,6 +304,7 @@ fn merge_desk(office_path: Path, desk_path: Path, options: Merge) {
 
   // Even one that clashes takes the edits that the office has as done.
   claim before merge.plan(_, _, _) { has_noted_done() }
+  claim before desk.Desk.remove_markers(_, removed) { may_remove_markers(removed) }
 
   require_separate(office_path, desk_path)
   var copies = desk.open(desk_path)
