@@ -28,14 +28,13 @@ pub fn lock(folder: io.Folder) -> io.Lock {
   // A full disk, or a colleague's umask, only costs a command its place.
   file = folder.open_to_write(file_name, durable: false) catch _ { return folder.lock() }
   var place = Place { file, arrival: 1 + Clock.now().micros().floor_mod(row_size - 1) }
-  var has_told = false
+  var is_next = false, has_told = false
   began = Clock.monotonic()
   loop {
     second = Clock.now().seconds()
     place.move_to(second)
-    if place.is_first(second - 1) and place.is_first(second) and try_lock(folder) is some(held) {
-      return held
-    }
+    is_next = is_next or (place.is_first(second - 1) and place.is_first(second))
+    if is_next and try_lock(folder) is some(held) { return held }
 
     waited = Clock.monotonic() - began
     if waited >= quiet_time and not has_told {
