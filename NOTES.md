@@ -11,18 +11,14 @@ None.
 5. No saved change makes two parcels claim the same ground, even when two surveyors commit at once. An old outline that crosses or touches itself claims none.
 6. Any other well-formed change goes through, whatever others have committed meanwhile.
 7. A snapshot holds still for as long as its reader runs, and doesn't hold up commits.
-8. The engine never overwrites or removes a surveyor's uncommitted edits, except that a merge replaces a stale copy with one that has them.
-9. Running a cut-off commit again never makes its change twice. That doesn't cover an undo.
-10. A merge, even one that's cut off, loses neither side's edits, except values that `--prefer` drops. Running it again finishes it, and a commit that comes first saves all of the desk's edits or none.
-11. Every owner and position in a merged copy comes from one of the two sides.
-12. Merging again straight away changes nothing.
-13. A merge commits nothing, and one with an unsettled clash changes no copy.
-14. When an undo is reported as saved, every parcel in that change is exactly as it was before the change, and no other parcel is touched.
-15. An undo removes nothing from the history: `show` and `report --at` give the same answers for every earlier change.
-16. No command erases a copy whose text the office never had, or says that the office has it. A merge may still replace a stale copy with one that has its edits.
-17. Once a checkout or merge finds that the office has an edit, that desk never makes it again unasked.
-18. An undo only saves text that the parcel really had.
-19. No waiting command is overtaken again and again.
+8. No command overwrites or removes a surveyor's uncommitted edits, or any other copy whose text the office never had, or says that the office has them. But a merge may replace a stale copy with one that has its edits.
+9. A desk never makes an edit again unasked, once its own cut-off commit has taken effect, or a checkout or merge has found that the office has the edit. That doesn't cover running a cut-off undo again.
+10. A merge loses neither side's edits, except values that `--prefer` drops, and every owner and position in a merged copy comes from one of the two sides. That holds even if it's cut off, and a commit that comes next saves all of the desk's edits or none.
+11. Merging again finishes a merge that was cut off, and changes nothing straight after one that wasn't.
+12. A merge commits nothing, and one with an unsettled clash changes no copy.
+13. When an undo is reported as saved, every parcel in that change has exactly the text that it really had before the change, and no other parcel is touched.
+14. Nothing is removed from the history, even by an undo: `show` and `report --at` give the same answers for every earlier change.
+15. No waiting command is overtaken again and again.
 
 ## Other rules
 - A line that two parcels share has to stay shared or go from both, so a bend in one side of it is refused. Only a change that does nothing but retire parcels may leave a hole, apart from an undo under rule 4. There the side that's left needn't be the parcel that had the line before.
@@ -31,16 +27,15 @@ None.
 - One refusal has both the outlines that cross or touch themselves and the pairs that overlap. Such an outline, old or new, is in no pair. Every other refusal comes before this one, and a misspelled retirement's is the last of those.
 - A name is ASCII letters, digits, `.`, `_` and `-`, and begins with a letter or a digit. Coordinates are within 100,000 km of the origin, and are refused rather than rounded.
 - A change only rests on an unedited copy if an edited one shares a line with it, and the office no longer has that line. That's refused until the desk is checked out again.
-- Copies are compared by their text, so one isn't stale if the office's version changed and then changed back. An edit that the office already has is left out, and not refused.
+- Parcels are compared by their text. So a later change of just comments makes a copy stale or stops an undo, and one that was taken back does neither. An edit that the office already has is left out, and not refused.
 - A copy that starts from a text that the office has never had is refused whatever it holds now, and before any stale copy or clash. A deleted copy isn't.
 - If a record can't be read, the next one's earlier text is enough to show that a copy came from this office. If no record that can be read has its starting text, the command exits with 3.
 - A commit takes all of a desk's edits. It ignores hidden files, files that don't end in .parcel, and deleted copies.
 - A checkout also updates the desk's unedited copies, restores deleted ones and removes those of retired parcels. If it's cut off, copies may be missing until the next one.
-- A copy that's saved while a checkout or a commit runs is kept. If it takes a name that the checkout was about to write, the checkout exits with 3 and asks to be run again, and the copy counts as an edit of the older version.
+- A copy that's saved while a command runs is kept. If it takes a name that a checkout was about to write, it counts as an edit of the older version. That checkout, or a merge that the save leaves with a stale copy, exits with 3 and asks to be run again.
 - Files on a desk whose names begin with `.held~` are the engine's. Each is a copy that it was about to remove when it was cut off, and the next command on that desk puts it back, unless its merged copy had taken its place.
 - A desk's .commit.json is a commit that was cut off. If that took effect, the desk's next `commit`, `status`, `checkout` or `merge` first leaves the desk as the finished commit would have, so whatever was saved since counts as an edit of the committed version. A checkout or a merge names the `retired` markers that this takes away. A commit that an earlier release left cut off has no such file, and is only recognized by its text.
 - A desk's .merge.json, and files that begin with `.merge~`, are a merge that was cut off. The desk's next command takes the copies that it had replaced as merged, and leaves the others stale. A second merge names only what's left for it to do, so it doesn't repeat the first one's `dropped` lines.
-- A copy that's saved while a merge runs is kept. If that leaves it stale, the merge exits with 3 and asks to be run again, in place of saying `up to date`.
 - A merge that clashes, or a checkout that names an unknown parcel, still takes the edits that the office has as done, but leaves their `retired` markers for the next checkout or merge, since it changes no copy. If such a parcel comes back first, its marker is stale, and has to be deleted by hand.
 - In a merge, a `retired` marker for a parcel that the desk never checked out clashes with the office's parcel. A corner that both sides add at different positions is a clash that `--prefer` settles.
 - In a merge, a retirement clashes with any edit, even one of just comments. Only a new position counts as moving a corner, so one that's listed in another stretch doesn't clash with the other side's dropping it.
@@ -49,7 +44,6 @@ None.
 - A comment's line is the next `owner` or `corner` line, or the end of the file. If that line goes, it's above the next that remains. Comments are compared without the space around them, and moving one past a line that stays counts as removing it and adding another.
 - Where both sides add comments above one line, the desk's come after all of the office's. Blank lines are merged as comments are, but don't keep a result from getting the office's exact text.
 - Apart from rule 4's exception, an undo is checked as a commit from a fresh checkout would be. So it can't bring back an outline that crosses itself or an overlap, even one that the office used to have. But it may bring a parcel back beside a neighbor that has since been bent away from it, which leaves a gap.
-- An undo compares parcels by their text. A later change of just comments stops it, and one that was itself taken back doesn't.
 - An undo also exits with 3 if the office before its change doesn't have the previous record's digest. If an older record can't be read, it works that office out from the parcel files and the later records.
 - `verify --repair` still exits with 3 if an earlier text disagrees with the history, after it has repaired the files. `log` and `show` print such a record as it stands.
 - A checkout doesn't reserve anything. The first to commit wins.
@@ -62,4 +56,4 @@ None.
 - A snapshot has copies in place of links if it's of an earlier change, or where the system refuses a link. Readers need to be able to write in the office.
 - On a map, a name is at the average of its parcel's corners if it has room there. Otherwise it shrinks, or moves to a broader part. A parcel that's thinner than about a million-millionth of the map's width may be named just outside itself.
 - A missing parcels/ is made again too, and so is a missing history/ if there are no parcels. A folder with no office.lock is an office if it has the record of change 1, or an empty parcels/ and an empty history/.
-- The history is kept forever. So are the files that a repair copies to set-aside/.
+- The files that a repair copies to set-aside/ are kept forever, each under its own name.
