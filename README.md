@@ -77,6 +77,15 @@ If an earlier text in CHANGE's record disagrees with the history before it, the 
 
 If an undo is cut off, look at `log` before you run it again. A second run finds nothing to undo if the first took effect, but if a colleague has since made the change again, it undoes that too.
 
+## Limits
+
+- A checkout or merge that names thousands of copies hangs if the reader of its output uses the same desk.
+- A report deletes any folder of your own that you put in the office's snapshots/.
+- Checked-out copies have mode 0600, whatever your umask is.
+- A folder with files in the office's staging/, or a parcel file that's a symbolic link, stops reports and repairs until you remove it.
+- A checkout or merge can bend a neighbor away from a parcel that your desk adds, and the commit then leaves a gap.
+- `log` prints nothing for a misspelled name, and a message there can look like an edit.
+
 ## How it works
 
 A commit holds an flock on the office's folder and on office.lock, and checks the change against the office. It notes on the desk which change it's about to make, so that the desk's next command can look that up in the history if this one is cut off. Then it:
