@@ -1,7 +1,8 @@
 // Finds where parcels would have their ground counted wrongly.
+import ./extent { Extent }
 import ./outline
 import ./overlap { Piece }
-import ./parcel { Corner, Name, Parcel, Parcels }
+import ./parcel { Name, Parcels }
 
 // `tangled` has the parcels whose outlines cross or touch themselves, and `overlaps` the pairs that
 // share area. All of it is in name order.
@@ -40,31 +41,8 @@ fn candidates(parcels: Parcels, checked: Set<Name>) -> List<Name> {
 
   var region = Extent {}
   for name, parcel in parcels {
-    if checked.has(name) { region.include(parcel.corners) }
+    if checked.has(name) { region.include(parcel) }
   }
 
-  parcels.filter_map((name, parcel) => if region.is_reached_by(parcel) { name } else { none })
-}
-
-// A rectangle, in millimeters. It starts out holding nothing.
-data Extent {
-  west: Int = Int.max_value(),
-  east: Int = Int.min_value(),
-  south: Int = Int.max_value(),
-  north: Int = Int.min_value(),
-}
-
-fn Extent.include(edit self, corners: [Corner]) {
-  for corner in corners {
-    @west = min(@west, corner.at.east.units)
-    @east = max(@east, corner.at.east.units)
-    @south = min(@south, corner.at.north.units)
-    @north = max(@north, corner.at.north.units)
-  }
-}
-
-fn Extent.is_reached_by(self, parcel: Parcel) -> Bool {
-  var other = Extent {}
-  other.include(parcel.corners)
-  @west <= other.east and other.west <= @east and @south <= other.north and other.south <= @north
+  parcels.filter_map((name, parcel) => if region.meets(extent.of(parcel)) { name } else { none })
 }

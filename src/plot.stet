@@ -1,6 +1,7 @@
 // Draws the parcels as an SVG map, with north at the top.
 import markup
 import ./change { Number }
+import ./extent { Extent }
 import ./outline { Edge, Strip }
 import ./parcel { Parcel, Parcels, Point }
 
@@ -9,21 +10,8 @@ const margin = 20.0
 const caption_height = 30.0
 const fills: List<Text> = ["#e8f0d8", "#f6ecd0", "#dcebf0", "#f2e0da", "#e6e2f0"]
 
-// A rectangle on the ground, in millimeters.
-data Extent { west: Int, east: Int, south: Int, north: Int }
-
-fn extent_of(points: [Point]) -> Extent {
-  easts = points.map(point => point.east.units)
-  norths = points.map(point => point.north.units)
-  Extent {
-    west: easts.min() else return Extent { west: 0, east: 1, south: 0, north: 1 },
-    east: easts.max() else panic("there's a point"),
-    south: norths.min() else panic("there's a point"),
-    north: norths.max() else panic("there's a point"),
-  }
-}
-
-fn points_of(parcel: Parcel) -> List<Point> { parcel.corners.map(corner => corner.at) }
+// An empty office is drawn as a blank square.
+const blank_ground = Extent { west: 0, east: 1, south: 0, north: 1 }
 
 // Maps the ground to the page. Viewers draw in single precision, which can't hold grid coordinates.
 data Page { ground: Extent, scale: F64 }
@@ -99,11 +87,10 @@ fn Page.place(self, parcel: Parcel, spots: [Spot], letters: Int, full_size: F64)
 
 // Returns the parcel's shape and its name.
 fn Page.draw(self, name: Str, parcel: Parcel, fill: Str) -> (Html, Html) {
-  points = points_of(parcel)
-  spots = points.map(point => @spot(point))
+  spots = parcel.corners.map(corner => @spot(corner.at))
 
   // The label and the outline shrink with the parcel, so that a dense map can be zoomed into.
-  box = extent_of(points)
+  box = extent.of(parcel)
   width = @x(box.east) - @x(box.west)
   height = @y(box.south) - @y(box.north)
   full_size = min(min(width / F64(name.size + 1), height / 3.0), 20.0)
@@ -123,7 +110,8 @@ fn Page.draw(self, name: Str, parcel: Parcel, fill: Str) -> (Html, Html) {
 }
 
 pub fn map(number: Number, parcels: Parcels) -> Text {
-  ground = extent_of(parcels.values().flat_map(parcel => points_of(parcel)))
+  var ground = if parcels.is_empty() { blank_ground } else { Extent {} }
+  for _, parcel in parcels { ground.include(parcel) }
 
   // A parcel's corners are all different, so the extent is never a single point.
   span = max(ground.east - ground.west, ground.north - ground.south)
