@@ -2,10 +2,11 @@
 // changed outside the engine.
 import codec
 import io
-import ./change { Edit, Edits, Number, Texts }
-import ./history
+import ./change { Edit, Edits, Number }
+import ./history { Texts }
 import ./office { Office }
 import ./parcel
+import ./records
 
 // `corrections` has an edit for each parcel whose file is wrong, missing or extra, that would put
 // it right. `misquoting` has the changes whose earlier texts disagree with the history before them.
@@ -38,7 +39,7 @@ pub Misquoted is Shown {
 pub fn texts_before(opened: Office, number: Number) -> Texts {
   // The answer has the previous change's digest, and every earlier text in the record is from it.
   claim if succeeds {
-    last change.digest_of_texts(hashed) returned actual
+    last records.digest<Text>(hashed) returned actual
       and identical(hashed, result)
       and last history.digest_at(_, previous) returned recorded
       and previous == number - 1
@@ -46,7 +47,7 @@ pub fn texts_before(opened: Office, number: Number) -> Texts {
   }
 
   claim if succeeds {
-    any history.read_raw(_, wanted) returned record {
+    any history.read_record(_, wanted) returned record {
       wanted == number and every name, made in record.edits { result.get(name) == made.before }
     }
   }
@@ -56,8 +57,8 @@ pub fn texts_before(opened: Office, number: Number) -> Texts {
     history.rewind(opened.folder, number, opened.latest, opened.parcels())
   }
 
-  if history.misquotes(history.read_raw(opened.folder, number), texts)
-      or change.digest_of_texts(texts) != history.digest_at(opened.folder, number - 1) {
+  if history.misquotes(history.read_record(opened.folder, number), texts)
+      or records.digest(texts) != history.digest_at(opened.folder, number - 1) {
     fail Misquoted { numbers: [number] }
   }
 

@@ -1,7 +1,4 @@
 // A change: edits to several parcels that stand or fall together.
-import codec
-import json { Json }
-import sha256
 import ./parcel { Name, Parcel, Parcels }
 
 // `before` is the version that the surveyor started from, or none for a new parcel. `after` is none
@@ -9,12 +6,6 @@ import ./parcel { Name, Parcel, Parcels }
 pub data Edit { before: Parcel?, after: Parcel? }
 
 pub type Edits = Map<Name, Edit>
-
-// This is both the intent record and the entry in the history. It has the whole text of each edit,
-// so recovery needs nothing else. `digest` is of the whole office once the change is made.
-pub data Change { author: Text, message: Text, time: Moment, edits: Edits, digest: Text }
-
-pub Change is Json { is_saved = true }
 
 // Changes are numbered from 1, and 0 stands for the empty office before the first.
 pub type Number = Int where it >= 0
@@ -50,30 +41,4 @@ pub fn reversed(edits: Edits) -> Edits {
   }
 
   Map.of_pairs(edits.map((name, made) => (name, Edit { before: made.after, after: made.before })))
-}
-
-pub fn digest(parcels: Parcels) -> Text { digest_of(parcels.keys(), name => parcels[name].text) }
-
-// An office's parcels, unparsed.
-pub type Texts = Map<Name, Text>
-
-pub fn texts_of(parcels: Parcels) -> Texts {
-  Map.of_pairs(parcels.map((name, version) => (name, version.text)))
-}
-
-pub fn set_text(edit texts: Texts, name: Name, text: Text?) {
-  if text is some(known) { texts[name] = known } else { _ = texts.swap_remove(name) }
-}
-
-pub fn digest_of_texts(texts: Texts) -> Text { digest_of(texts.keys(), name => texts[name]) }
-
-fn digest_of(names: [Name], text_of: fn(Name) -> Text) -> Text {
-  var hash = sha256.Sha256.new()
-  for name in names.sorted() {
-    text = text_of(name)
-    hash.add("{name} {text.size}\n")
-    hash.add(text)
-  }
-
-  codec.hex(hash.digest())
 }

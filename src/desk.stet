@@ -11,6 +11,7 @@ import ./history { History }
 import ./merge { Replacements }
 import ./parcel { Name, Parcel, Parcels, file_name }
 import ./queue
+import ./records
 
 // A copy with just this word in it asks for its parcel to be retired. Deleting a copy only discards
 // it.
@@ -40,12 +41,12 @@ Attempt is Json { is_saved = true }
 // the time is read under the office's lock, so it won't have that too.
 pub fn Attempt.took_effect(self, past: History) -> Bool {
   if not 1 <= @number <= past.latest { return false }
-  record = past.raw_record(@number)
+  record = past.record(@number)
   record.time == @time
     and record.author == @author
     and record.message == @message
     and record.edits.all(
-      (name, made) => @edits.get(name).map(ours => history.raw_edit(ours)) == made
+      (name, made) => @edits.get(name).map(ours => records.text_edit(ours)) == made
     )
 }
 

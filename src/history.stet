@@ -1,8 +1,8 @@
 // The folder of change records. A record is never rewritten, so reading one needs no lock.
 import io
-import json { Json }
-import ./change { Change, Edit, Edits, Number, Texts }
+import ./change { Edits, Number }
 import ./parcel { Name, Parcels }
+import ./records { Record }
 
 // A change is committed once its record is there as an intent, and the record is renamed as
 // finished once the parcel files match it.
@@ -28,45 +28,25 @@ pub fn numbers(office: io.Folder, status: Status) -> List<Number> {
     .sorted()
 }
 
-pub fn record_text(record: Change) -> Text { json.pretty(json.encode(record)) + "\n" }
-
-pub fn read_record(office: io.Folder, number: Number, status: Status = :finished) -> Change {
-  read_as<Change>(office, number, status)
+pub fn read_record(office: io.Folder, number: Number) -> Record {
+  read_file(office, record_path(number, :finished), saved => records.decode(saved))
 }
 
-// A record whose parcels are left as text. That's much quicker to read, and a damaged earlier text
-// doesn't stop it.
-pub data RawChange { author: Text, message: Text, time: Moment, edits: RawEdits, digest: Text }
-
-pub data RawEdit { before: Text?, after: Text? }
-
-pub type RawEdits = Map<Name, RawEdit>
-
-pub fn raw_edit(made: Edit) -> RawEdit {
-  RawEdit { before: made.before?.text, after: made.after?.text }
+// Returns a record's edits, parsed so that they can be made. Any damaged text stops this.
+pub fn read_edits(office: io.Folder, number: Number, status: Status) -> Edits {
+  read_file(office, record_path(number, status), saved => records.decode_edits(saved))
 }
 
-pub fn raw_edits(edits: Edits) -> RawEdits {
-  Map.of_pairs(edits.map((name, made) => (name, raw_edit(made))))
-}
-
-RawChange is Json { is_saved = true }
-
-pub fn read_raw(office: io.Folder, number: Number) -> RawChange {
-  read_as<RawChange>(office, number, :finished)
-}
-
-fn read_as<T: Json + Owned>(office: io.Folder, number: Number, status: Status) -> T {
-  path = record_path(number, status)
+fn read_file<T: Owned, E: Shown>(office: io.Folder, path: Str, decode: fn([u8]) -> T fails E) -> T {
   saved = office.read(path)
-  json.decode_saved<T>(saved) catch e {
+  decode(saved) catch e {
     fail DamagedRecord { file: office.name_of(path), why: "{e}" }
   }
 }
 
 // Returns the digest that the office's parcels had after this change.
 pub fn digest_at(office: io.Folder, number: Number) -> Text {
-  if number == 0 { change.digest(Map()) } else { read_raw(office, number).digest }
+  if number == 0 { records.digest(Texts()) } else { read_record(office, number).digest }
 }
 
 // The changes up to `latest`, which are all finished.
@@ -82,14 +62,21 @@ pub fn require_change(number: Number, latest: Number) {
   if not 1 <= number <= latest { fail NoSuchChange { number, latest } }
 }
 
-pub fn History.record(self, number: Number) -> Change {
+pub fn History.record(self, number: Number) -> Record {
   require_change(number, @latest)
   read_record(@office, number)
 }
 
-pub fn History.raw_record(self, number: Number) -> RawChange {
+pub fn History.edits(self, number: Number) -> Edits {
   require_change(number, @latest)
-  read_raw(@office, number)
+  read_edits(@office, number, :finished)
+}
+
+// An office's parcels, unparsed.
+pub type Texts = Map<Name, Text>
+
+pub fn set_text(edit texts: Texts, name: Name, text: Text?) {
+  if text is some(known) { texts[name] = known } else { _ = texts.swap_remove(name) }
 }
 
 pub fn History.texts_at(self, number: Number) -> Texts {
@@ -101,7 +88,7 @@ pub fn History.texts_at(self, number: Number) -> Texts {
 // which disagrees with the records before them.
 pub data Replay { texts: Texts = Map(), misquoting: List<Number> = [] }
 
-pub fn misquotes(record: RawChange, earlier: Texts) -> Bool {
+pub fn misquotes(record: Record, earlier: Texts) -> Bool {
   record.edits.any((name, made) => earlier.get(name) != made.before)
 }
 
@@ -109,9 +96,9 @@ pub fn misquotes(record: RawChange, earlier: Texts) -> Bool {
 pub fn add_up(office: io.Folder, number: Number) -> Replay {
   var sum = Replay {}
   for earlier in 1..=number {
-    record = read_raw(office, earlier)
+    record = read_record(office, earlier)
     if misquotes(record, sum.texts) { sum.misquoting.push(earlier) }
-    for name, made in record.edits { change.set_text(edit sum.texts, name, made.after) }
+    for name, made in record.edits { set_text(edit sum.texts, name, made.after) }
   }
 
   sum
@@ -120,7 +107,7 @@ pub fn add_up(office: io.Folder, number: Number) -> Replay {
 // Rebuilds the office as it was after a change, from the records alone.
 pub fn replay(office: io.Folder, number: Number) -> Replay {
   sum = add_up(office, number)
-  if change.digest_of_texts(sum.texts) != digest_at(office, number) {
+  if records.digest(sum.texts) != digest_at(office, number) {
     why = "the records up to change {number} don't add up to its digest"
     fail DamagedRecord { file: office.name_of("history"), why }
   }
@@ -128,13 +115,15 @@ pub fn replay(office: io.Folder, number: Number) -> Replay {
   sum
 }
 
+pub fn texts_of(parcels: Parcels) -> Texts {
+  Map.of_pairs(parcels.map((name, version) => (name, version.text)))
+}
+
 // Takes back the changes from `first` to `latest`, on their own word.
 pub fn rewind(office: io.Folder, first: Number, latest: Number, current: Parcels) -> Texts {
-  var texts = change.texts_of(current)
+  var texts = texts_of(current)
   for number in reverse first..latest + 1 {
-    for name, made in read_raw(office, number).edits {
-      change.set_text(edit texts, name, made.before)
-    }
+    for name, made in read_record(office, number).edits { set_text(edit texts, name, made.before) }
   }
 
   texts

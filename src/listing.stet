@@ -3,9 +3,9 @@ import diff
 import printf
 import time
 import ./change { Number }
-import ./history { RawChange, RawEdit, RawEdits }
 import ./parcel { Corner }
 import ./parts { Dropped }
+import ./records { Record, TextEdit, TextEdits }
 
 pub fn printable(line: Str) -> Text { printf.replace_control_chars(line.replace("\t", " ")) }
 
@@ -20,21 +20,21 @@ pub fn merged(name: Str, dropped: Dropped) -> Text {
   text
 }
 
-fn verb(made: RawEdit) -> Str {
+fn verb(made: TextEdit) -> Str {
   if made.after is none { "retires" } else if made.before is none { "adds" } else { "edits" }
 }
 
-pub fn heading(number: Number, record: RawChange) -> Text {
+pub fn heading(number: Number, record: Record) -> Text {
   when = time.format(Moment.from_seconds(record.time.seconds())).replace(".000Z", "Z")
   lines = record.message.lines().map(line => "  {printable(line)}\n")
   "change {number} by {printable(record.author)} at {when}\n{lines.join("")}"
 }
 
-pub fn summary(edits: RawEdits) -> Text {
+pub fn summary(edits: TextEdits) -> Text {
   edits.keys().sorted().map(name => "  {verb(edits[name])} {name}\n").join("")
 }
 
-pub fn differences(edits: RawEdits) -> Text {
+pub fn differences(edits: TextEdits) -> Text {
   var out = ""
   for name in edits.keys().sorted() {
     made = edits[name]

@@ -21,6 +21,7 @@ import ./parts { Side }
 import ./plot
 import ./provenance
 import ./reader
+import ./records
 import ./report
 import ./snapshot
 import ./steps { Pause, Steps }
@@ -345,7 +346,7 @@ fn print_status(office_path: Path, desk_path: Path) {
     (current, unknown)
   }
 
-  print(listing.differences(history.raw_edits(edits)))
+  print(listing.differences(records.text_edits(edits)))
   approved = approval.approve(parcels, edits, bases, never_had)
   Console.print(if approved.edits.is_empty() { "nothing to commit" } else { "ready to commit" })
 }
@@ -419,12 +420,12 @@ fn undo(office_path: Path, number: Number, options: Commit) {
   // All that it writes is one new change, which is the reverse of the one that was asked for.
   claim never uses files except [files.read, office.open, office.Office.commit]
   claim office.Office.commit.calls.size <= 1
-  claim before history.History.record(_, wanted) { wanted == number }
+  claim before history.History.edits(_, wanted) { wanted == number }
   claim before office.Office.commit(_, proposed, bases, _, _, _, _) {
     bases.is_empty()
-      and last history.History.record returned record
+      and last history.History.edits returned recorded
       and last change.reversed(given) returned edits
-      and identical(given, record.edits)
+      and identical(given, recorded)
       and identical(edits, proposed)
   }
 
@@ -446,7 +447,7 @@ fn undo(office_path: Path, number: Number, options: Commit) {
 
   opened = office.open(office_path)
   earlier = audit.texts_before(opened, number)
-  edits = change.reversed(opened.into_history().record(number).edits)
+  edits = change.reversed(opened.into_history().edits(number))
   excused = approval.excused_lines(history.parse_all(earlier), edits)
   saved = commit_without_desk(office_path, edits, excused, options) catch e {
     match e {
@@ -479,7 +480,7 @@ fn print_log(office_path: Path, only: Name?) {
   past = office.open(office_path).into_history()
   for newer in 0..past.latest {
     number = past.latest - newer
-    var record = past.raw_record(number)
+    var record = past.record(number)
     if only is some(wanted) { record.edits.retain((name, _) => name == wanted) }
     if not record.edits.is_empty() {
       print(listing.heading(number, record) + listing.summary(record.edits))
@@ -488,7 +489,7 @@ fn print_log(office_path: Path, only: Name?) {
 }
 
 fn print_change(office_path: Path, number: Number) {
-  record = office.open(office_path).into_history().raw_record(number)
+  record = office.open(office_path).into_history().record(number)
   print(listing.heading(number, record) + listing.differences(record.edits))
 }
 

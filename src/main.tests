@@ -1685,7 +1685,7 @@ type Damage = reworded(Wording) | garbled
 
 // Alters one of a record's earlier texts, and returns whether that made any difference.
 fn damage_earlier_text(number: Int, pick: Pick, damage: Damage) -> Bool {
-  var record = history.read_raw(io.Folder.open_to_read("office"), number)
+  var record = history.read_record(io.Folder.open_to_read("office"), number)
   name = record.edits.keys()[pick % record.edits.size]
   spare = Spare.from_name(name) else panic("the office only has spares")
   text: Text? = if damage is :reworded(wording) { spare_text(spare, wording) } else { "own" }

@@ -9,12 +9,13 @@
 //     set-aside/    files that a repair found altered
 import io
 import ./approval { Approved }
-import ./change { Change, Edit, Edits, Number }
+import ./change { Edit, Edits, Number }
 import ./history { History }
 import ./neighbors { Line }
-import ./parcel { Name, Parcels }
+import ./parcel { Name, Parcel, Parcels }
 import ./provenance
 import ./queue
+import ./records { Record }
 import ./steps { Steps }
 
 const lock_file = "office.lock"
@@ -148,7 +149,9 @@ pub fn Office.parcels(self) -> Parcels {
 // Fails unless the files are exactly those that the digest was made from.
 pub fn read_parcels(folder: io.Folder, digest: Str) -> Parcels {
   claim if succeeds {
-    last change.digest(found) returned actual and identical(found, result) and actual == digest
+    last records.digest<Parcel>(found) returned actual
+      and identical(found, result)
+      and actual == digest
   }
 
   var parcels: Parcels = Map()
@@ -158,7 +161,7 @@ pub fn read_parcels(folder: io.Folder, digest: Str) -> Parcels {
     parcels[name] = parcel.parse(text) catch _ { fail Problem.altered }
   }
 
-  if change.digest(parcels) != digest { fail Problem.altered }
+  if records.digest(parcels) != digest { fail Problem.altered }
   parcels
 }
 
@@ -175,7 +178,7 @@ pub fn Office.never_had(self, current: Parcels, proposed: Edits) -> List<Name> {
     proposed.keys().filter(name => proposed[name].after is none and not current.has(name))
   for number in reverse 1..@latest + 1 {
     if unknown.is_empty() { break }
-    edits = history.read_raw(@folder, number).edits
+    edits = history.read_record(@folder, number).edits
     unknown.retain(name => not edits.has(name))
   }
 
@@ -274,8 +277,10 @@ fn write_change(folder: io.Folder, number: Number, approved: Approved, note: Not
   }
 
   claim before write_intent(_, record) {
-    identical(record.edits, approved.edits)
-      and last change.digest(parcels) returned digest
+    last records.text_edits(edits) returned texts
+      and identical(edits, approved.edits)
+      and identical(record.edits, texts)
+      and last records.digest<Parcel>(parcels) returned digest
       and identical(parcels, approved.parcels)
       and record.digest == digest
       and record.author == note.author
@@ -292,11 +297,11 @@ fn write_change(folder: io.Folder, number: Number, approved: Approved, note: Not
   claim never uses files except [stage, write_intent, name_intent, io.Folder.sync, install, finish]
 
   Note { author, message, time } = note
-  digest = change.digest(approved.parcels)
-  record = Change { author, message, time, edits: approved.edits, digest }
+  digest = records.digest(approved.parcels)
+  record = Record { author, message, time, edits: records.text_edits(approved.edits), digest }
 
   // Everything is written before the change is committed, so that a full disk refuses it cleanly.
-  stage(folder, record.edits)
+  stage(folder, approved.edits)
   write_intent(folder, record)
   Steps.reach("flushing the intent")
   folder.sync(draft_intent)
@@ -304,18 +309,18 @@ fn write_change(folder: io.Folder, number: Number, approved: Approved, note: Not
   {
     name_intent(folder, number)
     flush_intent(folder)
-    install(folder, record.edits)
+    install(folder, approved.edits)
     finish(folder, number)
   } catch cause {
     fail Problem.interrupted(number, cause)
   }
 }
 
-fn write_intent(folder: io.Folder, record: Change) {
+fn write_intent(folder: io.Folder, record: Record) {
   claim never uses files except [write_new]
   claim before write_new(_, path, contents) {
     path == draft_intent
-      and last history.record_text(given) returned text
+      and last records.encode(given) returned text
       and identical(given, record)
       and contents == text.bytes
   }
@@ -323,7 +328,7 @@ fn write_intent(folder: io.Folder, record: Change) {
   claim if succeeds { write_new returned _ }
 
   Steps.reach("writing the intent")
-  write_new(folder, draft_intent, history.record_text(record))
+  write_new(folder, draft_intent, records.encode(record))
 }
 
 fn name_intent(folder: io.Folder, number: Number) {
@@ -373,7 +378,7 @@ fn redo(folder: io.Folder, number: Number) {
 
   // It makes only the edits in this change's intent, and all of those that aren't in place already.
   claim never uses files except [files.read, stage, flush_intent, install, finish]
-  claim before history.read_record(_, wanted, status) { wanted == number and status == :intent }
+  claim before history.read_edits(_, wanted, status) { wanted == number and status == :intent }
   claim before stage(_, staged) { is_rest_of_record(staged) }
   claim before install(_, installed) {
     last stage(_, staged) returned _ and identical(staged, installed)
@@ -381,7 +386,7 @@ fn redo(folder: io.Folder, number: Number) {
 
   claim before finish(_, finished) { finished == number }
 
-  edits = history.read_record(folder, number, :intent).edits
+  edits = history.read_edits(folder, number, :intent)
 
   // What's in place isn't written again, so this needs no more room than the staged files had.
   var remaining: Edits = Map()
@@ -396,9 +401,9 @@ fn redo(folder: io.Folder, number: Number) {
 }
 
 spec fn is_rest_of_record(remaining: Edits) -> Bool {
-  last history.read_record returned record
-    and every name, made in remaining { record.edits.get(name) == made }
-    and every name, made in record.edits {
+  last history.read_edits returned recorded
+    and every name, made in remaining { recorded.get(name) == made }
+    and every name, made in recorded {
       remaining.has(name) or is_installed(name: name, made: made) returned true
     }
 }

@@ -146,14 +146,22 @@ test "recovery reads an intent as it was written" (comment: Text, author: Text, 
   oddity = each("", "\0\r\t\\\"\u{7f}\u{2028}\u{feff}\u{10ffff}")
   text = "{far}# {oddity}{comment.replace("\n", "\n# ")}"
   edits = edits_of([("east", east, ""), ("far", far, text), ("West", "", west)])
-  record = Change { author, message, time: Clock.now(), edits, digest: "0" }
+  record = Record {
+    author,
+    message,
+    time: Clock.now(),
+    edits: records.text_edits(edits),
+    digest: "0",
+  }
 
   folder = io.Folder.open_to_edit("office")
   number = each(2, 1_000_000)
   write_intent(folder, record)
   name_intent(folder, number)
   expect history.numbers(folder, :intent) == [number]
-  expect history.read_record(folder, number, :intent) == record
+  expect history.read_edits(folder, number, :intent) == edits
+  finish(folder, number)
+  expect history.read_record(folder, number) == record
 }
 
 // Offices outlast the program, so the record's name, its layout and the digest can't drift.

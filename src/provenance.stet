@@ -5,6 +5,7 @@ import io
 import ./change { Number }
 import ./history
 import ./parcel { Name, Parcels }
+import ./records
 
 pub data Foreign { names: List<Name> }
 
@@ -72,7 +73,7 @@ fn unrecorded(
   var unconfirmed = Set.of(versions.keys()), unseen = Set.of(versions.keys())
   var rewound = Map<Name, Text?>(), has_compared = false, trouble: Text? = none
   for number in reverse 1..latest + 1 {
-    record = history.read_raw(office, number) catch e {
+    record = history.read_record(office, number) catch e {
       trouble = "{e}"
       continue
     }
@@ -100,7 +101,7 @@ fn unrecorded(
 }
 
 fn digest_with(current: Parcels, replaced: Map<Name, Text?>) -> Text {
-  var texts = change.texts_of(current)
-  for name, earlier in replaced { change.set_text(edit texts, name, earlier) }
-  change.digest_of_texts(texts)
+  var texts = history.texts_of(current)
+  for name, earlier in replaced { history.set_text(edit texts, name, earlier) }
+  records.digest(texts)
 }
