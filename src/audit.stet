@@ -53,9 +53,7 @@ pub fn texts_before(opened: Office, number: Number) -> Texts {
   }
 
   history.require_change(number, opened.latest)
-  texts = history.add_up(opened.folder, number - 1).texts catch _ {
-    history.rewind(opened.folder, number, opened.latest, opened.parcels())
-  }
+  texts = history.add_up(opened.folder, number - 1).texts catch _ { work_back(opened, number) }
 
   if history.misquotes(history.read_record(opened.folder, number), texts)
       or records.digest(texts) != history.digest_at(opened.folder, number - 1) {
@@ -63,6 +61,16 @@ pub fn texts_before(opened: Office, number: Number) -> Texts {
   }
 
   texts
+}
+
+fn work_back(opened: Office, number: Number) -> Texts {
+  current = opened.parcels()
+  var rewind = history.Rewind()
+  for later in reverse number..opened.latest + 1 {
+    rewind.take_back(history.read_record(opened.folder, later))
+  }
+
+  rewind.texts(current)
 }
 
 // The wrong files may be somebody's work, so they're copied to a folder, whose path this returns.

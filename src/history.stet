@@ -75,7 +75,7 @@ pub fn History.edits(self, number: Number) -> Edits {
 // An office's parcels, unparsed.
 pub type Texts = Map<Name, Text>
 
-pub fn set_text(edit texts: Texts, name: Name, text: Text?) {
+fn set_text(edit texts: Texts, name: Name, text: Text?) {
   if text is some(known) { texts[name] = known } else { _ = texts.swap_remove(name) }
 }
 
@@ -115,17 +115,20 @@ pub fn replay(office: io.Folder, number: Number) -> Replay {
   sum
 }
 
-pub fn texts_of(parcels: Parcels) -> Texts {
-  Map.of_pairs(parcels.map((name, version) => (name, version.text)))
+// Takes back changes on their own word, starting from the latest. It only keeps the parcels that
+// they touched, so a search that ends early doesn't pay for the whole office.
+pub type Rewind { earlier: Map<Name, Text?> }
+
+pub fn Rewind.new() -> Rewind { Rewind { earlier: Map() } }
+
+pub fn Rewind.take_back(edit self, record: Record) {
+  for name, made in record.edits { @earlier[name] = made.before }
 }
 
-// Takes back the changes from `first` to `latest`, on their own word.
-pub fn rewind(office: io.Folder, first: Number, latest: Number, current: Parcels) -> Texts {
-  var texts = texts_of(current)
-  for number in reverse first..latest + 1 {
-    for name, made in read_record(office, number).edits { set_text(edit texts, name, made.before) }
-  }
-
+// Returns the office as it was before those changes. `current` is how the latest one left it.
+pub fn Rewind.texts(self, current: Parcels) -> Texts {
+  var texts = Map.of_pairs(current.map((name, version) => (name, version.text)))
+  for name, text in @earlier { set_text(edit texts, name, text) }
   texts
 }
 

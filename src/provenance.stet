@@ -5,7 +5,7 @@ import io
 import ./change { Number }
 import ./history
 import ./parcel { Name, Parcels }
-import ./records
+import ./records { Record }
 
 pub data Foreign { names: List<Name> }
 
@@ -60,9 +60,10 @@ pub fn superseded(
 
 // Returns the names of the versions that no change ever gave to their parcels.
 //
-// It goes back from the latest change, and usually only as far as the desk's last checkout. By then
-// each version has turned up as some edit's earlier text. Those may be damaged, so they're only
-// believed if the office that they rewind to has the right digest.
+// It goes back from the latest change, to the ones that made those versions. A shortcut usually
+// ends that at the desk's last checkout, since by then each has been quoted as some edit's earlier
+// text. Those may be damaged, so they're only believed if the office that they rewind to has the
+// right digest.
 fn unrecorded(
   office: io.Folder,
   latest: Number,
@@ -70,38 +71,45 @@ fn unrecorded(
   versions: Parcels,
 ) -> List<Name> {
   if versions.is_empty() { return [] }
-  var unconfirmed = Set.of(versions.keys()), unseen = Set.of(versions.keys())
-  var rewound = Map<Name, Text?>(), has_compared = false, trouble: Text? = none
+  var search = Search { missing: Set.of(versions.keys()) }
+  var shortcut: history.Rewind? = history.Rewind(), read_failure: Text? = none
   for number in reverse 1..latest + 1 {
     record = history.read_record(office, number) catch e {
-      trouble = "{e}"
+      read_failure = "{e}"
       continue
     }
 
-    if unseen.is_empty() and not has_compared {
-      if digest_with(current, rewound) == record.digest { return [] }
-      has_compared = true
+    // A digest is of the whole office, so the shortcut is only tried once.
+    if search.missing.is_empty() and shortcut.take() is some(rewind) {
+      if records.digest(rewind.texts(current)) == record.digest { return [] }
     }
 
-    for name, made in record.edits {
-      rewound[name] = made.before
-      version = versions.get(name) else continue
-      if made.after == version.text { _ = unconfirmed.swap_remove(name) }
-      if made.after == version.text or made.before == version.text { _ = unseen.swap_remove(name) }
-    }
-
-    if unconfirmed.is_empty() { return [] }
+    if edit shortcut is some(rewind) { rewind.take_back(record) }
+    search.look_in(record, versions)
+    if search.missing.is_empty() and search.only_quoted.is_empty() { return [] }
   }
 
-  why = trouble else return unconfirmed.keys()
+  why = read_failure else return search.missing.keys() + search.only_quoted.keys()
 
-  // A record that can't be read may have made these, so the later records' word has to do.
-  if not unseen.is_empty() { fail Untraceable { names: unseen.keys(), why } }
+  // A record that can't be read may have made the quoted ones, so the later records' word has to
+  // do.
+  if not search.missing.is_empty() { fail Untraceable { names: search.missing.keys(), why } }
   []
 }
 
-fn digest_with(current: Parcels, replaced: Map<Name, Text?>) -> Text {
-  var texts = history.texts_of(current)
-  for name, earlier in replaced { history.set_text(edit texts, name, earlier) }
-  records.digest(texts)
+// The versions that no record so far has made. Those that one has as an earlier text are
+// `only_quoted`, and the rest are `missing`.
+data Search { missing: Set<Name>, only_quoted: Set<Name> = Set() }
+
+fn Search.look_in(edit self, record: Record, versions: Parcels) {
+  for name, made in record.edits {
+    version = versions.get(name) else continue
+    if made.after == version.text {
+      _ = @missing.swap_remove(name)
+      _ = @only_quoted.swap_remove(name)
+    } else if made.before == version.text and @missing.has(name) {
+      _ = @missing.swap_remove(name)
+      @only_quoted.add(name)
+    }
+  }
 }
