@@ -177,7 +177,11 @@ fn catch_up(office_path: Path, edit copies: desk.Desk) -> List<Name> {
 
   attempt = copies.attempt() else return []
   opened = office.open(office_path)
-  _ = opened.superseded(opened.parcels(), copies.bases(), copies.copied())
+
+  // Catching up may take a marker away, and no copy may change on a desk from another office.
+  parcels = opened.parcels()
+  opened.require_recorded(parcels, provenance.outdated(parcels, copies.bases(), copies.copied()))
+
   past = opened.into_history()
   if attempt.took_effect(past) { copies.note_committed(attempt.edits) } else { [] }
 }
@@ -189,12 +193,15 @@ data Reading { number: Number, parcels: Parcels, superseded: Parcels, done: Edit
 // Fails if one of the desk's copies didn't come from this office.
 fn read_office(office_path: Path, copies: desk.Desk) -> Reading {
   claim if succeeds {
-    last provenance.superseded(_, _, current, bases, checked) returned known
+    last provenance.outdated(current, bases, checked) returned known
       and identical(known, result.superseded)
       and identical(current, result.parcels)
       and identical(bases, copies.bases())
       and last desk.Desk.copied returned names
       and names == checked
+      and last provenance.require_recorded(_, _, searched, sought) returned _
+      and identical(searched, result.parcels)
+      and identical(sought, result.superseded)
   }
 
   claim if succeeds {
@@ -205,7 +212,8 @@ fn read_office(office_path: Path, copies: desk.Desk) -> Reading {
 
   opened = office.open(office_path)
   (parcels, copied) = (opened.parcels(), copies.copied())
-  superseded = opened.superseded(parcels, copies.bases(), copied)
+  superseded = provenance.outdated(parcels, copies.bases(), copied)
+  opened.require_recorded(parcels, superseded)
   var done = copies.done_edits(parcels, copied)
   for misspelled in opened.never_had(parcels, done) { _ = done.swap_remove(misspelled) }
   Reading { number: opened.latest, parcels, superseded, done }
@@ -341,7 +349,7 @@ fn print_status(office_path: Path, desk_path: Path) {
   (parcels, never_had) = {
     opened = office.open(office_path)
     current = opened.parcels()
-    _ = opened.superseded(current, bases, copied)
+    opened.require_recorded(current, provenance.outdated(current, bases, copied))
     unknown = opened.never_had(current, edits)
     (current, unknown)
   }

@@ -185,10 +185,9 @@ pub fn Office.never_had(self, current: Parcels, proposed: Edits) -> List<Name> {
   unknown
 }
 
-// Returns the bases of the `copied` parcels that aren't `current`, or fails if the office has never
-// had one of them.
-pub fn Office.superseded(self, current: Parcels, bases: Parcels, copied: [Name]) -> Parcels {
-  provenance.superseded(@folder, @latest, current, bases, copied)
+// Fails unless the office has had each of these versions, which a desk's copies start from.
+pub fn Office.require_recorded(self, current: Parcels, versions: Parcels) {
+  provenance.require_recorded(@folder, @latest, current, versions)
 }
 
 // Who is committing, and why.
@@ -233,10 +232,13 @@ pub fn Office.commit<E>(
 
   // There's no verdict on a desk whose copies came from somewhere else.
   claim before approval.approve(current, _, _, _, _) {
-    last Office.superseded(_, found, checked, names) returned _
+    last provenance.outdated(found, checked, names) returned versions
       and identical(found, current)
       and identical(checked, bases)
       and names == copied
+      and last Office.require_recorded(_, parcels, sought) returned _
+      and identical(parcels, current)
+      and identical(sought, versions)
   }
 
   // Nothing else refuses a change, and one that's refused writes nothing.
@@ -244,7 +246,7 @@ pub fn Office.commit<E>(
   claim if fails approval.Refusal(_) { write_change never called }
 
   parcels = @parcels()
-  _ = @superseded(parcels, bases, copied)
+  @require_recorded(parcels, provenance.outdated(parcels, bases, copied))
   never_had = @never_had(parcels, proposed)
   approved = approval.approve(parcels, proposed, bases, never_had, excused)
   if approved.edits.is_empty() { return none }

@@ -26,36 +26,30 @@ pub Untraceable is Shown {
   }
 }
 
-// `current` is the office after change `latest`, and `copied` names the copies on the desk. Returns
-// those copies' bases that the office used to have, and fails if there are any that it never had.
-pub fn superseded(
-  office: io.Folder,
-  latest: Number,
-  current: Parcels,
-  bases: Parcels,
-  copied: [Name],
-) -> Parcels {
-  // Every copy's base is the office's version, or else was found in the history.
-  claim if succeeds {
-    every name in copied {
-      if bases.get(name) is some(base) { current.get(name) == base or result.get(name) == base }
-    }
+// Returns the bases of the `copied` parcels that aren't the office's `current` versions.
+pub fn outdated(current: Parcels, bases: Parcels, copied: [Name]) -> Parcels {
+  claim every name in copied {
+    if bases.get(name) is some(base) { current.get(name) == base or result.get(name) == base }
   }
 
+  var found: Parcels = Map()
+  for name in copied {
+    if bases.get(name) is some(base) and current.get(name) != base { found[name] = base }
+  }
+
+  found
+}
+
+// Fails unless the office has had each of these versions. `current` is how change `latest` left it.
+pub fn require_recorded(office: io.Folder, latest: Number, current: Parcels, versions: Parcels) {
   claim if succeeds {
     last unrecorded(_, _, _, sought) returned names
       and names.is_empty()
-      and identical(sought, result)
+      and identical(sought, versions)
   }
 
-  var outdated: Parcels = Map()
-  for name in copied {
-    if bases.get(name) is some(base) and current.get(name) != base { outdated[name] = base }
-  }
-
-  names = unrecorded(office, latest, current, outdated)
+  names = unrecorded(office, latest, current, versions)
   if not names.is_empty() { fail Foreign { names } }
-  outdated
 }
 
 // Returns the names of the versions that no change ever gave to their parcels.
