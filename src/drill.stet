@@ -136,7 +136,7 @@ fn set_up(office_path: Path, desk_path: Path, before: Parcels) {
   var opened = office.open(office_path), additions: Edits = Map()
   for name, version in before { additions[name] = Edit { before: none, after: version } }
   note = office.Note { author: "drill", message: "the sample", time: Clock.now() }
-  _ = opened.commit(additions, Map(), [], note, _ => {})
+  _ = opened.commit(office.Proposal { edits: additions }, note)
 
   io.make_folders(desk_path, durable: false)
   var copies = desk.open(desk_path)

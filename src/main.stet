@@ -14,8 +14,8 @@ import ./drill
 import ./history
 import ./listing
 import ./merge
-import ./neighbors { Line }
-import ./office
+import ./neighbors
+import ./office { Proposal }
 import ./parcel { Name, Parcels }
 import ./parts { Side }
 import ./plot
@@ -346,16 +346,10 @@ fn print_status(office_path: Path, desk_path: Path) {
     (copies.edits(), copy copies.bases(), copies.copied())
   }
 
-  (parcels, never_had) = {
-    opened = office.open(office_path)
-    current = opened.parcels()
-    opened.require_recorded(current, provenance.outdated(current, bases, copied))
-    unknown = opened.never_had(current, edits)
-    (current, unknown)
-  }
-
+  proposal = Proposal { edits, bases, copied }
+  review = office.open(office_path).review(proposal)
   print(listing.differences(records.text_edits(edits)))
-  approved = approval.approve(parcels, edits, bases, never_had)
+  approved = review.verdict(proposal)
   Console.print(if approved.edits.is_empty() { "nothing to commit" } else { "ready to commit" })
 }
 
@@ -371,26 +365,40 @@ fn commit(office_path: Path, desk_path: Path, options: Commit) {
 
 fn commit_desk(office_path: Path, edit copies: desk.Desk, options: Commit) {
   // The office gets the desk's edits, and nothing is reported until it has them.
-  claim before office.Office.commit(_, proposed, _, _, _, _, excused) {
-    last desk.Desk.edits returned edits and identical(edits, proposed) and excused.is_empty()
+  claim before office.Office.commit(_, proposal, _, _) {
+    last desk.Desk.edits returned edits
+      and identical(edits, proposal.edits)
+      and proposal.excused.is_empty()
   }
 
-  claim before office.Office.commit(_, _, seen, copied, _, _, _) {
+  claim before office.Office.commit(_, proposal, _, _) {
     last desk.Desk.bases returned bases
-      and identical(bases, seen)
+      and identical(bases, proposal.bases)
       and last desk.Desk.copied returned names
-      and names == copied
+      and names == proposal.copied
   }
 
-  claim before print_saved(number) { last office.Office.commit returned saved and saved == number }
+  claim before print_saved(number, _) {
+    last office.Office.commit returned saved and saved == number
+  }
 
   // The desk only takes as committed the very edits that were.
   claim before desk.Desk.note_committed(_, edits) {
-    last office.Office.commit(_, proposed) returned _ and identical(edits, proposed)
+    last office.Office.commit(_, proposal) returned _ and identical(edits, proposal.edits)
   }
 
   edits = copies.edits()
-  print_saved(commit_edits(office_path, copies, edits, options))
+  proposal = Proposal { edits, bases: copies.bases(), copied: copies.copied() }
+  saved = {
+    var opened = office.open(office_path)
+    note = new_note(options)
+    opened.commit(proposal, note, number => {
+      office.Note { author, message, time } = note
+      copies.note_attempt(desk.Attempt { number, author, message, time, edits })
+    })
+  }
+
+  print_saved(saved, otherwise: "nothing to commit: the office has all of the desk's edits")
 
   Steps.reach("updating the desk")
   _ = copies.note_committed(edits) catch e {
@@ -398,30 +406,16 @@ fn commit_desk(office_path: Path, edit copies: desk.Desk, options: Commit) {
   }
 }
 
-fn author_of(options: Commit) -> Text {
-  options.author else Env.get("USER").map(user => "{user}") else "user {Process.user()}"
+// Call this with the office locked, since a cut-off commit is recognized by its time.
+fn new_note(options: Commit) -> office.Note {
+  author = options.author else Env.get("USER").map(user => "{user}") else "user {Process.user()}"
+  office.Note { author, message: options.message, time: Clock.now() }
 }
 
-fn commit_edits(office_path: Path, copies: desk.Desk, edits: Edits, options: Commit) -> Number? {
-  (author, copied) = (author_of(options), copies.copied())
-  var opened = office.open(office_path)
-  (message, time) = (options.message, Clock.now())
-  opened.commit(edits, copies.bases(), copied, office.Note { author, message, time }, number => {
-    copies.note_attempt(desk.Attempt { number, author, message, time, edits })
-  })
-}
-
-fn print_number(saved: Number) {
-  Console.print("saved change {saved}")
-  if lost_output() is not none { complain("change {saved} is saved") }
-}
-
-fn print_saved(saved: Number?) {
-  if saved is some(number) {
-    print_number(number)
-  } else {
-    Console.print("nothing to commit: the office has all of the desk's edits")
-  }
+fn print_saved(saved: Number?, otherwise: Str) {
+  number = saved else return Console.print(otherwise)
+  Console.print("saved change {number}")
+  if lost_output() is not none { complain("change {number} is saved") }
 }
 
 fn undo(office_path: Path, number: Number, options: Commit) {
@@ -429,27 +423,27 @@ fn undo(office_path: Path, number: Number, options: Commit) {
   claim never uses files except [files.read, office.open, office.Office.commit]
   claim office.Office.commit.calls.size <= 1
   claim before history.History.edits(_, wanted) { wanted == number }
-  claim before office.Office.commit(_, proposed, bases, _, _, _, _) {
-    bases.is_empty()
+  claim before office.Office.commit(_, proposal, _, _) {
+    proposal.bases.is_empty()
       and last history.History.edits returned recorded
       and last change.reversed(given) returned edits
       and identical(given, recorded)
-      and identical(edits, proposed)
+      and identical(edits, proposal.edits)
   }
 
   // That change's earlier texts are checked first, and the office that it found excuses the lines.
-  claim before office.Office.commit(_, _, _, _, _, _, excused) {
+  claim before office.Office.commit(_, proposal, _, _) {
     last audit.texts_before(_, checked) returned texts
       and checked == number
       and last history.parse_all(given) returned earlier
       and identical(given, texts)
       and last approval.excused_lines(found) returned lines
       and identical(found, earlier)
-      and identical(lines, excused)
+      and identical(lines, proposal.excused)
   }
 
   // It only reports what the office did.
-  claim before print_undone(reported) {
+  claim before print_saved(reported, _) {
     last office.Office.commit returned saved and saved == reported
   }
 
@@ -457,7 +451,10 @@ fn undo(office_path: Path, number: Number, options: Commit) {
   earlier = audit.texts_before(opened, number)
   edits = change.reversed(opened.into_history().edits(number))
   excused = approval.excused_lines(history.parse_all(earlier), edits)
-  saved = commit_without_desk(office_path, edits, excused, options) catch e {
+  saved = {
+    var reopened = office.open(office_path)
+    reopened.commit(Proposal { edits, excused }, new_note(options))
+  } catch e {
     match e {
       approval.Refusal(:stale(names)) => fail ChangedSince { number, names }
       office.Problem(:interrupted(attempted, cause)) =>
@@ -466,22 +463,7 @@ fn undo(office_path: Path, number: Number, options: Commit) {
     }
   }
 
-  print_undone(saved)
-}
-
-fn commit_without_desk(
-  office_path: Path,
-  edits: Edits,
-  excused: Set<Line>,
-  options: Commit,
-) -> Number? {
-  var opened = office.open(office_path)
-  note = office.Note { author: author_of(options), message: options.message, time: Clock.now() }
-  opened.commit(edits, Map(), [], note, _ => {}, excused)
-}
-
-fn print_undone(saved: Number?) {
-  if saved is some(number) { print_number(number) } else { Console.print("nothing to undo") }
+  print_saved(saved, otherwise: "nothing to undo")
 }
 
 fn print_log(office_path: Path, only: Name?) {

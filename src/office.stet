@@ -190,20 +190,44 @@ pub fn Office.require_recorded(self, current: Parcels, versions: Parcels) {
   provenance.require_recorded(@folder, @latest, current, versions)
 }
 
+// Some edits, and what they're to be checked with. `bases` and `copied` are those of the desk that
+// they came from, if any. `excused` has the lines that an undo may leave with one side.
+pub data Proposal {
+  edits: read Edits,
+  bases: read Parcels = no_parcels,
+  copied: List<Name> = [],
+  excused: Set<Line> = Set(),
+}
+
+const no_parcels: Parcels = Map()
+
+// All that a proposal's verdict needs from the office, so that it can be given without the lock.
+pub type Review { parcels: Parcels, never_had: List<Name> }
+
+// Both `status` and a commit begin with this. It fails if the desk's copies came from elsewhere.
+pub fn Office.review(self, proposal: Proposal) -> Review {
+  parcels = @parcels()
+  @require_recorded(parcels, provenance.outdated(parcels, proposal.bases, proposal.copied))
+  never_had = @never_had(parcels, proposal.edits)
+  Review { parcels, never_had }
+}
+
+pub fn Review.verdict(take self, proposal: Proposal) -> Approved {
+  approval.approve(take @parcels, proposal.edits, proposal.bases, @never_had, proposal.excused)
+}
+
 // Who is committing, and why.
 pub data Note { author: Text, message: Text, time: Moment }
 
+pub fn tell_nobody(_number: Number) {}
+
 // Returns the number of the change once it's durable, or none if the office has all of it already.
 // `announce` is given that number once the change is approved, and before any of it is written.
-// `excused` has the lines that an undo may leave with one side.
 pub fn Office.commit<E>(
   edit self,
-  proposed: Edits,
-  bases: Parcels,
-  copied: [Name],
+  proposal: Proposal,
   note: Note,
-  announce: fn(Number) fails E,
-  excused: Set<Line> = Set(),
+  announce: fn(Number) fails E = tell_nobody,
 ) -> Number? {
   claim if succeeds and result is some(saved) { write_change(number: saved) returned _ }
   claim if succeeds and result is none {
@@ -214,13 +238,13 @@ pub fn Office.commit<E>(
   claim never uses files except [files.read, write_change, announce]
   claim write_change.calls.size <= 1
   claim before approval.approve(current, edits, seen, unknown, lines) {
-    identical(edits, proposed)
-      and identical(lines, excused)
-      and identical(seen, bases)
+    identical(edits, proposal.edits)
+      and identical(lines, proposal.excused)
+      and identical(seen, proposal.bases)
       and last Office.parcels returned found
       and identical(found, current)
       and last Office.never_had(_, _, retiring) returned names
-      and identical(retiring, proposed)
+      and identical(retiring, proposal.edits)
       and names == unknown
   }
 
@@ -234,8 +258,8 @@ pub fn Office.commit<E>(
   claim before approval.approve(current, _, _, _, _) {
     last provenance.outdated(found, checked, names) returned versions
       and identical(found, current)
-      and identical(checked, bases)
-      and names == copied
+      and identical(checked, proposal.bases)
+      and names == proposal.copied
       and last Office.require_recorded(_, parcels, sought) returned _
       and identical(parcels, current)
       and identical(sought, versions)
@@ -245,10 +269,7 @@ pub fn Office.commit<E>(
   claim (fails approval.Refusal(_)) == approval.approve failed _
   claim if fails approval.Refusal(_) { write_change never called }
 
-  parcels = @parcels()
-  @require_recorded(parcels, provenance.outdated(parcels, bases, copied))
-  never_had = @never_had(parcels, proposed)
-  approved = approval.approve(parcels, proposed, bases, never_had, excused)
+  approved = @review(proposal).verdict(proposal)
   if approved.edits.is_empty() { return none }
 
   number = @latest + 1

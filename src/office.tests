@@ -6,7 +6,7 @@ with Fs, Disk, FileInfo, FileControl = FakeDisk.new()
 fn commit(edits: Edits) -> Number? {
   var office = open("office")
   note = Note { author: "ann", message: "a test", time: Moment.epoch() }
-  office.commit(edits, Map(), [], note, _ => {})
+  office.commit(Proposal { edits }, note)
 }
 
 fn create_sample() {

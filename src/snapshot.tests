@@ -7,7 +7,7 @@ with Fs, Disk, FileInfo, FileControl = FakeDisk.new()
 fn commit(edits: Edits) {
   var opened = office.open("office")
   note = office.Note { author: "ann", message: "a test", time: Moment.epoch() }
-  _ = opened.commit(edits, Map(), [], note, _ => {})
+  _ = opened.commit(office.Proposal { edits }, note)
 }
 
 fn create_sample() {
