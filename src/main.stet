@@ -1,5 +1,6 @@
-// The command line. Each command lets go of the office's lock before it prints, so that a pager or
-// a full pipe holds up nobody else.
+// The command line. Each command lets go of the office's lock before it prints, so a pager or a
+// full pipe never holds up the office. But a checkout, a merge or a commit prints while it holds
+// its desk, so other commands on that desk wait for its reader.
 import cli
 import error
 import io
@@ -8,13 +9,12 @@ import system
 import unix { Process }
 import ./approval
 import ./audit
-import ./change { Edits, Number }
+import ./change { Number }
 import ./desk
 import ./drill
 import ./history
 import ./listing
 import ./merge
-import ./neighbors
 import ./office { Proposal }
 import ./parcel { Name, Parcels }
 import ./parts { Side }
@@ -25,6 +25,7 @@ import ./records
 import ./report
 import ./snapshot
 import ./steps { Pause, Steps }
+import ./update
 
 // A command can only change files by way of these, so a new one can't get around their claims.
 // The drill has an office and a desk of its own, and `run` starts a program that may do anything.
@@ -105,12 +106,11 @@ Merge is cli.Cli { prefer as "--prefer SIDE" }
 Commit is cli.Cli { message as "-m --message TEXT", author as "--author NAME" }
 
 // The ways that a command line can ask for something that it shouldn't.
-type Mistake = unknown_parcels(List<Name>) | desk_in_office | office_in_snapshot
+type Mistake = desk_in_office | office_in_snapshot
 
 Mistake is Shown {
   fn text(self) -> Text {
     match self {
-      :unknown_parcels(names) => "the office has no parcel named {names.join(", ")}"
       :desk_in_office => "a desk has to be outside the office's folder"
       :office_in_snapshot => "a snapshot can't become an office"
     }
@@ -128,12 +128,6 @@ NeedsRepair is Shown {
         If so, restore that record from a backup first. Otherwise run verify --repair
       """
   }
-}
-
-data SavedDuringMerge {}
-
-SavedDuringMerge is Shown {
-  fn text(self) -> Text { "a copy was saved during the merge, so merge again" }
 }
 
 // Undoing change `number` would overwrite later work on these parcels.
@@ -157,192 +151,66 @@ fn init(office_path: Path) {
   office.create(office_path)
 }
 
-// If the desk's last commit was cut off after it took effect, this does what was left to do on the
-// desk. Otherwise its edits would look new again once a colleague had undone them. Returns the
-// names of the `retired` markers that it took away.
-fn catch_up(office_path: Path, edit copies: desk.Desk) -> List<Name> {
-  // The desk takes the attempt's edits as committed just when the office has that very change.
-  claim before desk.Desk.note_committed(_, edits) {
-    last desk.Desk.attempt returned some(attempt)
-      and identical(edits, attempt.edits)
-      and last desk.Attempt.took_effect(looked_up) returned true
-      and identical(looked_up, attempt)
-  }
-
-  claim if succeeds {
-    desk.Desk.attempt returned none
-      or desk.Attempt.took_effect returned false
-      or desk.Desk.note_committed returned _
-  }
-
-  attempt = copies.attempt() else return []
-  opened = office.open(office_path)
-
-  // Catching up may take a marker away, and no copy may change on a desk from another office.
-  parcels = opened.parcels()
-  opened.require_recorded(parcels, provenance.outdated(parcels, copies.bases(), copies.copied()))
-
-  past = opened.into_history()
-  if attempt.took_effect(past) { copies.note_committed(attempt.edits) } else { [] }
-}
-
-// The office at one moment. `superseded` has its earlier versions that a desk's copies start from,
-// and `done` has the desk's edits that it has already.
-data Reading { number: Number, parcels: Parcels, superseded: Parcels, done: Edits }
-
-// Fails if one of the desk's copies didn't come from this office.
-fn read_office(office_path: Path, copies: desk.Desk) -> Reading {
-  claim if succeeds {
-    last provenance.outdated(current, bases, checked) returned known
-      and identical(known, result.superseded)
-      and identical(current, result.parcels)
-      and identical(bases, copies.bases())
-      and last desk.Desk.copied returned names
-      and names == checked
-      and last provenance.require_recorded(_, _, searched, sought) returned _
-      and identical(searched, result.parcels)
-      and identical(sought, result.superseded)
-  }
-
-  claim if succeeds {
-    last desk.Desk.done_edits(_, current) returned found
-      and identical(current, result.parcels)
-      and every name, made in result.done { found.get(name) == made }
-  }
-
-  opened = office.open(office_path)
-  (parcels, copied) = (opened.parcels(), copies.copied())
-  superseded = provenance.outdated(parcels, copies.bases(), copied)
-  opened.require_recorded(parcels, superseded)
-  var done = copies.done_edits(parcels, copied)
-  for misspelled in opened.never_had(parcels, done) { _ = done.swap_remove(misspelled) }
-  Reading { number: opened.latest, parcels, superseded, done }
-}
-
-// Once a cut-off commit has been caught up with, markers only go for edits that were found done.
-spec fn may_remove_markers(edits: Edits) -> Bool {
-  not catch_up returned _ or (last read_office returned found and identical(found.done, edits))
-}
-
-spec fn has_noted_done() -> Bool {
-  last read_office returned found
-    and last desk.Desk.note_done(_, noted) returned _
-    and identical(noted, found.done)
-}
-
-// Returns a line for each copy that a checkout changed, since an editor may still have its old text
-// open.
-fn changed_copies(markers: [Name], outcome: desk.Outcome) -> List<(Name, Text)> {
-  written = Set.of(outcome.written)
-  (markers + outcome.discarded).map(
-    name => (name, if written.has(name) { "replaced {name}" } else { "removed {name}" })
-  )
-}
-
 fn check_out(office_path: Path, desk_path: Path, named: [Name], options: Checkout) {
-  // It only takes old copies away on the word of this office's history.
-  claim before desk.Desk.check_out(_, _, known, _) {
-    last read_office returned found and identical(found.superseded, known)
-  }
-
-  // Even one that names an unknown parcel takes the edits that the office has as done.
-  claim if succeeds or fails Mistake.unknown_parcels(_) { has_noted_done() }
-  claim before desk.Desk.remove_markers(_, removed) { may_remove_markers(removed) }
+  claim never uses files except [
+    files.read,
+    require_separate,
+    io.make_folders,
+    desk.open,
+    update.check_out,
+  ]
 
   require_separate(office_path, desk_path)
   io.make_folders(desk_path)
-
-  // A desk is always locked before the office.
   var copies = desk.open(desk_path)
-  var markers = catch_up(office_path, edit copies)
-  Reading { number, parcels, superseded, done } = read_office(office_path, copies)
-  copies.note_done(done)
-  unknown = named.filter(name => not parcels.has(name))
-  if not unknown.is_empty() { fail Mistake.unknown_parcels(unknown) }
-  names = if options.all {
-    parcels.keys()
+  scope: update.Scope = if options.all {
+    :all
   } else if options.neighbors {
-    neighbors.with_neighbors(parcels, named)
+    :neighbors
   } else {
-    copy named
+    :named
   }
 
-  markers += copies.remove_markers(done)
-  outcome = copies.check_out(parcels, superseded, names)
-  for (_, line) in changed_copies(markers, outcome).sorted() { Console.print(line) }
+  summary = update.check_out(office_path, edit copies, named, scope)
 
-  Console.print(
-    "checked out {outcome.written.size.with_noun("parcel", "parcels")} at change {number}"
-  )
-  for name in outcome.stale {
+  print_changed_copies(summary)
+  count = summary.outcome.written.size.with_noun("parcel", "parcels")
+  Console.print("checked out {count} at change {summary.number}")
+  for name in summary.outcome.stale {
     Console.print("{name} is stale, but has your edits. Run merge")
   }
 }
 
 fn merge_desk(office_path: Path, desk_path: Path, options: Merge) {
-  // It commits nothing, and changes no copy until it has a plan with no clash.
-  claim never uses files except [
-    files.read,
-    require_separate,
-    desk.open,
-    catch_up,
-    office.open,
-    desk.Desk.note_done,
-    desk.Desk.remove_markers,
-    desk.Desk.check_out,
-    desk.Desk.merge,
-  ]
-  claim before desk.Desk.edits(_) { catch_up returned _ }
-  claim before desk.Desk.check_out(_, _, _, _) { merge.plan returned _ }
-  claim before desk.Desk.remove_markers(_, _) { merge.plan returned _ or not catch_up returned _ }
-  claim before merge.plan(current, proposed, prefer) {
-    prefer == options.prefer
-      and last desk.Desk.edits returned edits
-      and identical(edits, proposed)
-      and last read_office returned found
-      and identical(found.parcels, current)
-  }
-
-  claim before desk.Desk.check_out(_, _, known, _) {
-    last read_office returned found and identical(found.superseded, known)
-  }
-
-  claim before desk.Desk.merge(_, replacements) {
-    last merge.plan returned plan and identical(plan.replacements, replacements)
-  }
-
-  // Even one that clashes takes the edits that the office has as done.
-  claim before merge.plan(_, _, _) { has_noted_done() }
-  claim before desk.Desk.remove_markers(_, removed) { may_remove_markers(removed) }
+  claim never uses files except [files.read, require_separate, desk.open, update.merge_stale]
+  claim before update.merge_stale(_, _, prefer) { prefer == options.prefer }
 
   require_separate(office_path, desk_path)
   var copies = desk.open(desk_path)
-  var markers = catch_up(office_path, edit copies)
-  edits = copies.edits()
-  Reading { number, parcels, superseded, done } = read_office(office_path, copies)
-  copies.note_done(done)
-  plan = merge.plan(parcels, edits, options.prefer)
-  markers += copies.remove_markers(done)
+  summary = update.merge_stale(office_path, edit copies, options.prefer)
 
-  // The checkout comes first, so that its failure can't leave a dropped value unreported.
-  outcome = copies.check_out(parcels, superseded, []) catch desk.Problem.saved_meanwhile {
-    fail SavedDuringMerge {}
+  print_changed_copies(summary)
+  if summary.outcome.stale.any(name => not summary.merged.has(name)) {
+    fail update.SavedDuringMerge {}
   }
 
-  merged = Set.of(copies.merge(plan.replacements))
+  Console.print("up to date at change {summary.number}")
+}
 
-  lines = changed_copies(markers, outcome)
-    + merged.map(name => (name, listing.merged(name, plan.dropped[name])))
+// An editor may still have these copies' old texts open.
+fn print_changed_copies(summary: update.Summary) {
+  written = Set.of(summary.outcome.written)
+  lines = summary.outcome.discarded.map(
+    name => (name, if written.has(name) { "replaced {name}" } else { "removed {name}" })
+  ) + summary.merged.map((name, dropped) => (name, listing.merged(name, dropped)))
   for (_, line) in lines.sorted() { Console.print(line) }
-  if outcome.stale.any(name => not merged.has(name)) { fail SavedDuringMerge {} }
-  Console.print("up to date at change {number}")
 }
 
 fn print_status(office_path: Path, desk_path: Path) {
   require_separate(office_path, desk_path)
   (edits, bases, copied) = {
     var copies = desk.open(desk_path)
-    _ = catch_up(office_path, edit copies)
+    _ = update.catch_up(office_path, edit copies)
     (copies.edits(), copy copies.bases(), copies.copied())
   }
 
@@ -355,11 +223,11 @@ fn print_status(office_path: Path, desk_path: Path) {
 
 fn commit(office_path: Path, desk_path: Path, options: Commit) {
   // No edit is looked for until an earlier commit's have been accounted for.
-  claim before commit_desk(_, _, _) { catch_up returned _ }
+  claim before commit_desk(_, _, _) { update.catch_up returned _ }
 
   require_separate(office_path, desk_path)
   var copies = desk.open(desk_path)
-  _ = catch_up(office_path, edit copies)
+  _ = update.catch_up(office_path, edit copies)
   commit_desk(office_path, edit copies, options)
 }
 
@@ -546,6 +414,8 @@ fn give_up(exit_code: u8, message: Str) -> u8 {
 // Writes out what has been printed, and returns the reason if any of it was ever lost.
 fn lost_output() -> system.FsError? {
   :failed(reason) = Stdout.flush() else return none
+
+  // That only means that a slow reader has yet to take some of it, which isn't a loss.
   if reason is :busy { none } else { reason }
 }
 
@@ -563,7 +433,7 @@ fn run_command_line() -> u8 {
       approval.Refusal(refusal) => give_up(1, "refused: {refusal.explanation()}")
       desk.Problem(:malformed(_)) | merge.Unsettled(_) | provenance.Foreign(_) | ChangedSince(_) =>
         give_up(1, "refused: {failure}")
-      Mistake(_) | history.NoSuchChange(_) => give_up(2, "{failure}")
+      Mistake(_) | update.UnknownParcels(_) | history.NoSuchChange(_) => give_up(2, "{failure}")
       else => give_up(3, "{failure}")
     }
   }
