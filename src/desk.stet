@@ -172,9 +172,22 @@ spec fn was_name_taken() -> Bool {
   any io.Folder.rename_new failed e { e.reason is :exists }
 }
 
-// Removes a copy if it has just these contents, and returns whether it's gone. The copy is moved
-// out of an editor's reach before it's compared, so that a later save can't be removed in its
-// place.
+type Hold = held | missing | different
+
+// Moves a copy to its hidden name, and keeps it there if it has just these contents. It's compared
+// once it's out of an editor's reach, so that a later save can't be lost in its place.
+fn hold(folder: io.Folder, name: Str, expected: [u8]) -> Hold {
+  held = held_name(name)
+  folder.rename_new(file_name(name), held, durable: false) catch io.Error { reason: :missing, .. } {
+    return :missing
+  }
+
+  if folder.read(held) == expected { return :held }
+  put_back(folder, name)
+  :different
+}
+
+// Removes a copy if it has just these contents, and returns whether it's gone.
 fn discard(folder: io.Folder, name: Str, expected: [u8]) -> Bool {
   claim never uses files except [files.read, io.Folder.rename_new, io.Folder.remove, put_back]
   claim before io.Folder.rename_new(_, from, to, _, _) {
@@ -193,18 +206,9 @@ fn discard(folder: io.Folder, name: Str, expected: [u8]) -> Bool {
       or any io.Folder.rename_new failed e { e.reason is :missing }
   }
 
-  held = held_name(name)
-  folder.rename_new(file_name(name), held, durable: false) catch io.Error { reason: :missing, .. } {
-    return true
-  }
-
-  if folder.read(held) != expected {
-    put_back(folder, name)
-    return false
-  }
-
-  folder.remove(held, durable: false)
-  true
+  found = hold(folder, name, expected)
+  if found == :held { folder.remove(held_name(name), durable: false) }
+  found != :different
 }
 
 // If the surveyor has saved the copy again since, that save replaces the one that was held.
@@ -482,19 +486,24 @@ pub fn Desk.check_out(edit self, office: Parcels, superseded: Parcels, names: [N
     base: read Parcel? = @checkout.bases.get(name)
     current: read Parcel? = office.get(name)
     contents = @read_copy(name)
-    state = copy_state(contents, base, current)
+    var state = copy_state(contents, base, current)
 
     // A copy may have been put here since the bases were looked up, and then it's left alone.
-    is_edited = state == :edited
-      or (state == :replaceable
-        and contents is some(found)
-        and (superseded.get(name) != base or not discard(@folder, name, found)))
-    if is_edited {
+    if state == :replaceable and contents is not none and superseded.get(name) != base {
+      state = :edited
+    }
+
+    // The old copy has to go first, which it doesn't if the surveyor has just saved it.
+    if state == :replaceable and contents is some(found) {
+      is_gone = discard(@folder, name, found)
+      if is_gone { outcome.discarded.push(name) } else { state = :edited }
+    }
+
+    if state == :edited {
       if base != current { outcome.stale.push(name) }
       continue
     }
 
-    if state == :replaceable and contents is not none { outcome.discarded.push(name) }
     if state == :replaceable and current is not none { outcome.written.push(name) }
     updates[name] = Edit { before: base, after: current }
   }
@@ -627,16 +636,8 @@ fn install_draft(folder: io.Folder, name: Str, expected: [u8]) -> Bool {
 
   claim if succeeds and result { io.Folder.rename_new(from: draft_name(name)) returned _ }
 
-  (file, held) = (file_name(name), held_name(name))
-  folder.rename_new(file, held, durable: false) catch io.Error { reason: :missing, .. } {
-    return false
-  }
-
-  if folder.read(held) != expected {
-    put_back(folder, name)
-    return false
-  }
-
+  if hold(folder, name, expected) != :held { return false }
+  file = file_name(name)
   folder.rename_new(draft_name(name), file, durable: false) catch io.Error { reason: :exists, .. } {
     put_back(folder, name)
     return false
