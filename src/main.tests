@@ -66,7 +66,7 @@ test "a stale copy is refused until it's checked out again" with scenarios {
       """
     expect run_command("commit bob -m sale") == refusal
 
-    scenarios.main_host().edit_disk(disk => { _ = disk.files.swap_remove("bob/east.parcel") })
+    io.remove("bob/east.parcel")
     expect output("checkout bob") == "checked out 1 parcel at change 2\n"
     write_file("bob/east.parcel", sold(moved(east)))
     expect output("commit bob -m sale") == "saved change 3\n"
@@ -370,19 +370,28 @@ test "however a commit is cut off, running it again makes its change just once" 
   })
 }
 
-// Kills a commit just before one of its file operations, and tries each in turn. Returns none if
-// the commit ended first, and otherwise whether it had taken effect.
+// Runs a command, and holds it just before one of its file operations while `meanwhile` is given
+// its process, for up to `pause`. It tries each operation in turn, and returns none when the
+// command ended first.
+fn interrupt<T: Owned>(
+  arguments: Str,
+  last_operation: Int,
+  pause: Duration,
+  meanwhile: concurrent fn(Int) -> T,
+) -> (CommandResult, T)? {
+  operation = each(1..=last_operation)
+  (result, other) =
+    sim.pause_at_file_operation(operation, pause, () => run_command(arguments), meanwhile)
+  if operation == last_operation { expect other is none }  // So no operation was left out.
+  (result, try other)
+}
+
+// Kills a commit at each file operation in turn. Returns none if the commit ended first, and
+// otherwise whether it had taken effect.
 fn kill_commit(desk: Str) -> Bool? {
   report = output("report")
-  operation = each(1..=300)
-  (_, killed) = sim.pause_at_file_operation(
-    operation,
-    1m,
-    () => run_command("commit {desk} -m work"),
-    caller => sim.kill(caller),
-  )
-  if operation == 300 { expect killed is none }  // So no operation was left out.
-  if killed is none { none } else { output("report") != report }
+  _ = try interrupt("commit {desk} -m work", 300, 1m, process => sim.kill(process))
+  output("report") != report
 }
 
 test "a cut-off commit isn't mistaken for a colleague's, and later edits aren't lost"
@@ -504,14 +513,11 @@ test "with several at once, what was reported as saved survives any other fault"
   check_several_at_once(except: [:crash, :power_loss])
 }
 
-// Runs a command, and calls `save` just before one of its file operations, as an editor might. It
-// tries each in turn, and returns none when the command ended first.
+// Calls `save` at each of a command's file operations in turn, as an editor might. Returns none
+// when the command ended first.
 fn run_while_saving(arguments: Str, last_operation: Int, save: concurrent fn()) -> CommandResult? {
-  operation = each(1..=last_operation)
-  (result, saved) =
-    sim.pause_at_file_operation(operation, 1m, () => run_command(arguments), _ => save())
-  if operation == last_operation { expect saved is none }  // So no operation was left out.
-  if saved is none { none } else { result }
+  (result, _) = try interrupt(arguments, last_operation, 1m, _ => save())
+  result
 }
 
 test "a copy that's saved during a checkout is kept, and can't undo a colleague's work"
@@ -563,22 +569,13 @@ test "replacing the lock file doesn't let two commits in at once" with scenarios
   set_time_limit(120s)
   with_office(() => {
     make_competing_edits()
-    operation = each(1..=300)
-    (fence, sale) = sim.pause_at_file_operation(
-      operation,
-      5s,
-      () => run_command("commit ann -m fence"),
-      _ => {
-        scenarios.main_host()
-          .edit_disk(disk => { _ = disk.files.swap_remove("office/office.lock") })
-        write_file("office/office.lock", "")
-        run_command("commit cy -m sale")
-      },
-    )
+    (fence, sale) = interrupt("commit ann -m fence", 300, 5s, _ => {
+      io.remove("office/office.lock")
+      write_file("office/office.lock", "")
+      run_command("commit cy -m sale")
+    }) else return
 
-    if operation == 300 { expect sale is none }  // So no operation was left out.
-    if sale is none { return }
-    expect [fence.stdout, sale?.stdout else ""].sorted() == ["saved change 2\n", "saved change 3\n"]
+    expect [fence.stdout, sale.stdout].sorted() == ["saved change 2\n", "saved change 3\n"]
     expect output("verify") == "the parcel files match the history, up to change 3\n"
   })
 }
@@ -686,8 +683,7 @@ test "a colleague's text can't control the terminal" with scenarios {
 fn alter_office() {
   write_file("office/parcels/west.parcel", moved(west))
   write_file("office/parcels/extra.parcel", "nonsense")
-  scenarios.main_host()
-    .edit_disk(disk => { _ = disk.files.swap_remove("office/parcels/far.parcel") })
+  io.remove("office/parcels/far.parcel")
 }
 
 test "files that were altered by hand are named, and kept when they're repaired" with scenarios {
@@ -1377,7 +1373,7 @@ fn compare_with_model(acts: [(Surveyor, Act)]) {
         } else if model.copy_text(lot) is some(text) {
           write_file(file, text)
         } else {
-          scenarios.main_host().edit_disk(disk => { _ = disk.files.swap_remove(file) })
+          io.remove("./{who.name}/{lot.name}.parcel")
         }
       }
     }
@@ -1548,7 +1544,7 @@ test "no command erases a text that its office never had, or says that it has it
       match errand {
         :write(spare, wording) =>
           write_file("{who.name}/{spare.name}.parcel", spare_text(spare, wording) else "retired")
-        :delete(spare) => scenarios.remove_file("{who.name}/{spare.name}.parcel")
+        :delete(spare) => io.remove("./{who.name}/{spare.name}.parcel")
         :visit(branch, visit) => check_visit(who.name, branch, visit, edit had[Int(branch)])
         :overwrite(branch) => {
           other = 1 - Int(branch)
@@ -1646,7 +1642,7 @@ test "once a checkout or merge finds an edit done, the desk never makes it again
       expect lines[..lines.size - 1] == markers.map(spare => "removed {spare.name}")
     }
 
-    scenarios.remove_file("ann/new.parcel")
+    io.remove("ann/new.parcel")
     expect output("undo 2 -m wrong") == "saved change 3\n"
     _ = run_command("commit ann -m work")
     expect output("report").contains("total at change 3")
