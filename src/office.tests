@@ -3,13 +3,13 @@ import ./samples { boundary_move, east, edits_of, far, moved, parcels_of, west }
 
 with Fs, Disk, FileInfo, FileControl = FakeDisk.new()
 
-fn commit(edits: Edits) -> Number? {
+pub fn commit(edits: Edits) -> Number? {
   var office = open("office")
   note = Note { author: "ann", message: "a test", time: Moment.epoch() }
   office.commit(Proposal { edits }, note)
 }
 
-fn create_sample() {
+pub fn create_sample() {
   create("office")
   expect commit(edits_of([("east", "", east), ("far", "", far), ("west", "", west)])) == 1
 }

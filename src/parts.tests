@@ -80,8 +80,8 @@ test "a preferred position can be a repeat" {
   expect combined(desk, office, :office) == "Ada a=2 b=1 c d e, not a=1"
 }
 
-// What follows is a slow model, written from the ticket's words. Each function gives none for a
-// clash.
+// What follows is a slow model of the rules for merging, which is kept apart from the code that it
+// checks. Each function gives none for a clash.
 fn model_part<T: Equal + Copy>(base: T, desk: T, office: T, prefer: Side? = none) -> T? {
   if desk != base and office != base and desk != office {
     return if (try prefer) == :desk { desk } else { office }

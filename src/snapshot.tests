@@ -1,19 +1,8 @@
 import system { FakeDisk }
-import ./change { Edits }
-import ./samples { boundary_move, east, edits_of, far, west }
+import ./office { commit, create_sample }
+import ./samples { boundary_move, edits_of, far, west }
 
 with Fs, Disk, FileInfo, FileControl = FakeDisk.new()
-
-fn commit(edits: Edits) {
-  var opened = office.open("office")
-  note = office.Note { author: "ann", message: "a test", time: Moment.epoch() }
-  _ = opened.commit(office.Proposal { edits }, note)
-}
-
-fn create_sample() {
-  office.create("office")
-  commit(edits_of([("east", "", east), ("far", "", far), ("west", "", west)]))
-}
 
 fn snapshot_count() -> Int { io.list_names("office/snapshots").size }
 
@@ -21,8 +10,8 @@ test "a snapshot holds still while others commit and read" {
   Fs.supports_links = each(true, false)
   create_sample()
   with_snapshot("office", none, held => {
-    commit(boundary_move())
-    commit(edits_of([("far", far, "")]))
+    expect commit(boundary_move()) == 2
+    expect commit(edits_of([("far", far, "")])) == 3
     expect with_snapshot("office", none, later => (later.number, later.parcels().size)) == (3, 2)
     expect held.number == 1 and held.parcels() == samples.office()
   })
@@ -57,7 +46,7 @@ test "a desk isn't taken for a snapshot, even under such a name and while it's i
 
 test "a snapshot can be of an earlier change" {
   create_sample()
-  commit(boundary_move())
+  expect commit(boundary_move()) == 2
   expect with_snapshot("office", 1, held => held.parcels()) == samples.office()
   expect with_snapshot("office", 0, held => held.parcels().is_empty())
   expect with_snapshot("office", 3, held => held.number) fails history.NoSuchChange { .. }

@@ -5,14 +5,7 @@ count=${COUNT:-10000}
 
 "$PROGRAM" init
 mkdir ann
-awk -v count="$count" 'BEGIN {
-  for (i = 0; i < count; i++) {
-    file = "ann/lot" i ".parcel"
-    printf "owner Ada\ncorner a%d %d 0\ncorner b%d %d 0\n", i, 9 * i, i, 9 * i + 5 > file
-    printf "corner c%d %d 7\n", i, 9 * i > file
-    close(file)
-  }
-}'
+awk -v count="$count" -v folder=ann -f "$(dirname "$0")/lots.awk"
 "$PROGRAM" commit ann -m import
 "$PROGRAM" checkout bob --all
 sed -i 's/Ada/Cy/' ann/*0.parcel

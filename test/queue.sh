@@ -6,14 +6,7 @@ count=${COUNT:-5000}
 
 "$PROGRAM" init
 mkdir town
-awk -v count="$count" 'BEGIN {
-  for (i = 0; i < count; i++) {
-    file = "town/lot" i ".parcel"
-    printf "owner Ada\ncorner a%d %d 0\ncorner b%d %d 0\n", i, 9 * i, i, 9 * i + 5 > file
-    printf "corner c%d %d 7\n", i, 9 * i > file
-    close(file)
-  }
-}'
+awk -v count="$count" -v folder=town -f "$(dirname "$0")/lots.awk"
 "$PROGRAM" commit town -m import
 "$PROGRAM" checkout ann lot0
 
