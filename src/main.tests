@@ -9,6 +9,11 @@ import server/scenarios { read_file, run_command, write_file }
 import ./desk as desks
 import ./samples { east, far, moved, sold, west }
 
+// Runs a scene on a machine with an empty disk.
+fn on_machine(settings: [Text] = [], scene: fn()) {
+  scenarios.run(main, autostart: false, settings: settings, scene)
+}
+
 // Returns what a command prints, which has to succeed.
 fn output(arguments: Str) -> Text {
   result = run_command(arguments)
@@ -22,7 +27,7 @@ fn failure(exit_code: Int, message: Str) -> CommandResult {
 
 // Starts with the sample parcels in an office, and checked out to the desks of Ann and Bob.
 fn with_office(scene: fn()) {
-  scenarios.run(main, autostart: false, settings: ["USER=sam"], () => {
+  on_machine(settings: ["USER=sam"], () => {
     for (name, text) in [("west", west), ("east", east), ("far", far)] {
       write_file("ann/{name}.parcel", text)
     }
@@ -258,14 +263,22 @@ test "a bow tie is refused" with scenarios {
   })
 }
 
-test "a parcel may lie along two others, with none of their corners" with scenarios {
-  scenarios.run(main, autostart: false, () => {
-    west_lot = "owner Ada\ncorner a 0 0\ncorner b 40 0\ncorner e 40 30\ncorner d 0 30\n"
-    east_lot = "owner Bo\ncorner b 40 0\ncorner c 80 0\ncorner f 80 30\ncorner e 40 30\n"
+const west_lot = "owner Ada\ncorner a 0 0\ncorner b 40 0\ncorner e 40 30\ncorner d 0 30\n"
+const east_lot = "owner Bo\ncorner b 40 0\ncorner c 80 0\ncorner f 80 30\ncorner e 40 30\n"
+const far_lot = "owner Ed\ncorner p 100 0\ncorner q 140 0\ncorner r 100 30\n"
+
+// Starts with these parcels committed from Ann's desk, as the first change of a new office.
+fn with_survey(lots: [(Text, Text)], scene: fn()) {
+  on_machine(() => {
     expect output("init") == ""
-    write_file("ann/west.parcel", west_lot)
-    write_file("ann/east.parcel", east_lot)
-    expect output("commit ann -m survey") == "saved change 1\n"
+    for (name, text) in lots { write_file("ann/{name}.parcel", text) }
+    expect output("commit ann -m 'First survey'") == "saved change 1\n"
+    scene()
+  })
+}
+
+test "a parcel may lie along two others, with none of their corners" with scenarios {
+  with_survey([("west", west_lot), ("east", east_lot)], () => {
     expect output("checkout bob --all") == "checked out 2 parcels at change 1\n"
 
     write_file("bob/east.parcel", east_lot.replace("Bo", "Cy"))
@@ -433,7 +446,7 @@ test "a checkout also names the markers that a cut-off commit left it to take aw
 }
 
 test "whatever fails in init, running it again makes an office" with scenarios {
-  scenarios.run(main, autostart: false, () => {
+  on_machine(() => {
     _ = simulate(() => run_command("init"))
     expect output("init") == ""
     power_loss()
@@ -595,7 +608,7 @@ test "whichever of its empty folders and lock file an office loses, every comman
     with scenarios {
   set_time_limit(120s)
   age = each(Age.all)
-  scenarios.run(main, autostart: false, () => {
+  on_machine(() => {
     _ = output("init")
     parts = io.list_names("office")
     write_file("ann/far.parcel", far)
@@ -628,7 +641,7 @@ test "whichever of its empty folders and lock file an office loses, every comman
 }
 
 test "a commit stays saved in folders that a cut-off command made again" with scenarios {
-  scenarios.run(main, autostart: false, () => {
+  on_machine(() => {
     _ = output("init")
     for name in ["parcels", "history", "staging", "snapshots"] { io.remove("office/{name}") }
     write_file("ann/far.parcel", far)
@@ -732,21 +745,13 @@ fn files_on(desk: Str) -> List<(Text, Text?)> {
 }
 
 test "a moved fence is merged with a colleague's sales and bend" with scenarios {
-  scenarios.run(main, autostart: false, () => {
-    west_lot =
-      "# Deed 12/88\nowner Ada\ncorner a 0 0\ncorner b 40 0\ncorner e 40 30\ncorner d 0 30\n"
-    east_lot = "owner Bo\ncorner b 40 0\ncorner c 80 0\ncorner f 80 30\ncorner e 40 30\n"
-    far_lot = "owner Ed\ncorner p 100 0\ncorner q 140 0\ncorner r 100 30\n"
-    expect output("init") == ""
-    write_file("ann/west.parcel", west_lot)
-    write_file("ann/east.parcel", east_lot)
-    write_file("ann/far.parcel", far_lot)
-    expect output("commit ann -m survey") == "saved change 1\n"
+  deeded = "# Deed 12/88\n{west_lot}"
+  with_survey([("west", deeded), ("east", east_lot), ("far", far_lot)], () => {
     expect output("checkout bob --all") == "checked out 3 parcels at change 1\n"
 
     write_file(
       "bob/west.parcel",
-      west_lot.replace("owner Ada", "# Sold in May\nowner Cy").replace("40 30", "40.000 30.000"),
+      deeded.replace("owner Ada", "# Sold in May\nowner Cy").replace("40 30", "40.000 30.000"),
     )
     write_file("bob/east.parcel", east_lot.replace("corner f", "corner k 86 15\ncorner f"))
     write_file("bob/far.parcel", far_lot.replace("Ed", "Flo"))
@@ -754,7 +759,7 @@ test "a moved fence is merged with a colleague's sales and bend" with scenarios 
 
     write_file(
       "ann/west.parcel",
-      west_lot
+      deeded
         .replace("owner Ada", "# Fence resurveyed\nowner Di")
         .replace("e 40 30", "m 44 15\ncorner e 42 30"),
     )
@@ -935,19 +940,10 @@ test "a merge and another command at once act as if one ran after the other" wit
 }
 
 test "a wrong survey is undone, and a later sale stays" with scenarios {
-  scenarios.run(main, autostart: false, () => {
-    west_lot =
-      "# Deed 12/88\nowner Ada\ncorner a 0 0\ncorner b 40 0\ncorner e 40.0 30\ncorner d 0 30\n"
-    east_lot = "owner Bo\ncorner b 40 0\ncorner c 80 0\ncorner f 80 30\ncorner e 40 30\n"
-    hill = "owner Flo\ncorner s 200 0\ncorner t 220 0\ncorner u 200 10\n"
-    expect output("init") == ""
-    write_file("ann/west.parcel", west_lot)
-    write_file("ann/east.parcel", east_lot)
-    write_file("ann/far.parcel", "owner Ed\ncorner p 100 0\ncorner q 140 0\ncorner r 100 30\n")
-    write_file("ann/hill.parcel", hill)
-    expect output("commit ann -m 'First survey'") == "saved change 1\n"
-
-    write_file("ann/west.parcel", west_lot.trim_prefix("# Deed 12/88\n").replace("e 40.0", "e 44"))
+  deeded = "# Deed 12/88\n{west_lot.replace("e 40", "e 40.0")}"
+  hill = "owner Flo\ncorner s 200 0\ncorner t 220 0\ncorner u 200 10\n"
+  with_survey([("west", deeded), ("east", east_lot), ("far", far_lot), ("hill", hill)], () => {
+    write_file("ann/west.parcel", west_lot.replace("e 40", "e 44"))
     write_file("ann/east.parcel", east_lot.replace("e 40", "e 44"))
     write_file("ann/far.parcel", "retired\n")
     write_file("ann/shed.parcel", "owner Di\ncorner x 300 0\ncorner y 310 0\ncorner z 300 10\n")
@@ -964,7 +960,7 @@ test "a wrong survey is undone, and a later sale stays" with scenarios {
       west               Ada          4    1200.00
       total at change 4                    3100.00\n
       """
-    expect read_file("office/parcels/west.parcel") == west_lot
+    expect read_file("office/parcels/west.parcel") == deeded
     expect output("undo 2 -m 'Take it back again'") == "nothing to undo\n"
     expect run_command("undo 5 -m 'No such change'")
       == failure(2, "there's no change 5. The latest is 4")
@@ -1173,7 +1169,7 @@ fn history_of(number: Int) -> Text { output("show {number}") + output("report --
 test "undos go as a plain model says, and leave the history as it was" (steps: UndoSteps)
     with scenarios {
   set_time_limit(120s)
-  scenarios.run(main, autostart: false, () => {
+  on_machine(() => {
     _ = output("init")
     var states: List<Wordings> = [[Wording.absent; 3]], answers = List<Text>()
     for step in [UndoStep.write_all([:respelled, :plain, :absent])] + steps {
@@ -1537,7 +1533,7 @@ test "no command erases a text that its office never had, or says that it has it
     (:bob, :write(:p, :plain)),
     (:bob, :visit(:trial, :commit)),
   ]
-  scenarios.run(main, autostart: false, () => {
+  on_machine(() => {
     for branch in Branch.all { _ = output("--office {branch.name} init") }
     var had = List.filled(2, Set<Text>())
     for (who, errand) in start + errands {
@@ -1620,7 +1616,7 @@ test "once a checkout or merge finds an edit done, the desk never makes it again
   has_clash: Bool,
 ) with scenarios {
   set_time_limit(120s)
-  scenarios.run(main, autostart: false, () => {
+  on_machine(() => {
     _ = output("init")
     write_file("bob/far.parcel", far)
     write_wordings("bob", [Wording.absent; 3], first)
@@ -1696,7 +1692,7 @@ test "whichever earlier text is damaged, it stops just verify and the undo of it
   damage: Damage,
 ) with scenarios {
   set_time_limit(120s)
-  scenarios.run(main, autostart: false, () => {
+  on_machine(() => {
     states = commit_states([[:respelled, :plain, :absent], later[0], later[1], later[2]])
     (damaged, undone) = (1 + picks[0] % (states.size - 1), 1 + picks[1] % (states.size - 1))
     views = ["report", "report --at {undone}", "status ann"]
@@ -1772,7 +1768,7 @@ test "however many of the latest records are lost, verify says where a repair wo
   pick: Pick,
 ) with scenarios {
   set_time_limit(120s)
-  scenarios.run(main, autostart: false, () => {
+  on_machine(() => {
     states = commit_states([[:respelled, :plain, :absent], later[0], later[1], later[2]])
     (latest, left) = (states.size - 1, pick % states.size)
     for number in left + 1..=latest { io.remove("office/history/{number.zero_pad(6)}.json") }
@@ -1856,7 +1852,7 @@ test "only an undo may take a side from a line, and only if it had one before th
   seed: u64,
 ) with scenarios {
   set_time_limit(120s)
-  scenarios.run(main, autostart: false, () => {
+  on_machine(() => {
     _ = output("init")
     var states: List<Row> = [[none; 3]]
     for count, step in draw_row_steps(seed) {
@@ -1985,14 +1981,7 @@ test "a checkout that asks for a parcel that's gone still takes its retirement a
 
 test "an undo of what two desks did alike reaches both, and another office takes neither"
     with scenarios {
-  scenarios.run(main, autostart: false, () => {
-    expect output("init") == ""
-    write_file(
-      "ann/west.parcel",
-      "owner Ada\ncorner a 0 0\ncorner b 40 0\ncorner e 40 30\ncorner d 0 30\n",
-    )
-    write_file("ann/far.parcel", "owner Ed\ncorner p 100 0\ncorner q 140 0\ncorner r 100 30\n")
-    expect output("commit ann -m 'First survey'") == "saved change 1\n"
+  with_survey([("west", west_lot), ("far", far_lot)], () => {
     expect output("checkout bob --all") == "checked out 2 parcels at change 1\n"
 
     for desk in ["ann", "bob"] {
