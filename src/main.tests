@@ -1,4 +1,4 @@
-// These tests run the real main on a simulated machine.
+// These tests run the real main on a simulated machine. Those of each command are in commands/.
 import io
 import json
 import random
@@ -8,40 +8,16 @@ import server/scenarios { CommandResult, check_all_or_nothing, check_concurrent,
 import server/scenarios { read_file, run_command, write_file }
 import ./desk as desks
 import ./samples { east, far, moved, sold, west }
+import ./commands/helpers { Surveyor, checkout_warnings, copy_office, failure, files_on }
+import ./commands/helpers { foreign_refusal, ground_refusal, interrupt, island, make_mixed_edits }
+import ./commands/helpers { move_boundary, north, output, run_while_saving, square_text, texts_in }
+import ./commands/helpers { undated, with_office }
+import ./commands/spares { Pick, Spare, Wording, Wordings, commit_states, commit_wordings }
+import ./commands/spares { model_undo, spare_text, spares_in, write_wordings }
 
 // Runs a scene on a machine with an empty disk.
-fn on_machine(settings: [Text] = [], scene: fn()) {
+pub fn on_machine(settings: [Text] = [], scene: fn()) {
   scenarios.run(main, autostart: false, settings: settings, scene)
-}
-
-// Returns what a command prints, which has to succeed.
-fn output(arguments: Str) -> Text {
-  result = run_command(arguments)
-  expect result.stderr == "" and result.exit_code == 0
-  result.stdout
-}
-
-fn failure(exit_code: Int, message: Str) -> CommandResult {
-  CommandResult { exit_code, stderr: "parcels: {message}\n" }
-}
-
-// Starts with the sample parcels in an office, and checked out to the desks of Ann and Bob.
-fn with_office(scene: fn()) {
-  on_machine(settings: ["USER=sam"], () => {
-    for (name, text) in [("west", west), ("east", east), ("far", far)] {
-      write_file("ann/{name}.parcel", text)
-    }
-
-    expect output("init") == ""
-    expect output("commit ann -m import") == "saved change 1\n"
-    expect output("checkout bob --all") == "checked out 3 parcels at change 1\n"
-    scene()
-  })
-}
-
-fn move_boundary(desk: Str, east_of_e: Int = 12) {
-  write_file("{desk}/west.parcel", moved(west, east_of_e))
-  write_file("{desk}/east.parcel", moved(east, east_of_e))
 }
 
 test "a boundary move is committed, and a desk can go on from there" with scenarios {
@@ -87,27 +63,6 @@ test "unrelated edits go through, even from a desk with old copies on it" with s
   })
 }
 
-// Runs a checkout, which has to begin by naming just the copies that it changed or took away.
-// Returns the lines after its count.
-fn checkout_warnings(desk: Str, arguments: Str) -> List<Text> {
-  names = ["east", "far", "new", "west"]
-
-  // A copy that a killed command was holding is still the desk's.
-  before =
-    names.map(name => read_file("{desk}/{name}.parcel") else read_file("{desk}/.held~{name}"))
-  said = output("checkout {desk} {arguments}")
-  var expected = ""
-  for index, name in names {
-    after = read_file("{desk}/{name}.parcel")
-    if before[index] is not none and after != before[index] {
-      expected.add("{if after is none { "removed" } else { "replaced" }} {name}\n")
-    }
-  }
-
-  expect said.starts_with("{expected}checked out ")
-  said[expected.size..].lines()[1..].map(line => "{line}")
-}
-
 test "a checkout says which copies it replaced or removed" with scenarios {
   with_office(() => {
     make_mixed_edits("ann")
@@ -143,7 +98,6 @@ test "a misspelled retirement is refused, and its marker is kept" with scenarios
   })
 }
 
-type Spare = p | q | r
 type SpareSteps = List<(Spare, Bool)> where it.size <= 10
 
 // Each step adds or retires a parcel, from a new desk that has no record of it.
@@ -191,8 +145,6 @@ test "a neighbor that was added since the checkout has to agree too" with scenar
   })
 }
 
-// It lies along west's line from d to e, which nobody else has.
-const north = "owner Di\ncorner d 0 10\ncorner e 10 10\ncorner g 5 20\n"
 const bent_west = west.replace("corner d", "corner bend 5 13\ncorner d")
 
 test "a parcel can't be drawn along a line that a colleague has since bent" with scenarios {
@@ -237,10 +189,6 @@ test "in either order, two changes go through just when their neighbors still ag
   })
 }
 
-fn ground_refusal(faults: [Text]) -> Text {
-  "parcels: refused: the change would miscount the ground:\n  {faults.join("\n  ")}\n"
-}
-
 test "a stray backup is refused, though the parcel that it copies isn't on the desk"
     with scenarios {
   with_office(() => {
@@ -260,35 +208,6 @@ test "a bow tie is refused" with scenarios {
     result = run_command(each("status di", "commit di -m swapped"))
     expect result.exit_code == 1
     expect result.stderr == ground_refusal(["bow crosses or touches itself"])
-  })
-}
-
-const west_lot = "owner Ada\ncorner a 0 0\ncorner b 40 0\ncorner e 40 30\ncorner d 0 30\n"
-const east_lot = "owner Bo\ncorner b 40 0\ncorner c 80 0\ncorner f 80 30\ncorner e 40 30\n"
-const far_lot = "owner Ed\ncorner p 100 0\ncorner q 140 0\ncorner r 100 30\n"
-
-// Starts with these parcels committed from Ann's desk, as the first change of a new office.
-fn with_survey(lots: [(Text, Text)], scene: fn()) {
-  on_machine(() => {
-    expect output("init") == ""
-    for (name, text) in lots { write_file("ann/{name}.parcel", text) }
-    expect output("commit ann -m 'First survey'") == "saved change 1\n"
-    scene()
-  })
-}
-
-test "a parcel may lie along two others, with none of their corners" with scenarios {
-  with_survey([("west", west_lot), ("east", east_lot)], () => {
-    expect output("checkout bob --all") == "checked out 2 parcels at change 1\n"
-
-    write_file("bob/east.parcel", east_lot.replace("Bo", "Cy"))
-    write_file(
-      "bob/north.parcel",
-      "owner Di\ncorner g 10 30\ncorner j 10 50\ncorner k 40 50\ncorner i 70 50\ncorner h 70 30\n",
-    )
-    expect output("commit bob -m north") == "saved change 2\n"
-    expect output("checkout ann west north") == "replaced east\nchecked out 2 parcels at change 2\n"
-    expect output("report").ends_with(" 3600.00\n")
   })
 }
 
@@ -321,13 +240,6 @@ test "mistakes, and their exit codes" with scenarios {
       "refused: some copies can't be read:\n  far.parcel: a parcel needs at least three corners",
     )
   })
-}
-
-// Moves a boundary, retires a parcel and adds one.
-fn make_mixed_edits(desk: Str) {
-  move_boundary(desk)
-  write_file("{desk}/far.parcel", "retired")
-  write_file("{desk}/new.parcel", sold(far))
 }
 
 test "whatever fails in a commit or its recovery, readers see all of it or none" with scenarios {
@@ -381,22 +293,6 @@ test "however a commit is cut off, running it again makes its change just once" 
     make_mixed_edits("ann")
     expect output("commit ann -m again") == "saved change 5\n"
   })
-}
-
-// Runs a command, and holds it just before one of its file operations while `meanwhile` is given
-// its process, for up to `pause`. It tries each operation in turn, and returns none when the
-// command ended first.
-fn interrupt<T: Owned>(
-  arguments: Str,
-  last_operation: Int,
-  pause: Duration,
-  meanwhile: concurrent fn(Int) -> T,
-) -> (CommandResult, T)? {
-  operation = each(1..=last_operation)
-  (result, other) =
-    sim.pause_at_file_operation(operation, pause, () => run_command(arguments), meanwhile)
-  if operation == last_operation { expect other is none }  // So no operation was left out.
-  (result, try other)
 }
 
 // Kills a commit at each file operation in turn. Returns none if the commit ended first, and
@@ -526,13 +422,6 @@ test "with several at once, what was reported as saved survives any other fault"
   check_several_at_once(except: [:crash, :power_loss])
 }
 
-// Calls `save` at each of a command's file operations in turn, as an editor might. Returns none
-// when the command ended first.
-fn run_while_saving(arguments: Str, last_operation: Int, save: concurrent fn()) -> CommandResult? {
-  (result, _) = try interrupt(arguments, last_operation, 1m, _ => save())
-  result
-}
-
 test "a copy that's saved during a checkout is kept, and can't undo a colleague's work"
     with scenarios {
   set_time_limit(120s)
@@ -652,11 +541,6 @@ test "a commit stays saved in folders that a cut-off command made again" with sc
   })
 }
 
-// Leaves out the time of each change.
-fn undated(arguments: Str) -> Text {
-  output(arguments).lines().map(line => line.cut_text(" at 20").0).join("\n")
-}
-
 test "the history can be listed, shown and reported on" with scenarios {
   with_office(() => {
     first_report = output("report")
@@ -739,67 +623,6 @@ test "status shows the edits and the verdict, and commits nothing" with scenario
   })
 }
 
-// Returns the name and the text of every file on a desk, even the hidden ones.
-fn files_on(desk: Str) -> List<(Text, Text?)> {
-  io.list_names("./{desk}").map(file => (file, read_file("{desk}/{file}")))
-}
-
-test "a moved fence is merged with a colleague's sales and bend" with scenarios {
-  deeded = "# Deed 12/88\n{west_lot}"
-  with_survey([("west", deeded), ("east", east_lot), ("far", far_lot)], () => {
-    expect output("checkout bob --all") == "checked out 3 parcels at change 1\n"
-
-    write_file(
-      "bob/west.parcel",
-      deeded.replace("owner Ada", "# Sold in May\nowner Cy").replace("40 30", "40.000 30.000"),
-    )
-    write_file("bob/east.parcel", east_lot.replace("corner f", "corner k 86 15\ncorner f"))
-    write_file("bob/far.parcel", far_lot.replace("Ed", "Flo"))
-    expect output("commit bob -m sales") == "saved change 2\n"
-
-    write_file(
-      "ann/west.parcel",
-      deeded
-        .replace("owner Ada", "# Fence resurveyed\nowner Di")
-        .replace("e 40 30", "m 44 15\ncorner e 42 30"),
-    )
-    write_file("ann/east.parcel", east_lot.replace("e 40 30", "e 42 30\ncorner m 44 15"))
-    before = files_on("ann")
-    expect run_command("merge ann") == failure(1, """
-      refused: the desk's edits clash with the office's:
-        west: owner: the desk has Di, and the office has Cy
-      """)
-    expect files_on("ann") == before
-
-    expect output("merge ann --prefer office") == """
-      merged east
-      replaced far
-      merged west
-        dropped owner Di
-      up to date at change 2\n
-      """
-    expect read_file("ann/west.parcel") == """
-      # Deed 12/88
-      # Sold in May
-      # Fence resurveyed
-      owner Cy
-      corner a 0 0
-      corner b 40 0
-      corner m 44 15
-      corner e 42 30
-      corner d 0 30\n
-      """
-    expect output("commit ann -m fence") == "saved change 3\n"
-    expect output("report") == """
-      parcel             owner  corners  area (m2)
-      east               Bo           6    1215.00
-      far                Flo          3     600.00
-      west               Cy           5    1275.00
-      total at change 3                    3090.00\n
-      """
-  })
-}
-
 test "a merge says what it removed and dropped, and a second changes nothing" with scenarios {
   with_office(() => {
     write_file("ann/west.parcel", moved(west).replace("Ada", "Di").replace("d 0 10", "d 0 11"))
@@ -854,12 +677,6 @@ fn make_bob_stale() {
   _ = output("commit ann -m sales")
   move_boundary("bob")
   write_file("bob/new.parcel", island)
-}
-
-const island = "owner Di\ncorner p 0 50\ncorner q 9 50\ncorner r 0 59\n"
-
-fn texts_in(folder: Str) -> List<Text> {
-  ["west", "east", "far", "new"].filter_map(name => read_file("{folder}/{name}.parcel"))
 }
 
 test "however a merge is cut off, and whatever comes next, both sides' work is saved whole"
@@ -936,34 +753,6 @@ test "a merge and another command at once act as if one ran after the other" wit
     make_bob_stale()
     write_file("ann/west.parcel", west)
     check_concurrent("merge bob", other, reads: ["report"])
-  })
-}
-
-test "a wrong survey is undone, and a later sale stays" with scenarios {
-  deeded = "# Deed 12/88\n{west_lot.replace("e 40", "e 40.0")}"
-  hill = "owner Flo\ncorner s 200 0\ncorner t 220 0\ncorner u 200 10\n"
-  with_survey([("west", deeded), ("east", east_lot), ("far", far_lot), ("hill", hill)], () => {
-    write_file("ann/west.parcel", west_lot.replace("e 40", "e 44"))
-    write_file("ann/east.parcel", east_lot.replace("e 40", "e 44"))
-    write_file("ann/far.parcel", "retired\n")
-    write_file("ann/shed.parcel", "owner Di\ncorner x 300 0\ncorner y 310 0\ncorner z 300 10\n")
-    expect output("commit ann -m 'From the wrong field book'") == "saved change 2\n"
-    write_file("ann/hill.parcel", hill.replace("Flo", "Gus"))
-    expect output("commit ann -m 'Sell hill'") == "saved change 3\n"
-
-    expect output("undo 2 -m 'Take back the wrong survey'") == "saved change 4\n"
-    expect output("report") == """
-      parcel             owner  corners  area (m2)
-      east               Bo           4    1200.00
-      far                Ed           3     600.00
-      hill               Gus          3     100.00
-      west               Ada          4    1200.00
-      total at change 4                    3100.00\n
-      """
-    expect read_file("office/parcels/west.parcel") == deeded
-    expect output("undo 2 -m 'Take it back again'") == "nothing to undo\n"
-    expect run_command("undo 5 -m 'No such change'")
-      == failure(2, "there's no change 5. The latest is 4")
   })
 }
 
@@ -1111,58 +900,8 @@ test "an undo and another command at once act as if one ran after the other" wit
   })
 }
 
-// A plain model of undoing, which keeps the whole office as it was after each change. Its parcels
-// lie apart, so only later work can stop an undo.
-type Wording = absent | plain | respelled | sold
-type Wordings = [Wording; 3]
-type Pick = Int where 0 <= it <= 11
 type UndoStep = write(Spare, Wording) | write_all(Wordings) | undo(Pick)
 type UndoSteps = List<UndoStep> where it.size <= 12
-
-fn spare_text(spare: Spare, wording: Wording) -> Text? {
-  (name, row) = (spare.name, 10 * Int(spare))
-  text = "owner Di\ncorner {name}1 0 {row}\ncorner {name}2 5 {row}\ncorner {name}3 0 {row + 5}\n"
-  match wording {
-    :absent => none
-    :plain => text
-    :respelled => "# Déjà vu\t\r\n\r\n{text.replace(" 5 ", "  5.0\t").replace("\n", "\r\n").trim()}"
-    :sold => sold(text)
-  }
-}
-
-fn write_wordings(desk: Str, current: Wordings, wanted: Wordings) {
-  for index, spare in Spare.all {
-    if wanted[index] != current[index] {
-      write_file("{desk}/{spare.name}.parcel", spare_text(spare, wanted[index]) else "retired")
-    }
-  }
-}
-
-fn commit_wordings(current: Wordings, wanted: Wordings) {
-  _ = output("checkout ann --all")
-  write_wordings("ann", current, wanted)
-  _ = output("commit ann -m work")
-}
-
-// Returns what the command should do, and the office that it should leave.
-fn model_undo(states: [Wordings], number: Int) -> (CommandResult, Wordings) {
-  current = states[states.size - 1]
-  var after = copy current, later = List<Text>()
-  for index, spare in Spare.all {
-    (earlier, made) = (states[number - 1][index], states[number][index])
-    if earlier == made { continue }
-    if current[index] != earlier and current[index] != made { later.push(spare.name) }
-    after[index] = earlier
-  }
-
-  if not later.is_empty() {
-    refusal = "refused: changed in the office since change {number}: {later.join(", ")}"
-    return (failure(1, refusal), current)
-  }
-
-  stdout = if after == current { "nothing to undo\n" } else { "saved change {states.size}\n" }
-  (CommandResult { exit_code: 0, stdout }, after)
-}
 
 fn history_of(number: Int) -> Text { output("show {number}") + output("report --at {number}") }
 
@@ -1204,7 +943,6 @@ test "undos go as a plain model says, and leave the history as it was" (steps: U
 
 // A plain model of an office and two desks, in which a version is an owner and the easting of
 // corner e. Only far is ever retired, so a change is refused if it's stale or moves half of e.
-type Surveyor = ann | bob
 type Lot = west | east | far
 type Act = sell(Lot) | move(Lot) | move_both | retire_far | delete(Lot) | checkout | merge | commit
 type Acts = List<(Surveyor, Act)> where it.size <= 24
@@ -1395,24 +1133,6 @@ test "merges go as that model says" (acts: Acts) with scenarios {
   )
 }
 
-// Makes one office just like another, as a practice copy or a restored backup is.
-fn copy_office(from: Str, to: Str) {
-  io.remove_tree("./{to}")
-  write_file("{to}/office.lock", "")
-  for part in ["history", "parcels"] {
-    for file in io.list_names("./{from}/{part}") {
-      write_file("{to}/{part}/{file}", io.read("./{from}/{part}/{file}"))
-    }
-  }
-}
-
-fn foreign_refusal(names: Str) -> CommandResult {
-  failure(1, """
-    refused: these copies start from a text that this office has never had: {names}
-      Move them aside, check out again, and put them back
-    """)
-}
-
 test "a sale that went to a practice copy is refused, until the advice is followed" with scenarios {
   with_office(() => {
     copy_office("office", "trial")
@@ -1492,12 +1212,6 @@ type Errands = List<(Surveyor, Errand)> where it.size <= 20
 
 fn Visit.arguments(self, desk: Str) -> Text {
   "{@name} {desk}{if self == :commit { " -m work" } else { "" }}"
-}
-
-fn spares_in(folder: Str) -> Map<Spare, Text> {
-  Map.of_pairs(
-    Spare.all.filter_map(spare => (spare, try read_file("{folder}/{spare.name}.parcel")))
-  )
 }
 
 // `had` has every text that has been seen among this office's parcel files.
@@ -1660,19 +1374,6 @@ test "a damaged earlier text is reported, and isn't saved by an undo" with scena
   })
 }
 
-// Commits each of these in turn, and returns the office as it was after every change from 0 on.
-fn commit_states(wanted: [Wordings]) -> List<Wordings> {
-  _ = output("init")
-  var states: List<Wordings> = [[Wording.absent; 3]]
-  for state in wanted {
-    current = states[states.size - 1]
-    commit_wordings(current, state)
-    if state != current { states.push(state) }
-  }
-
-  states
-}
-
 type Damage = reworded(Wording) | garbled
 
 // Alters one of a record's earlier texts, and returns whether that made any difference.
@@ -1813,11 +1514,6 @@ fn draw_row_steps(seed: u64) -> List<RowStep> {
   }
 
   steps
-}
-
-fn square_text(square: Square) -> Text {
-  corners = [(square, 0), (square + 1, 0), (square + 1, 1), (square, 1)]
-  "owner Di\n{corners.map(((x, y)) => "corner c{x}-{y} {x} {y}\n").join("")}"
 }
 
 fn sides_in(row: Row, line: Int) -> Int {
@@ -1976,25 +1672,5 @@ test "a checkout that asks for a parcel that's gone still takes its retirement a
     _ = output("undo 2 -m wrong")
     expect run_command("commit ann -m work")
       == failure(1, "refused: changed in the office since being checked out: far")
-  })
-}
-
-test "an undo of what two desks did alike reaches both, and another office takes neither"
-    with scenarios {
-  with_survey([("west", west_lot), ("far", far_lot)], () => {
-    expect output("checkout bob --all") == "checked out 2 parcels at change 1\n"
-
-    for desk in ["ann", "bob"] {
-      write_file("{desk}/far.parcel", "retired\n")
-      write_file("{desk}/north.parcel", "owner Di\ncorner d 0 30\ncorner e 40 30\ncorner n 20 50\n")
-    }
-
-    expect output("commit bob -m 'Retire far, and add north along west'") == "saved change 2\n"
-    expect output("merge ann") == "removed far\nup to date at change 2\n"
-    expect output("undo 2 -m 'Neither was agreed'") == "saved change 3\n"
-    expect output("merge ann") == "removed north\nup to date at change 3\n"
-
-    write_file("other/office.lock", "")
-    expect run_command("--office other commit ann -m 'First survey'") == foreign_refusal("west")
   })
 }
