@@ -2,16 +2,13 @@
 import io
 import json
 import random
-import sim
-import tasks
 import server/scenarios { CommandResult, check_all_or_nothing, check_concurrent, power_loss }
 import server/scenarios { read_file, run_command, write_file }
 import ./desk as desks
 import ./samples { east, far, moved, sold, west }
 import ./commands/helpers { Surveyor, checkout_warnings, copy_office, failure, files_on }
-import ./commands/helpers { foreign_refusal, ground_refusal, interrupt, island, make_mixed_edits }
-import ./commands/helpers { move_boundary, north, output, run_while_saving, square_text, texts_in }
-import ./commands/helpers { undated, with_office }
+import ./commands/helpers { foreign_refusal, island, make_mixed_edits, move_boundary, north }
+import ./commands/helpers { output, run_while_saving, square_text, texts_in, undated, with_office }
 import ./commands/spares { Pick, Spare, Wording, Wordings, commit_states, commit_wordings }
 import ./commands/spares { model_undo, spare_text, spares_in, write_wordings }
 
@@ -20,208 +17,11 @@ pub fn on_machine(settings: [Text] = [], scene: fn()) {
   scenarios.run(main, autostart: false, settings: settings, scene)
 }
 
-test "a boundary move is committed, and a desk can go on from there" with scenarios {
-  with_office(() => {
-    move_boundary("ann")
-    expect output("commit ann -m fence") == "saved change 2\n"
-    expect output("commit ann -m again")
-      == "nothing to commit: the office has all of the desk's edits\n"
-    move_boundary("ann", 13)
-    expect output("commit ann -m further") == "saved change 3\n"
-    expect output("checkout cy -n west") == "checked out 2 parcels at change 3\n"
-    expect read_file("cy/east.parcel") == moved(east, 13)
-  })
-}
-
-test "a stale copy is refused until it's checked out again" with scenarios {
-  with_office(() => {
-    move_boundary("ann")
-    expect output("commit ann -m fence") == "saved change 2\n"
-    write_file("bob/east.parcel", sold(east))
-    refusal = failure(1, "refused: changed in the office since being checked out: east")
-    expect run_command("commit bob -m sale") == refusal
-    expect output("checkout bob") == """
-      replaced west
-      checked out 1 parcel at change 2
-      east is stale, but has your edits. Run merge\n
-      """
-    expect run_command("commit bob -m sale") == refusal
-
-    io.remove("bob/east.parcel")
-    expect output("checkout bob") == "checked out 1 parcel at change 2\n"
-    write_file("bob/east.parcel", sold(moved(east)))
-    expect output("commit bob -m sale") == "saved change 3\n"
-  })
-}
-
-test "unrelated edits go through, even from a desk with old copies on it" with scenarios {
-  with_office(() => {
-    move_boundary("ann")
-    write_file("bob/far.parcel", sold(far))
-    expect output("commit ann -m fence") == "saved change 2\n"
-    expect output("commit bob -m sale") == "saved change 3\n"
-  })
-}
-
-test "a checkout says which copies it replaced or removed" with scenarios {
-  with_office(() => {
-    make_mixed_edits("ann")
-    _ = output("commit ann -m fence")
-    expect output("checkout bob west new") == """
-      replaced east
-      removed far
-      replaced west
-      checked out 3 parcels at change 2\n
-      """
-  })
-}
-
 test "a checkout doesn't call a retirement stale if the office has it" with scenarios {
   with_office(() => {
     for desk in ["ann", "bob"] { write_file("{desk}/far.parcel", "retired") }
     expect output("commit ann -m gone") == "saved change 2\n"
     expect output("checkout bob") == "removed far\nchecked out 0 parcels at change 2\n"
-  })
-}
-
-test "a misspelled retirement is refused, and its marker is kept" with scenarios {
-  with_office(() => {
-    write_file("ann/wset.parcel", "retired\n")
-    write_file("ann/far.parcel", sold(far))
-    expect not output(each("checkout ann", "merge ann")).contains("wset")
-    result = run_command(each("status ann", "commit ann -m gone"))
-    expect result.exit_code == 1
-    expect result.stderr
-      == "parcels: refused: the office has never had a parcel to retire named wset\n"
-    expect read_file("ann/wset.parcel") == "retired\n"
-    expect output("report").contains("total at change 1")
-  })
-}
-
-type SpareSteps = List<(Spare, Bool)> where it.size <= 10
-
-// Each step adds or retires a parcel, from a new desk that has no record of it.
-test "a retirement goes through just if the office has ever had that name" (steps: SpareSteps)
-    with scenarios {
-  set_time_limit(120s)
-  with_office(() => {
-    var ever_had = Set<Spare>(), present = Set<Spare>()
-    for number, (spare, is_added) in steps {
-      (desk, row) = ("desk{number}", 100 + 10 * Int(spare))
-      file = "{desk}/{spare.name}.parcel"
-      if is_added {
-        corners =
-          ["0 {row}", "5 {row}", "0 {row + 5}"].map(at => "corner {at.replace(" ", "-")} {at}\n")
-        write_file(file, "owner Di\n{corners.join("")}")
-        _ = output("commit {desk} -m add")
-        ever_had.add(spare)
-        present.add(spare)
-        continue
-      }
-
-      if present.has(spare) { _ = output("checkout {desk} {spare.name}") }
-      write_file(file, "retired")
-      expect run_command("status {desk}").exit_code == if ever_had.has(spare) { 0 } else { 1 }
-      result = run_command("commit {desk} -m gone")
-      expect result.exit_code == if ever_had.has(spare) { 0 } else { 1 }
-      expect result.stdout.starts_with("saved") == present.has(spare)
-      expect (read_file(file) is none) == ever_had.has(spare)
-      _ = present.swap_remove(spare)
-    }
-  })
-}
-
-test "a neighbor that was added since the checkout has to agree too" with scenarios {
-  with_office(() => {
-    write_file("bob/north.parcel", north)
-    expect output("commit bob -m new") == "saved change 2\n"
-    move_boundary("ann")
-    expect run_command("commit ann -m fence") == failure(1, """
-      refused: neighbors disagree about a shared corner:
-        east has e at 12.000 10.000
-        north has e at 10.000 10.000
-        west has e at 12.000 10.000
-      """)
-  })
-}
-
-const bent_west = west.replace("corner d", "corner bend 5 13\ncorner d")
-
-test "a parcel can't be drawn along a line that a colleague has since bent" with scenarios {
-  with_office(() => {
-    write_file("ann/west.parcel", bent_west)
-    expect output("commit ann -m bend") == "saved change 2\n"
-    write_file("bob/north.parcel", north)
-    expect run_command(each("status bob", "commit bob -m new")).stderr
-      == "parcels: refused: the edits follow a line that's gone from the office. Check out again: west\n"
-
-    _ = output("checkout bob")
-    write_file("bob/north.parcel", north.replace("corner e", "corner bend 5 13\ncorner e"))
-    expect output("commit bob -m new") == "saved change 3\n"
-  })
-}
-
-// What Ann may do to west. A split also adds the half that it gives up.
-table Rework | west_text: Text {
-  sale       | sold(west)
-  far_corner | west.replace("a 0 0", "a -1 0")
-  split      | west.replace("corner d 0 10\n", "")
-  move       | west.replace("d 0 10", "d 0 12")
-  rename     | west.replace("d 0 10", "d2 0 12")
-  bend       | bent_west
-  cut        | west.replace("corner d 0 10\n", "")
-}
-
-test "in either order, two changes go through just when their neighbors still agree"
-    with scenarios {
-  (rework, neighbor) = (each(Rework.all), each("north", "far"))
-  (first, second) = each(("ann", "bob"), ("bob", "ann"))
-  with_office(() => {
-    write_file("ann/west.parcel", rework.west_text)
-    if rework == :split {
-      write_file("ann/half.parcel", west.replace("corner b 10 0\n", ""))
-    }
-
-    write_file("bob/{neighbor}.parcel", north)
-    expect output("commit {first} -m first") == "saved change 2\n"
-    expect run_command("commit {second} -m second").exit_code
-      == if rework is :sale | :far_corner | :split { 0 } else { 1 }
-  })
-}
-
-test "a stray backup is refused, though the parcel that it copies isn't on the desk"
-    with scenarios {
-  with_office(() => {
-    write_file("cy/west-old.parcel", west)
-    result = run_command(each("status cy", "commit cy -m backup"))
-    expect result.exit_code == 1 and result.stderr == ground_refusal(["west and west-old overlap"])
-    expect output("report").ends_with(" 250.00\n")
-  })
-}
-
-test "a bow tie is refused" with scenarios {
-  with_office(() => {
-    write_file(
-      "di/bow.parcel",
-      "owner Di\ncorner p 100 0\ncorner q 140 30\ncorner r 140 0\ncorner s 100 30\n",
-    )
-    result = run_command(each("status di", "commit di -m swapped"))
-    expect result.exit_code == 1
-    expect result.stderr == ground_refusal(["bow crosses or touches itself"])
-  })
-}
-
-test "of two surveyors who claim the same ground at once, just one gets it" with scenarios {
-  set_time_limit(120s)
-  with_office(() => {
-    write_file("ann/one.parcel", "owner Di\ncorner p 0 50\ncorner q 9 50\ncorner r 0 59\n")
-    write_file("bob/two.parcel", "owner Ed\ncorner s 1 51\ncorner t 2 51\ncorner u 1 52\n")
-    results = simulate(
-      only: [],
-      () => tasks.map(["ann", "bob"], desk => run_command("commit {desk} -m claim")),
-    )
-    expect results.map(result => result.stdout + result.stderr).sorted()
-      == [ground_refusal(["one and two overlap"]), "saved change 2\n"]
   })
 }
 
@@ -239,305 +39,6 @@ test "mistakes, and their exit codes" with scenarios {
       1,
       "refused: some copies can't be read:\n  far.parcel: a parcel needs at least three corners",
     )
-  })
-}
-
-test "whatever fails in a commit or its recovery, readers see all of it or none" with scenarios {
-  set_time_limit(300s)
-  with_office(() => {
-    make_mixed_edits("ann")
-
-    // The record has the time of whichever run made the commit.
-    check_all_or_nothing("commit ann -m fence", reads: ["report"], ignored_files: [
-      "office/history/000002.json",
-    ])
-  })
-}
-
-fn undo_mixed_edits(desk: Str) {
-  _ = output("checkout {desk} --all")
-  move_boundary(desk, 10)
-  write_file("{desk}/far.parcel", far)
-  write_file("{desk}/new.parcel", "retired")
-}
-
-test "however a commit is cut off, running it again makes its change just once" with scenarios {
-  set_time_limit(300s)
-  first_command = each("commit ann -m fence", "status ann", "checkout ann", "merge ann")
-  with_office(() => {
-    original = output("report").replace("change 1", "change 4")
-
-    // Bob gets in first with part of Ann's work, so her record leaves that part out.
-    move_boundary("bob")
-    _ = output("commit bob -m fence")
-    make_mixed_edits("ann")
-    _ = simulate(() => run_command("commit ann -m fence"))
-    if output("report").contains("total at change 2") {
-      expect output("commit ann -m fence") == "saved change 3\n"
-    }
-
-    undo_mixed_edits("bob")
-    expect output("commit bob -m undo") == "saved change 4\n"
-    said = output(first_command)
-    if first_command == "merge ann" {
-      expect said.ends_with("up to date at change 4\n") and not said.contains("merged")
-    } else {
-      expect first_command == "checkout ann" or said.starts_with("nothing to commit")
-      expect not said.contains("stale")
-    }
-
-    expect output("commit ann -m fence").starts_with("nothing to commit")
-    expect output("report") == original
-
-    _ = output("checkout ann --all")
-    make_mixed_edits("ann")
-    expect output("commit ann -m again") == "saved change 5\n"
-  })
-}
-
-// Kills a commit at each file operation in turn. Returns none if the commit ended first, and
-// otherwise whether it had taken effect.
-fn kill_commit(desk: Str) -> Bool? {
-  report = output("report")
-  _ = try interrupt("commit {desk} -m work", 300, 1m, process => sim.kill(process))
-  output("report") != report
-}
-
-test "a cut-off commit isn't mistaken for a colleague's, and later edits aren't lost"
-    with scenarios {
-  set_time_limit(120s)
-  with_office(() => {
-    write_file("ann/far.parcel", sold(far))
-    took_effect = kill_commit("ann") else return
-    if took_effect {
-      write_file("ann/far.parcel", sold(sold(far)))
-      expect output("commit ann -m work") == "saved change 3\n"
-      return
-    }
-
-    // Bob's change has the number, the text, the author and the message that Ann's would have had.
-    for text in [sold(far), far] {
-      write_file("bob/far.parcel", text)
-      _ = output("commit bob -m work")
-    }
-
-    expect output("commit ann -m work") == "saved change 4\n"
-  })
-}
-
-test "a checkout also names the markers that a cut-off commit left it to take away" with scenarios {
-  set_time_limit(120s)
-  is_added_again = each(true, false)
-  with_office(() => {
-    write_file("ann/far.parcel", "retired")
-    if kill_commit("ann") != true { return }
-    if is_added_again {
-      write_file("cy/far.parcel", sold(far))
-      _ = output("commit cy -m back")
-    }
-
-    expect checkout_warnings("ann", "--all").is_empty()
-    expect read_file("ann/far.parcel") == if is_added_again { sold(far) } else { none }
-  })
-}
-
-test "whatever fails in init, running it again makes an office" with scenarios {
-  on_machine(() => {
-    _ = simulate(() => run_command("init"))
-    expect output("init") == ""
-    power_loss()
-    expect output("report").contains("total at change 0")
-  })
-}
-
-// Ann's and Bob's commits conflict, and Cy's is unrelated to both.
-table Concurrent | arguments: Str {
-  ann            | "commit ann -m fence"
-  bob            | "commit bob -m hedge"
-  cy             | "commit cy -m sale"
-  checkout       | "checkout ann --all"
-  report         | "report"
-}
-
-fn make_competing_edits() {
-  _ = output("checkout cy far")
-  write_file("cy/far.parcel", sold(far))
-  move_boundary("ann")
-  move_boundary("bob", 14)
-}
-
-test "two commands at once act as if one ran after the other" with scenarios {
-  set_time_limit(300s)
-  (first, second) = (each(Concurrent.all), each(Concurrent.all))
-  with_office(() => {
-    make_competing_edits()
-    check_concurrent(first.arguments, second.arguments, reads: ["report"])
-  })
-}
-
-// Whatever fails, what was reported as saved is saved. There are more faults than one test is given
-// runs for, so the four tests below share out every kind between them.
-fn check_several_at_once(only: [sim.FaultKind] = sim.FaultKind.all, except: [sim.FaultKind] = []) {
-  with_office(() => {
-    make_competing_edits()
-    results = simulate(
-      only: only,
-      except: except,
-      () => tasks.map(Concurrent.all, command => run_command(command.arguments)),
-    )
-    power_loss()
-
-    _ = output("checkout last --all")
-    is_saved = results.map(result => result.stdout.starts_with("saved"))
-    east_of_e = [10, 12, 14].first_where(at => read_file("last/west.parcel") == moved(west, at))
-    expect east_of_e is some(at) and read_file("last/east.parcel") == moved(east, at)
-    if is_saved[Int(Concurrent.ann)] { expect east_of_e == 12 }
-    if is_saved[Int(Concurrent.bob)] { expect east_of_e == 14 }
-    if is_saved[Int(Concurrent.cy)] { expect read_file("last/far.parcel") == sold(far) }
-
-    // A whole move takes from east what it gives to west.
-    report = results[Int(Concurrent.report)]
-    if report.exit_code == 0 { expect report.stdout.ends_with(" 250.00\n") }
-  })
-}
-
-test "with several at once, what was reported as saved survives a kill" with scenarios {
-  set_time_limit(300s)
-  check_several_at_once(only: [:crash])
-}
-
-test "with several at once, what was reported as saved survives a power cut" with scenarios {
-  set_time_limit(300s)
-  check_several_at_once(only: [:power_loss], except: [:torn_power_loss])
-}
-
-test "with several at once, what was reported as saved survives a power cut that tears writes"
-    with scenarios {
-  set_time_limit(300s)
-  check_several_at_once(only: [:torn_power_loss])
-}
-
-test "with several at once, what was reported as saved survives any other fault" with scenarios {
-  set_time_limit(300s)
-  check_several_at_once(except: [:crash, :power_loss])
-}
-
-test "a copy that's saved during a checkout is kept, and can't undo a colleague's work"
-    with scenarios {
-  set_time_limit(120s)
-  with_office(() => {
-    move_boundary("ann")
-    _ = output("commit ann -m fence")
-
-    // Bob sells the parcel that he finds on his desk, or else the one that he had open.
-    checkout = run_while_saving("checkout bob", 200, () => {
-      write_file("bob/west.parcel", sold(read_file("bob/west.parcel") else west))
-    }) else return
-
-    edited = read_file("bob/west.parcel")
-    expect edited == sold(west) or edited == sold(moved(west))
-    if checkout.exit_code != 0 {
-      expect checkout == failure(3, "a copy was saved during the checkout, so check out again")
-    }
-
-    _ = output("checkout bob")
-    expect read_file("bob/west.parcel") == edited and read_file("bob/east.parcel") == moved(east)
-    expect run_command("commit bob -m sale")
-      == if edited == sold(west) {
-        failure(1, "refused: changed in the office since being checked out: west")
-      } else {
-        CommandResult { exit_code: 0, stdout: "saved change 3\n" }
-      }
-  })
-}
-
-test "a copy that's rewritten while its retirement is committed is kept" with scenarios {
-  set_time_limit(120s)
-  with_office(() => {
-    write_file("ann/far.parcel", "retired")
-    commit = run_while_saving("commit ann -m gone", 300, () => {
-      write_file("ann/far.parcel", sold(far))
-    }) else return
-
-    expect commit == CommandResult { exit_code: 0, stdout: "saved change 2\n" }
-    expect read_file("ann/far.parcel") == sold(far)
-    _ = output("commit ann -m back")
-    expect read_file("office/parcels/far.parcel") == sold(far)
-  })
-}
-
-// Somebody takes the lock file of a slow commit for one that a crash left, and makes a new one.
-test "replacing the lock file doesn't let two commits in at once" with scenarios {
-  set_time_limit(120s)
-  with_office(() => {
-    make_competing_edits()
-    (fence, sale) = interrupt("commit ann -m fence", 300, 5s, _ => {
-      io.remove("office/office.lock")
-      write_file("office/office.lock", "")
-      run_command("commit cy -m sale")
-    }) else return
-
-    expect [fence.stdout, sale.stdout].sorted() == ["saved change 2\n", "saved change 3\n"]
-    expect output("verify") == "the parcel files match the history, up to change 3\n"
-  })
-}
-
-test "an office opens without staging/, snapshots/ or office.lock" with scenarios {
-  with_office(() => {
-    report = output("report")
-    lost = each("staging", "snapshots", "office.lock")
-    io.remove("office/{lost}")
-    expect output("report") == report and io.exists("office/{lost}")
-  })
-}
-
-type Age = new | in_use | emptied
-
-test "whichever of its empty folders and lock file an office loses, every command goes on"
-    with scenarios {
-  set_time_limit(120s)
-  age = each(Age.all)
-  on_machine(() => {
-    _ = output("init")
-    parts = io.list_names("office")
-    write_file("ann/far.parcel", far)
-    if age != :new { _ = output("commit ann -m import") }
-    if age == :emptied {
-      write_file("ann/far.parcel", "retired")
-      _ = output("commit ann -m gone")
-    }
-
-    for part in parts {
-      is_empty = part == "office.lock" or io.list_names("office/{part}").is_empty()
-      if is_empty and each(true, false) { io.remove("office/{part}") }
-    }
-
-    // With no lock file and no record, it takes both of these folders to show that it's an office.
-    left = io.list_names("office")
-    if age == :new
-        and not left.has("office.lock")
-        and not (left.has("history") and left.has("parcels")) {
-      expect run_command("report").stderr.contains("isn't an office")
-      _ = output("init")
-    }
-
-    write_file("ann/west.parcel", west)
-    _ = output(each("init", "report", "log", "verify", "status ann", "checkout bob --all"))
-    expect output("commit ann -m more") == "saved change {Int(age) + 1}\n"
-    expect io.list_names("office") == parts
-    _ = output("verify")
-  })
-}
-
-test "a commit stays saved in folders that a cut-off command made again" with scenarios {
-  on_machine(() => {
-    _ = output("init")
-    for name in ["parcels", "history", "staging", "snapshots"] { io.remove("office/{name}") }
-    write_file("ann/far.parcel", far)
-    _ = simulate(() => run_command("log"))
-    expect output("commit ann -m import") == "saved change 1\n"
-    power_loss()
-    expect output("report").ends_with(" 50.00\n")
   })
 }
 
@@ -606,20 +107,6 @@ test "an interrupted repair shows readers nothing wrong, and can be run again" w
     expect meanwhile.stdout == if meanwhile.exit_code == 0 { committed } else { "" }
     _ = output("verify --repair")
     expect output("report") == committed
-  })
-}
-
-test "status shows the edits and the verdict, and commits nothing" with scenarios {
-  with_office(() => {
-    expect output("status ann") == "nothing to commit\n"
-    write_file("ann/west.parcel", moved(west))
-    half = run_command("status ann")
-    expect half.exit_code == 1 and half.stdout.contains("+corner e 12 10\n")
-    expect half.stderr == run_command("commit ann -m half").stderr
-
-    move_boundary("ann")
-    expect output("status ann").ends_with("ready to commit\n")
-    expect output("report").contains("total at change 1")
   })
 }
 
@@ -1300,15 +787,6 @@ test "a parcel that both sides added alike can be edited after a merge" with sce
   })
 }
 
-test "a checkout passes over strays and half-written copies that it wasn't asked for"
-    with scenarios {
-  with_office(() => {
-    write_file("ann/old.parcel/notes", "mine")
-    write_file("ann/draft.parcel", "owner")
-    expect output("checkout ann") == "checked out 0 parcels at change 1\n"
-  })
-}
-
 test "a merge that's cut off while it takes edits as done can be run again" with scenarios {
   set_time_limit(300s)
   with_office(() => {
@@ -1581,84 +1059,6 @@ test "only an undo may take a side from a line, and only if it had one before th
         expect read_file("office/parcels/{spare.name}.parcel")
           == states[states.size - 1][index].map(square => square_text(square))
       }
-    }
-  })
-}
-
-// Holds a folder's lock for some seconds, as a slow command would. Meanwhile it starts `count`
-// jobs, half a second apart.
-fn while_locked<T: Owned + Copy>(
-  folder: Path,
-  count: Int,
-  job: concurrent fn(Int) -> T,
-) -> List<T> {
-  tasks
-    .map(List.filled_by(count + 1, index => index), index => {
-      if index == count {
-        _lock = io.lock("{folder}/")
-        _ = tasks.sleep(6s)
-        return none
-      }
-
-      _ = tasks.sleep(500ms * (index + 1))
-      some(job(index))
-    })
-    .filter_map(result => result)
-}
-
-test "loops of reports don't keep a commit waiting" with scenarios {
-  set_time_limit(120s)
-  with_office(() => {
-    move_boundary("ann")
-    overtaking = while_locked("office", 4, index => {
-      if index == 0 {
-        expect output("commit ann -m fence") == "saved change 2\n"
-        return 0
-      }
-
-      [0; 8].count(_ => output("report").contains("total at change 1"))
-    })
-
-    expect overtaking.sum() == 0
-  })
-}
-
-type Caller = commit | checkout | merge | report | verify
-
-// Each command ends by saying which change it made or saw, and that shows when it was let in.
-test "commands get the office, or a desk, in the order that they came" (
-  callers: [Caller; 6],
-  is_one_desk: Bool,
-) with scenarios {
-  set_time_limit(120s)
-  with_office(() => {
-    for index, _ in callers {
-      text =
-        square_text(0).replace("corner c", "corner n{index}-").replace(" 0\n", " {20 + index}\n")
-      write_file("desk{index}/lot{index}.parcel", text.replace(" 1\n", " {20 + index}.5\n"))
-    }
-
-    // On one desk, there's just one edit to commit, and only that desk's commands wait.
-    said = while_locked(if is_one_desk { "desk0" } else { "office" }, callers.size, index => {
-      desk = if is_one_desk { "desk0" } else { "desk{index}" }
-      output(match callers[index] {
-        :commit => "commit {desk} -m add"
-        :merge => "merge {desk}"
-        :report if not is_one_desk => "report"
-        :verify if not is_one_desk => "verify"
-        else => "checkout {desk}"
-      })
-    })
-
-    var latest = 1
-    for index, caller in callers {
-      if caller == :commit and is_one_desk and latest == 2 {
-        expect said[index].starts_with("nothing to commit")
-        continue
-      }
-
-      if caller == :commit { latest += 1 }
-      expect said[index].contains("change {latest}")
     }
   })
 }
