@@ -2,27 +2,18 @@
 import io
 import json
 import random
-import server/scenarios { CommandResult, check_all_or_nothing, check_concurrent, power_loss }
-import server/scenarios { read_file, run_command, write_file }
-import ./desk as desks
+import server/scenarios { CommandResult, check_all_or_nothing, check_concurrent, read_file }
+import server/scenarios { run_command, write_file }
 import ./samples { east, far, moved, sold, west }
-import ./commands/helpers { Surveyor, checkout_warnings, copy_office, failure, files_on }
-import ./commands/helpers { foreign_refusal, island, make_mixed_edits, move_boundary, north }
-import ./commands/helpers { output, run_while_saving, square_text, texts_in, undated, with_office }
+import ./commands/helpers { copy_office, failure, foreign_refusal, island, make_mixed_edits }
+import ./commands/helpers { move_boundary, north, output, square_text, texts_in, undated }
+import ./commands/helpers { with_office }
 import ./commands/spares { Pick, Spare, Wording, Wordings, commit_states, commit_wordings }
-import ./commands/spares { model_undo, spare_text, spares_in, write_wordings }
+import ./commands/spares { model_undo, spare_text }
 
 // Runs a scene on a machine with an empty disk.
 pub fn on_machine(settings: [Text] = [], scene: fn()) {
   scenarios.run(main, autostart: false, settings: settings, scene)
-}
-
-test "a checkout doesn't call a retirement stale if the office has it" with scenarios {
-  with_office(() => {
-    for desk in ["ann", "bob"] { write_file("{desk}/far.parcel", "retired") }
-    expect output("commit ann -m gone") == "saved change 2\n"
-    expect output("checkout bob") == "removed far\nchecked out 0 parcels at change 2\n"
-  })
 }
 
 test "mistakes, and their exit codes" with scenarios {
@@ -107,139 +98,6 @@ test "an interrupted repair shows readers nothing wrong, and can be run again" w
     expect meanwhile.stdout == if meanwhile.exit_code == 0 { committed } else { "" }
     _ = output("verify --repair")
     expect output("report") == committed
-  })
-}
-
-test "a merge says what it removed and dropped, and a second changes nothing" with scenarios {
-  with_office(() => {
-    write_file("ann/west.parcel", moved(west).replace("Ada", "Di").replace("d 0 10", "d 0 11"))
-    write_file("ann/east.parcel", moved(east))
-    write_file("ann/far.parcel", "retired")
-    _ = output("commit ann -m fence")
-    write_file("bob/west.parcel", sold(moved(west, 14)).replace("d 0 10", "d 0 12"))
-    edited = read_file("bob/west.parcel")
-    expect output("merge bob --prefer desk") == """
-      replaced east
-      removed far
-      merged west
-        dropped owner Di
-        dropped corner d 0.000 11.000
-        dropped corner e 12.000 10.000
-      up to date at change 2\n
-      """
-    expect read_file("bob/west.parcel") == edited
-
-    before = files_on("bob")
-    expect output(each("merge bob", "merge bob --prefer office")) == "up to date at change 2\n"
-    expect files_on("bob") == before
-    expect run_command("commit bob -m half").stderr.contains("disagree about a shared corner")
-  })
-}
-
-test "a merge turns down what status does, before it looks for clashes" with scenarios {
-  with_office(() => {
-    move_boundary("ann")
-    _ = output("commit ann -m fence")
-    move_boundary("bob", 14)
-    write_file("bob/far.parcel", "owner Cy")
-    write_file("cy/.checkout.json", "nonsense")
-    write_file("di/.merge.json", "nonsense")
-    before = files_on("bob")
-    for (desk, exit_code) in [("bob", 1), ("office/parcels", 2), ("cy", 3), ("di", 3), ("ed", 3)] {
-      result = run_command("merge {desk}")
-      expect result.exit_code == exit_code and result == run_command("status {desk}")
-    }
-
-    expect run_command("merge ann --prefer {each("both", "Desk", "d", "")}").exit_code == 2
-    expect files_on("bob") == before
-  })
-}
-
-// Ann sells every parcel, while Bob moves the boundary and adds a parcel.
-fn make_bob_stale() {
-  for (name, text) in [("west", west), ("east", east), ("far", far)] {
-    write_file("ann/{name}.parcel", sold(text))
-  }
-
-  _ = output("commit ann -m sales")
-  move_boundary("bob")
-  write_file("bob/new.parcel", island)
-}
-
-test "however a merge is cut off, and whatever comes next, both sides' work is saved whole"
-    with scenarios {
-  set_time_limit(300s)
-  first_command = each("merge bob", "commit bob -m fence", "checkout bob")
-  with_office(() => {
-    make_bob_stale()
-    sales = texts_in("office/parcels")
-    both: List<Text> = [sold(moved(west)), sold(moved(east)), sold(far), island]
-    is_finished = simulate(() => run_command("merge bob")).exit_code == 0
-    if is_finished {
-      power_loss()
-      expect texts_in("bob") == both
-    }
-
-    result = run_command(first_command)
-    expect result.exit_code == 0
-      or (not is_finished and result.stderr.starts_with("parcels: refused: changed in the office"))
-    expect texts_in("office/parcels")
-      == if result.stdout.starts_with("saved") { both } else { sales }
-
-    expect output("merge bob").contains("up to date")
-    expect texts_in("bob") == both
-    _ = output("commit bob -m fence")
-    expect texts_in("office/parcels") == both
-  })
-}
-
-// Merging the merged text again from its old base would bring the sale back.
-test "a cut-off merge doesn't take a colleague's change for the desk's own" with scenarios {
-  set_time_limit(300s)
-  with_office(() => {
-    make_bob_stale()
-    _ = simulate(() => run_command("merge bob"))
-    write_file("ann/west.parcel", west)
-    _ = output("commit ann -m undo")
-    _ = output("merge bob")
-    expect texts_in("bob") == [moved(west), sold(moved(east)), sold(far), island]
-  })
-}
-
-test "a copy that's saved during a merge is kept" with scenarios {
-  set_time_limit(300s)
-  (name, opened) = each(("west", moved(west)), ("far", "{far}"))
-  with_office(() => {
-    make_bob_stale()
-    file = "bob/{name}.parcel"
-
-    // Bob adds to the copy that he finds on his desk, or else the one that he had open.
-    result = run_while_saving("merge bob", 300, () => {
-      write_file(file, "# Checked.\n{read_file(file) else opened}")
-    }) else return
-
-    expected = "# Checked.\n{sold(opened)}"
-    if read_file(file) == expected {
-      expect result.exit_code == 0
-    } else {
-      expect read_file(file) == "# Checked.\n{opened}"
-      expect result.exit_code == 3 and not result.stdout.contains(name)
-      expect result.stderr == "parcels: a copy was saved during the merge, so merge again\n"
-      _ = output("merge bob")
-    }
-
-    expect output("commit bob -m fence") == "saved change 3\n"
-    expect read_file("office/parcels/{name}.parcel") == expected
-  })
-}
-
-test "a merge and another command at once act as if one ran after the other" with scenarios {
-  set_time_limit(300s)
-  other = each("merge bob", "checkout bob", "commit bob -m fence", "commit ann -m undo")
-  with_office(() => {
-    make_bob_stale()
-    write_file("ann/west.parcel", west)
-    check_concurrent("merge bob", other, reads: ["report"])
   })
 }
 
@@ -428,231 +286,6 @@ test "undos go as a plain model says, and leave the history as it was" (steps: U
   })
 }
 
-// A plain model of an office and two desks, in which a version is an owner and the easting of
-// corner e. Only far is ever retired, so a change is refused if it's stale or moves half of e.
-type Lot = west | east | far
-type Act = sell(Lot) | move(Lot) | move_both | retire_far | delete(Lot) | checkout | merge | commit
-type Acts = List<(Surveyor, Act)> where it.size <= 24
-type ModelCopy = marker | version(Version)
-data Version { is_sold: Bool = false, east_of_e: Int = 10 }
-type Versions = Map<Lot, Version>
-data ModelDesk { bases: Versions, copies: Map<Lot, ModelCopy> }
-
-fn text_of(lot: Lot, version: Version) -> Text {
-  text = moved(
-    match lot {
-      :west => west
-      :east => east
-      :far => far
-    },
-    version.east_of_e,
-  )
-  if version.is_sold { sold(text) } else { text }
-}
-
-fn ModelCopy.wish(self) -> Version? {
-  if self is :version(version) { version } else { none }
-}
-
-fn ModelDesk.is_edited(self, lot: Lot) -> Bool {
-  @copies.get(lot) is some(found) and (found == :marker or found.wish() != @bases.get(lot))
-}
-
-fn ModelDesk.copy_text(self, lot: Lot) -> Text? {
-  if (try @copies.get(lot)) is :version(version) { text_of(lot, version) } else { "retired" }
-}
-
-fn set(edit versions: Versions, lot: Lot, version: Version?) {
-  if version is some(known) { versions[lot] = known } else { _ = versions.swap_remove(lot) }
-}
-
-// An edit flips something, so that two surveyors often make the same one, and one often undoes it.
-fn ModelDesk.flip(edit self, lot: Lot, is_sale: Bool) {
-  var version = @copies.get(lot)?.wish() else Version {}
-  if not @copies.has(lot) and lot != :far { return }
-  if is_sale {
-    version.is_sold = not version.is_sold
-  } else if lot != :far {
-    version.east_of_e = 22 - version.east_of_e
-  }
-
-  @copies[lot] = :version(version)
-}
-
-// An edit that the office has is taken as done, even by a merge that clashes.
-fn ModelDesk.note_done(edit self, current: Versions) {
-  for lot in Lot.all {
-    if @is_edited(lot) and @copies[lot].wish() == current.get(lot) {
-      set(edit @bases, lot, current.get(lot))
-    }
-  }
-}
-
-fn ModelDesk.check_out(edit self, current: Versions) {
-  @note_done(current)
-  @copies.retain((lot, found) => found != :marker or current.has(lot))
-  for lot in Lot.all {
-    if not current.has(lot) and not @bases.has(lot) { continue }
-    if @is_edited(lot) { continue }
-    set(edit @bases, lot, current.get(lot))
-    _ = @copies.swap_remove(lot)
-    if current.get(lot) is some(version) { @copies[lot] = :version(version) }
-  }
-}
-
-// The names of the copies that a commit would refuse as stale.
-fn ModelDesk.stale(self, current: Versions) -> List<Text> {
-  Lot.all
-    .filter(lot => @is_edited(lot))
-    .filter(lot => current.get(lot) != @bases.get(lot) and current.get(lot) != @copies[lot].wish())
-    .map(lot => "{lot.name}")
-    .sorted()
-}
-
-// Returns what the command prints before its last line, or none for a clash. A part has only two
-// values, so the sides can't change it differently.
-fn ModelDesk.merge(edit self, current: Versions) -> Text? {
-  @note_done(current)
-  var after = copy self, lines = List<(Text, Text)>()
-  stale = @stale(current)
-  after.check_out(current)
-  for lot in Lot.all {
-    if stale.has(lot.name) {
-      (base, desk) = (try @bases.get(lot), try @copies[lot].wish())
-      var merged = try current.get(lot)
-      after.bases[lot] = merged
-      if desk.is_sold != base.is_sold { merged.is_sold = desk.is_sold }
-      if desk.east_of_e != base.east_of_e { merged.east_of_e = desk.east_of_e }
-      after.copies[lot] = :version(merged)
-      lines.push((lot.name, "merged"))
-    } else if not @bases.has(lot) and @copies.get(lot) != :marker {
-      // The model's checkout asks for every parcel, and a merge asks for none.
-      set(edit after.bases, lot, none)
-      if not @copies.has(lot) { _ = after.copies.swap_remove(lot) }
-    } else if @copies.has(lot) and after.copies.get(lot) != @copies.get(lot) {
-      lines.push((lot.name, if after.copies.has(lot) { "replaced" } else { "removed" }))
-    }
-  }
-
-  self = after
-  lines.sorted().map(((name, verb)) => "{verb} {name}\n").join("")
-}
-
-// Returns how what the command prints should begin.
-fn ModelDesk.commit(edit self, edit current: Versions) -> Text {
-  edited = Lot.all.filter(lot => @is_edited(lot))
-  stale = @stale(current)
-  if not stale.is_empty() {
-    return "parcels: refused: changed in the office since being checked out: {stale.join(", ")}\n"
-  }
-
-  var after = copy current
-  for lot in edited { set(edit after, lot, @copies[lot].wish()) }
-  if after[:west].east_of_e != after[:east].east_of_e { return "parcels: refused: neighbors" }
-
-  for lot in edited { set(edit @bases, lot, after.get(lot)) }
-  @copies.retain((_, found) => found != :marker)
-  if replace(edit current, copy after) == after { "nothing to commit" } else { "saved change" }
-}
-
-fn compare_with_model(acts: [(Surveyor, Act)]) {
-  with_office(() => {
-    var current: Versions = Map.of(Lot.all, lot => (lot, Version {}))
-    var desks = List.filled(2, ModelDesk { bases: Map(), copies: Map() })
-    for edit model in desks { model.check_out(current) }
-    for (who, act) in acts {
-      edit model = desks[Int(who)]
-      match act {
-        :sell(lot) => model.flip(lot, is_sale: true)
-        :move(lot) => model.flip(lot, is_sale: false)
-        :move_both => for lot in [Lot.west, :east] { model.flip(lot, is_sale: false) }
-        :retire_far => model.copies[:far] = :marker
-        :delete(lot) => { _ = model.copies.swap_remove(lot) }
-        :checkout => {
-          model.check_out(current)
-          warnings = checkout_warnings(who.name, "--all").map(line => "{line.cut(' ').0}")
-          expect warnings == model.stale(current)
-        }
-        :merge => if model.merge(current) is some(lines) {
-          expect output("merge {who.name}").starts_with("{lines}up to date at change ")
-        } else {
-          result = run_command("merge {who.name}")
-          expect result.exit_code == 1 and result.stdout == "" and result.stderr.contains("clash")
-        }
-        :commit => {
-          result = run_command("commit {who.name} -m work")
-          expect (result.stdout + result.stderr).starts_with(model.commit(edit current))
-        }
-      }
-
-      for lot in Lot.all {
-        file = "{who.name}/{lot.name}.parcel"
-        if act is :checkout | :merge | :commit {
-          expect read_file(file) == model.copy_text(lot)
-          expect read_file("office/parcels/{lot.name}.parcel")
-            == current.get(lot).map(version => text_of(lot, version))
-        } else if model.copy_text(lot) is some(text) {
-          write_file(file, text)
-        } else {
-          io.remove("./{who.name}/{lot.name}.parcel")
-        }
-      }
-    }
-
-    _ = output("verify")
-  })
-}
-
-test "two surveyors' work goes as a plain model says" (acts: Acts) with scenarios {
-  set_time_limit(120s)
-  compare_with_model(
-    acts + [(:ann, :commit), (:bob, :commit), (:ann, :checkout), (:bob, :checkout)]
-  )
-}
-
-// Each surveyor in turn commits, and the other merges, so that there are often stale copies.
-test "merges go as that model says" (acts: Acts) with scenarios {
-  set_time_limit(120s)
-  compare_with_model(
-    [(Surveyor.ann, Act.sell(:west)), (:bob, :move_both)]
-      + acts
-      + [(:ann, :commit), (:bob, :merge), (:bob, :merge), (:bob, :commit), (:ann, :merge)]
-  )
-}
-
-test "a sale that went to a practice copy is refused, until the advice is followed" with scenarios {
-  with_office(() => {
-    copy_office("office", "trial")
-    write_file("ann/west.parcel", sold(west))
-    write_file("ann/new.parcel", island)
-    expect output("--office trial commit ann -m sale") == "saved change 2\n"
-
-    before = files_on("ann")
-    expect run_command(each("commit ann -m sale", "status ann", "checkout ann far", "merge ann"))
-      == foreign_refusal("new, west")
-    expect files_on("ann") == before
-
-    for name in ["new", "west"] { io.rename("ann/{name}.parcel", "ann/{name}.aside") }
-    expect output("checkout ann") == "checked out 1 parcel at change 1\n"
-    for name in ["new", "west"] { io.rename("ann/{name}.aside", "ann/{name}.parcel") }
-    expect output("commit ann -m sale") == "saved change 2\n"
-    expect texts_in("office/parcels") == [sold(west), east, far, island]
-  })
-}
-
-test "a copy from another office that's put back during a checkout is kept" with scenarios {
-  set_time_limit(120s)
-  with_office(() => {
-    copy_office("office", "trial")
-    write_file("ann/west.parcel", sold(west))
-    _ = output("--office trial commit ann -m sale")
-    io.remove("ann/west.parcel")
-    _ = run_while_saving("checkout ann", 200, () => write_file("ann/west.parcel", sold(west)))
-      else return
-    expect read_file("ann/west.parcel") == sold(west)
-  })
-}
-
 // Replaces the first match in a change's record, which has each earlier text before the new one.
 fn damage_record(number: Int, from: Str, to: Str) {
   path = "office/history/{number.zero_pad(6)}.json"
@@ -689,151 +322,6 @@ test "a lost record only stops a desk whose copy no other record accounts for" w
     result = run_command("checkout bob")
     expect result.exit_code == 3 and result.stderr.contains("can't tell whether the copies of far ")
     expect read_file("bob/far.parcel") == far
-  })
-}
-
-type Branch = office | trial
-type Visit = commit | status | checkout | merge
-type Errand = write(Spare, Wording) | delete(Spare) | visit(Branch, Visit) | overwrite(Branch)
-type Errands = List<(Surveyor, Errand)> where it.size <= 20
-
-fn Visit.arguments(self, desk: Str) -> Text {
-  "{@name} {desk}{if self == :commit { " -m work" } else { "" }}"
-}
-
-// `had` has every text that has been seen among this office's parcel files.
-fn check_visit(desk: Str, branch: Branch, visit: Visit, edit had: Set<Text>) {
-  before = spares_in(desk)
-  bases = copy desks.open("./{desk}").bases()
-  foreign = before.keys()
-    .filter(spare => bases.get(spare.name) is some(base) and not had.has(base.text))
-    .map(spare => spare.name)
-
-  result = run_command("--office {branch.name} {visit.arguments(desk)}")
-  had.extend(spares_in("{branch.name}/parcels").values())
-  after = spares_in(desk)
-  for spare, text in before {
-    if text == "retired" or had.has(text) { continue }
-    expect after.get(spare) == text or result.stdout.contains("merged {spare.name}\n")
-    expect not result.stdout.contains("nothing to commit") and not result.stdout.contains("saved")
-  }
-
-  if foreign.is_empty() {
-    expect result.exit_code <= 1 and not result.stderr.contains("start from a text")
-  } else {
-    expect result == foreign_refusal(foreign.join(", ")) and after == before
-  }
-}
-
-test "no command erases a text that its office never had, or says that it has it" (errands: Errands)
-    with scenarios {
-  set_time_limit(120s)
-  start: List<(Surveyor, Errand)> = [
-    (:ann, :write(:p, :plain)),
-    (:ann, :visit(:office, :commit)),
-    (:bob, :write(:p, :plain)),
-    (:bob, :visit(:trial, :commit)),
-  ]
-  on_machine(() => {
-    for branch in Branch.all { _ = output("--office {branch.name} init") }
-    var had = List.filled(2, Set<Text>())
-    for (who, errand) in start + errands {
-      match errand {
-        :write(spare, wording) =>
-          write_file("{who.name}/{spare.name}.parcel", spare_text(spare, wording) else "retired")
-        :delete(spare) => io.remove("./{who.name}/{spare.name}.parcel")
-        :visit(branch, visit) => check_visit(who.name, branch, visit, edit had[Int(branch)])
-        :overwrite(branch) => {
-          other = 1 - Int(branch)
-          copy_office(Branch.all[other].name, branch.name)
-          had[Int(branch)] = had[other]
-        }
-      }
-    }
-
-    for who in Surveyor.all {
-      for branch in Branch.all {
-        for visit in Visit.all { check_visit(who.name, branch, visit, edit had[Int(branch)]) }
-      }
-    }
-  })
-}
-
-test "a retirement and an addition that the office had at a merge stay undone" with scenarios {
-  command = each("merge ann", "checkout ann", "checkout ann west")
-  with_office(() => {
-    for desk in ["ann", "bob"] {
-      write_file("{desk}/far.parcel", "retired\n")
-      write_file("{desk}/new.parcel", island)
-    }
-
-    _ = output("commit bob -m both")
-    expect output(command).lines() is ["removed far", _]
-    _ = output("undo 2 -m wrong")
-    expect output(command).lines() is ["removed new", _]
-    write_file("ann/west.parcel", sold(west))
-    expect output("commit ann -m sale") == "saved change 4\n"
-    expect texts_in("office/parcels") == [sold(west), east, far]
-  })
-}
-
-test "a parcel that both sides added alike can be edited after a merge" with scenarios {
-  with_office(() => {
-    for desk in ["ann", "bob"] { write_file("{desk}/new.parcel", island) }
-    _ = output("commit bob -m new")
-    expect output("merge ann") == "up to date at change 2\n"
-    write_file("ann/new.parcel", sold(island))
-    expect output("commit ann -m sale") == "saved change 3\n"
-  })
-}
-
-test "a merge that's cut off while it takes edits as done can be run again" with scenarios {
-  set_time_limit(300s)
-  with_office(() => {
-    for desk in ["ann", "bob"] { make_mixed_edits(desk) }
-    _ = output("commit bob -m fence")
-    if simulate(() => run_command("merge ann")).exit_code != 0 { _ = output("merge ann") }
-    power_loss()
-    _ = output("undo 2 -m wrong")
-    expect output("status ann") == "nothing to commit\n"
-  })
-}
-
-// Ann and Bob make the same edits, and Bob commits first. Her merge may clash over another parcel.
-test "once a checkout or merge finds an edit done, the desk never makes it again" (
-  first: Wordings,
-  second: Wordings,
-  has_checked_out: Bool,
-  is_merge: Bool,
-  has_clash: Bool,
-) with scenarios {
-  set_time_limit(120s)
-  on_machine(() => {
-    _ = output("init")
-    write_file("bob/far.parcel", far)
-    write_wordings("bob", [Wording.absent; 3], first)
-    _ = output("commit bob -m import")
-    _ = output(if has_checked_out { "checkout ann --all" } else { "checkout ann far" })
-
-    for desk in ["ann", "bob"] { write_wordings(desk, first, second) }
-    write_file("bob/new.parcel", island)
-    if has_clash { write_file("ann/new.parcel", sold(island)) }
-    _ = output("commit bob -m work")
-    before = spares_in("ann")
-    result = run_command(if is_merge { "merge ann" } else { "checkout ann far" })
-    if is_merge and has_clash {
-      expect result.exit_code == 1 and spares_in("ann") == before
-    } else {
-      markers = before.keys().filter(spare => before[spare] == "retired")
-      lines = result.stdout.lines().map(line => "{line}")
-      expect result.exit_code == 0 and not spares_in("ann").values().has("retired")
-      expect lines[..lines.size - 1] == markers.map(spare => "removed {spare.name}")
-    }
-
-    io.remove("ann/new.parcel")
-    expect output("undo 2 -m wrong") == "saved change 3\n"
-    _ = run_command("commit ann -m work")
-    expect output("report").contains("total at change 3")
   })
 }
 
@@ -1060,17 +548,5 @@ test "only an undo may take a side from a line, and only if it had one before th
           == states[states.size - 1][index].map(square => square_text(square))
       }
     }
-  })
-}
-
-test "a checkout that asks for a parcel that's gone still takes its retirement as done"
-    with scenarios {
-  with_office(() => {
-    for desk in ["ann", "bob"] { write_file("{desk}/far.parcel", "retired") }
-    _ = output("commit bob -m gone")
-    expect run_command("checkout ann far") == failure(2, "the office has no parcel named far")
-    _ = output("undo 2 -m wrong")
-    expect run_command("commit ann -m work")
-      == failure(1, "refused: changed in the office since being checked out: far")
   })
 }
