@@ -4,8 +4,8 @@ import json
 import server/scenarios { CommandResult, read_file, run_command, write_file }
 import ../history
 import ../main { on_machine }
-import ../samples { far, moved, sold, west }
-import ./helpers { copy_office, failure, foreign_refusal, output, with_office }
+import ../samples { east, far, moved, sold, west }
+import ./helpers { copy_office, failure, foreign_refusal, output, texts_in, with_office }
 import ./spares { Pick, Spare, Wording, Wordings, commit_states, model_undo, spare_text }
 
 fn alter_office() {
@@ -33,6 +33,17 @@ test "files that were altered by hand are named, and kept when they're repaired"
     aside = output("verify --repair").lines()[0].words().last() else panic("it names the folder")
     expect read_file("{aside}/west.parcel") == moved(west)
     expect output("report") == output("report --at 1")
+  })
+}
+
+test "a repair of two altered files keeps both texts, each under its own name" with scenarios {
+  with_office(() => {
+    write_file("office/parcels/east.parcel", sold(east))
+    write_file("office/parcels/west.parcel", moved(west))
+    aside = output("verify --repair").lines()[0].words().last() else panic("it names the folder")
+    expect read_file("{aside}/east.parcel") == sold(east)
+    expect read_file("{aside}/west.parcel") == moved(west)
+    expect texts_in("office/parcels") == [west, east, far]
   })
 }
 
