@@ -42,6 +42,14 @@ test "names can't leave a folder or hide" {
   expect not is_name(each("", ".", "..", ".a", "-a", "a/b", "a b", "a\n"))
 }
 
+test "a parcel's file is recognized, whichever letter or digit it begins with" {
+  for first in "0123456789abcdefghijklmnopqrstuvwxyzABCDEFGHIJKLMNOPQRSTUVWXYZ".chars {
+    for name in ["{first}", "{first}-mill.2_b"] { expect name_of_file("{name}.parcel") == name }
+  }
+
+  expect name_of_file(each("west", "west.parcel~", ".west.parcel", ".parcel")) is none
+}
+
 test "any position reads back exactly" (at: Point) {
   if parse(triangle).corners.any(corner => corner.at == at) { return }
   expect parse("{triangle}corner d {at.east} {at.north}").corners[3].at == at

@@ -1,25 +1,18 @@
 // Parcel files that were altered by hand, and records that are damaged or lost.
 import io
 import json
-import server/scenarios { CommandResult, read_file, run_command, write_file }
+import server/scenarios { read_file, run_command, write_file }
 import ../history
 import ../main { on_machine }
 import ../samples { east, far, moved, sold, west }
-import ./helpers { copy_office, failure, foreign_refusal, output, texts_in, with_office }
+import ./helpers { copy_office, failure, foreign_refusal, output, repair_advice }
+import ./helpers { texts_in, with_office }
 import ./spares { Pick, Spare, Wording, Wordings, commit_states, model_undo, spare_text }
 
 fn alter_office() {
   write_file("office/parcels/west.parcel", moved(west))
   write_file("office/parcels/extra.parcel", "nonsense")
   io.remove("office/parcels/far.parcel")
-}
-
-fn repair_advice(names: Str, latest: Int) -> CommandResult {
-  failure(3, """
-    these parcel files don't match the history: {names}
-      The last recorded change is change {latest}. A later record may be missing, and a repair would take its change back.
-      If so, restore that record from a backup first. Otherwise run verify --repair
-    """)
 }
 
 test "files that were altered by hand are named, and kept when they're repaired" with scenarios {

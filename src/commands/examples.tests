@@ -1,7 +1,7 @@
 // The owner's worked examples, with their exact answers.
 import server/scenarios { read_file, run_command, write_file }
 import ../main { on_machine }
-import ./helpers { failure, files_on, foreign_refusal, output }
+import ./helpers { failure, files_on, foreign_refusal, output, repair_advice }
 
 const west_lot = "owner Ada\ncorner a 0 0\ncorner b 40 0\ncorner e 40 30\ncorner d 0 30\n"
 const east_lot = "owner Bo\ncorner b 40 0\ncorner c 80 0\ncorner f 80 30\ncorner e 40 30\n"
@@ -133,5 +133,49 @@ test "an undo of what two desks did alike reaches both, and another office takes
 
     write_file("other/office.lock", "")
     expect run_command("--office other commit ann -m 'First survey'") == foreign_refusal("west")
+  })
+}
+
+test "a name may begin with a digit, and backups and notes aren't parcels" with scenarios {
+  on_machine(() => {
+    expect output("init") == ""
+    write_file("ann/west.parcel", west_lot)
+    write_file("ann/east.parcel", east_lot)
+    write_file("ann/9-mill.parcel", far_lot)
+    write_file("ann/west.parcel~", west_lot)
+    write_file("ann/notes.txt", "Ask about the gate\n")
+    expect output("commit ann -m 'First survey'") == "saved change 1\n"
+    expect output("checkout bob --neighbors west") == "checked out 2 parcels at change 1\n"
+
+    write_file("bob/west.parcel", west_lot.replace("e 40", "e 44"))
+    write_file("bob/east.parcel", east_lot.replace("e 40", "e 44"))
+    expect output("status bob") == """
+      edits east
+      @@ -3,3 +3,3 @@
+       corner c 80 0
+       corner f 80 30
+      -corner e 40 30
+      +corner e 44 30
+      edits west
+      @@ -2,4 +2,4 @@
+       corner a 0 0
+       corner b 40 0
+      -corner e 40 30
+      +corner e 44 30
+       corner d 0 30
+      ready to commit\n
+      """
+    expect output("commit bob -m 'Move the fence'") == "saved change 2\n"
+    expect output("report --at 1") == """
+      parcel             owner  corners  area (m2)
+      9-mill             Ed           3     600.00
+      east               Bo           4    1200.00
+      west               Ada          4    1200.00
+      total at change 1                    3000.00\n
+      """
+    expect output("verify") == "the parcel files match the history, up to change 2\n"
+
+    write_file("office/parcels/9-stray.parcel", far_lot)
+    expect run_command("verify") == repair_advice("9-stray", 2)
   })
 }

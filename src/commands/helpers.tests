@@ -45,6 +45,14 @@ pub fn foreign_refusal(names: Str) -> CommandResult {
     """)
 }
 
+pub fn repair_advice(names: Str, latest: Int) -> CommandResult {
+  failure(3, """
+    these parcel files don't match the history: {names}
+      The last recorded change is change {latest}. A later record may be missing, and a repair would take its change back.
+      If so, restore that record from a backup first. Otherwise run verify --repair
+    """)
+}
+
 // Starts with the sample parcels in an office, and checked out to the desks of Ann and Bob.
 pub fn with_office(scene: fn()) {
   on_machine(settings: ["USER=sam"], () => {
