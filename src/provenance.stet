@@ -85,8 +85,7 @@ fn unrecorded(
 
   why = read_failure else return search.missing.keys() + search.only_quoted.keys()
 
-  // A record that can't be read may have made the quoted ones, so the later records' word has to
-  // do.
+  // A record that can't be read may have made the quoted ones, so the quotes have to do.
   if not search.missing.is_empty() { fail Untraceable { names: search.missing.keys(), why } }
   []
 }
