@@ -7,6 +7,13 @@
 //     staging/      files that are being written, and mean nothing after a crash
 //     snapshots/    a folder for each reader
 //     set-aside/    files that a repair found altered
+//
+// A commit holds the lock while it takes these steps, and recovery finishes any that has an intent:
+//
+//     1. It writes the new versions and an intent record in staging/, and flushes them.
+//     2. It renames the record to history/N.intent and flushes that folder, which commits it.
+//     3. It renames the new versions into parcels/, and flushes that folder.
+//     4. It renames the record to history/N.json, and flushes its folder again.
 import io
 import ./approval { Approved }
 import ./change { Edit, Edits, Number }
